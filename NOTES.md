@@ -1,0 +1,67 @@
+# Notes
+
+## Open questions
+The brief leaves these open. Each says what the app does today.
+
+1. **Should a room of one or two people have a chart?** Its chart would be as good as their
+   reports, so privacy wins: a chart appears once three of a room's occupants have reported.
+2. **How much may a chart give away?** Its counts are exact and current. So someone who watches it
+   while a coworker reports or moves can work out which degrees bother that coworker, and a degree
+   that bothers everyone plainly bothers each of them. Hiding that would take blurred or late counts.
+3. **Is a contradicted report overridden whole, or only where the two disagree?** Whole. After "cold
+   at 22" and then "fine at 20", nothing is known about 19.
+4. **Is "another room's setting" its thermostat's, or its best one?** Its thermostat's, which a
+   manager records, since that's what you'd feel if you moved there.
+5. **Who is a coworker?** Anyone who can reach the server and confirms an email address. A person
+   with two addresses could count twice, or fill a small room to open its chart. Managers can disable
+   accounts, and share/joining.stet can make joining by invitation only.
+
+## Rules that must always hold
+
+### Who may see and do what
+- A **visitor** can sign in or join, and sees nothing else.
+- A **worker** sees every room and its chart, chooses their own room, and makes, sees and deletes
+  their own reports.
+- A **manager** is a worker who also adds, edits and removes rooms, records their settings, chooses
+  Celsius or Fahrenheit, and invites and disables workers.
+- An **admin** is a manager who also gives out roles.
+
+### Privacy
+- Only I can see my reports. Managers and admins can't.
+- Nobody else can make, change or delete a report of mine.
+- Until three of a room's occupants have reported, the app shows nothing about their comfort, not
+  even whether they've reported.
+- The app says how many people sit in a room, and never who.
+
+### What bothers me
+- If I was cold at some temperature, I'm cold at every lower one.
+- If I was hot at some temperature, I'm hot at every higher one.
+- My newer report overrides any older one that it contradicts, and no others.
+- I'm never both cold and hot at one temperature.
+
+### Rooms and charts
+- I sit in one room at most, that room exists, and nobody else can put me in one.
+- I count once at each degree, however often I report, and only in the room where I sit.
+- No setting on a chart bothers fewer people than the one that's marked best.
+- A room is flagged "No setting suits everyone" exactly when every setting bothers someone in it.
+- I'm never pointed to a room whose setting is known to bother me.
+- No two rooms have the same name.
+
+## Other rules
+- Two reports contradict each other if they give different feelings for some temperature.
+- An overridden report stays overridden, even if the report that overrode it is overridden in turn.
+- A deleted report is as if it had never been made, so what only it overrode counts again.
+- Reports describe a person. They can be made from any room, follow the person who moves, outlast
+  the room, keep the name that it had then, and never expire.
+- Someone who was fine at two temperatures is fine between them. Where nothing is known about
+  someone, they aren't counted as bothered.
+- Among settings that bother equally few, the best is the one where most are known to be fine, then
+  the nearest to the current setting, and then the cooler.
+- A room suits me better if I'm known to be fine there and not in mine, or if mine bothers me and
+  it isn't known to.
+- Readings are typed in whole degrees, from 0 to 45 °C (32 to 113 °F). Settings and charts run from
+  15 to 30 °C (59 to 86 °F).
+- Switching the office's scale changes how temperatures are shown, and which degrees are charted.
+  Nothing that's saved is rounded, so 21 °C becomes 69.8 °F.
+- A person can keep 50 reports from any 24 hours.
+- Removing a room leaves its occupants without one. Disabling an account takes it out of its room.
