@@ -2,7 +2,7 @@
 // would notice if a rule were weakened or removed.
 import ../share/temperature { celsius }
 
-const manager = Role.staff.rank()
+const manager = Role.manager.rank()
 
 // Returns whether the rules let `user_id` make this edit, starting from an office with one
 // room.

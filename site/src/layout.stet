@@ -25,7 +25,7 @@ pub view VisitorLayout(children: view()) in Layout {
 // Goes around the screens that need an account.
 pub view Shell(children: view()) in Layout {
   live name = await Server.account.my_name()
-  live is_staff = await Server.account.is_staff()
+  live is_manager = await Server.account.is_manager()
 
   task live { await Server.follow_changes() }
 
@@ -34,7 +34,7 @@ pub view Shell(children: view()) in Layout {
       <a class="brand" href="/"><Icon name={icons.thermometer}/>"Too Hot, Too Cold"</a>
       <nav>
         <a href="/" aria-current={current("")}><Icon name={icons.door_open}/>"Rooms"</a>
-        if @is_staff {
+        if @is_manager {
           <a href="/people" aria-current={current("people")}><Icon name={icons.users}/>"People"</a>
         }
       </nav>
