@@ -62,6 +62,6 @@ The brief leaves these open. Each says what the app does today.
 - Readings are typed in whole degrees, from 0 to 45 °C (32 to 113 °F). Settings and charts run from
   15 to 30 °C (59 to 86 °F).
 - Switching the office's scale changes how temperatures are shown, and which degrees are charted.
-  Nothing that's saved is rounded, so 21 °C becomes 69.8 °F.
+  Nothing that's saved is rounded, so 21 °C becomes 69.8 °F, and such a setting gets its own column.
 - A person can keep 50 reports from any 24 hours.
 - Removing a room leaves its occupants without one. Disabling an account takes it out of its room.
