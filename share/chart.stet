@@ -36,20 +36,11 @@ pub fn of(people: [Comfort], scale: Scale, current: Setting) -> Chart {
   // Following the chart's advice never leaves more people bothered than there were.
   claim result.best.bothered() <= result.current.bothered()
 
-  tallies = settings_to_chart(scale, current).map(setting => tally(people, setting))
+  tallies = scale.settings_with(current).map(setting => tally(people, setting))
   best = tallies.min_by(it => (it.bothered(), -it.fine, (it.setting - current).abs()))
     else panic("the current setting is always charted")
 
   Chart { people: people.size, tallies, best, current: tally(people, current) }
-}
-
-// After a change of scale, a thermostat may be set between two degrees, and be better than either.
-fn settings_to_chart(scale: Scale, current: Setting) -> List<Setting> {
-  claim result.has(current) and every setting in scale.settings() { result.has(setting) }
-
-  var settings = scale.settings()
-  if not settings.has(current) { settings.push(current) }
-  settings.sorted()
 }
 
 fn tally(people: [Comfort], setting: Setting) -> Tally {

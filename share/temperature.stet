@@ -35,6 +35,15 @@ pub fn Scale.settings(self) -> List<Setting> {
   settings
 }
 
+// After a change of scale, a thermostat's `current` setting may lie between two degrees.
+pub fn Scale.settings_with(self, current: Setting) -> List<Setting> {
+  claim result.has(current) and every setting in @settings() { result.has(setting) }
+
+  var settings = @settings()
+  if not settings.has(current) { settings.push(current) }
+  settings.sorted()
+}
+
 // Gives "21", or "69.8" for a temperature that isn't a whole degree in this scale.
 pub fn Scale.number(self, temperature: Temperature) -> Text {
   tenths = ((temperature - @zero) * 10 + @step / 2) / @step

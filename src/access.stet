@@ -1,9 +1,13 @@
 // Who may see and do what. Queries and mutations get their rows from these functions, and don't
 // test the user themselves.
-import server/backend { User }
+import calls
 import ./state { Room, State }
 
+// ## Rooms
 // Everyone who is signed in may see every room.
-pub fn rooms(db: State, _user: User) -> List<(Text, Room)> {
-  db.rooms.all_by(it => it.name).to_list()
+
+pub fn rooms(db: State) -> List<(Text, Room)> { db.rooms.all_by(it => it.name).to_list() }
+
+pub fn room(db: State, id: Str) -> Room {
+  db.rooms.get(id) else fail calls.not_found("That room is no longer listed.")
 }

@@ -5,16 +5,20 @@ import ./access
 import ./state { RoomName, State }
 
 pub data Details { name: RoomName, setting: Setting }
+
+pub fn Details.new(saved: state.Room) -> Details {
+  Details { name: saved.name, setting: saved.setting }
+}
+
 pub data Room { key id: Text, details: Details }
 
+export query scale(_: User, db: State) -> Scale { db.scale }
+
 // The rooms are in order of their names.
-pub data Office { scale: Scale, rooms: List<Room> }
-
-export query overview(user: User, db: State) -> Office {
-  rooms = access.rooms(db, user).map(((id, saved)) => Room {
-    id,
-    details: Details { name: saved.name, setting: saved.setting },
-  })
-
-  Office { scale: db.scale, rooms }
+export query rooms(_: User, db: State) -> List<Room> {
+  access.rooms(db).map(((id, saved)) => shown(id, saved))
 }
+
+export query room(_: User, db: State, id: Text) -> Room { shown(id, access.room(db, id)) }
+
+fn shown(id: Str, saved: state.Room) -> Room { Room { id, details: Details(saved) } }

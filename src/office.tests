@@ -7,7 +7,7 @@ with scenarios
 
 test "a new office has no rooms, and only shows that to someone who is signed in" with test_tabs {
   play(() => {
-    expect anonymous().send(Server.office.overview()) fails e and e.kind is :signed_out
+    expect anonymous().send(Server.office.rooms()) fails e and e.kind is :signed_out
     tab = open_tab("/")
     join_by_form(tab, "ann")
     expect tab.is_visible("No rooms have been listed yet.")

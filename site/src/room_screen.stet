@@ -1,0 +1,49 @@
+// One room.
+import calls
+import icons { Icon }
+import router
+import widgets/dialog
+import ../../share/temperature { Scale }
+import ../../src/account
+import ../../src/office { Room }
+import ../../src/rooms
+import ./layout { Shell }
+import ./room_forms { EditRoomDialog }
+
+view RoomScreen(id: Text) at "/rooms/{id}" in Shell {
+  live room = await Server.office.room(id)
+  live scale = await Server.office.scale()
+  live is_manager = await Server.account.is_manager()
+
+  <title>{@room.details.name}</title>
+  <header>
+    <hgroup>
+      <h1>{@room.details.name}</h1>
+      <p>"Set to {@scale.show(@room.details.setting)}"</p>
+    </hgroup>
+    if @is_manager { <ManagerTools room={@room} scale={@scale}/> }
+  </header>
+}
+
+view ManagerTools(room: Room, scale: Scale) {
+  live decision = calls.deciding_on(room.details)
+  var is_editing = false
+
+  fn remove() {
+    is_sure = await dialog.confirm(
+      "Remove {room.details.name}?",
+      detail: "Anyone who sits there will have to choose another room. Their reports are kept.",
+      accept: "Remove the room",
+      is_destructive: true,
+    )
+    if not is_sure { return }
+    await Server.rooms.remove(room.id, @decision.seen)
+    router.replace("/")
+  }
+
+  <button class="ghost" on.click={@is_editing = true}><Icon name={icons.pencil}/>"Edit"</button>
+  <button class="ghost" on.click={await remove()}><Icon name={icons.trash_2}/>"Remove"</button>
+  if @is_editing {
+    <EditRoomDialog room={room} scale={scale} on.close={@is_editing = false}/>
+  }
+}

@@ -1,0 +1,39 @@
+// What managers do to the rooms. An export that takes `Staff` refuses everyone else.
+import calls { Edit, Seen }
+import unicode
+import server/backend { Staff, Tx }
+import ../share/temperature { Scale }
+import ./access
+import ./office { Details }
+import ./state { RoomName, State }
+
+export mutation add(_: Staff, edit db: State, edit tx: Tx, details: Details) -> Text {
+  id = tx.new_id()
+  _ = save(edit db, id, details)
+  id
+}
+
+export mutation update(_: Staff, edit db: State, id: Text, change: Edit<Details>) -> Details {
+  details = change.over(Details(access.room(db, id)))
+  save(edit db, id, details)
+}
+
+export mutation remove(_: Staff, edit db: State, id: Text, seen: Seen<Details>) {
+  if not db.rooms.has(id) { return }
+  seen.check_unchanged(Details(access.room(db, id)))
+  db.rooms.remove(id)
+}
+
+export mutation set_scale(_: Staff, edit db: State, scale: Scale) { db.scale = scale }
+
+// Returns the details as they were saved.
+fn save(edit db: State, id: Str, details: Details) -> Details {
+  name = RoomName.of(unicode.trim(details.name)) else panic("a name isn't all spaces")
+  if db.rooms.find(it => it.name, unicode.name_key(name)) is some((other_id, other))
+      and other_id != id {
+    fail calls.invalid("There's already a room called {other.name}.", field: "name")
+  }
+
+  db.rooms.put(id, state.Room { name, setting: details.setting })
+  Details { name, setting: details.setting }
+}

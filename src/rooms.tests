@@ -1,0 +1,124 @@
+import tasks
+import test_tabs { BrowserTab, css }
+import server/scenarios { TestClient, anonymous, wait }
+import ../share/temperature { celsius }
+import ./account { joined, signed_in }
+import ./main { play }
+import ./people { invited }
+
+with scenarios
+
+pub fn details_of(name: RoomName, degrees: Int) -> Details {
+  Details { name, setting: celsius(degrees) }
+}
+
+// Returns the new room's id.
+pub fn add_room(manager: TestClient, name: RoomName, degrees: Int) -> Text {
+  manager.send(Server.rooms.add(details_of(name, degrees)))
+}
+
+fn add_by_form(tab: BrowserTab, name: Str, setting: Str) {
+  tab.click("Add a room")
+  tab.type("Name", name)
+  tab.type("Thermostat is set to", setting)
+  tab.click("Save")
+}
+
+test "a manager adds, edits and removes rooms" with test_tabs {
+  play(() => {
+    tab = invited("meg", :manager).0.open_tab("/")
+    add_by_form(tab, " Loft ", "21°C")
+    add_by_form(tab, "den", "19°C")
+    expect tab.texts(css(".room-card h2")) == ["den", "Loft"]
+
+    tab.click("Loft")
+    tab.click("Edit")
+    tab.type("Name", "Attic")
+    tab.type("Thermostat is set to", "23°C")
+    tab.click("Save")
+    expect tab.texts(css("h1")) == ["Attic"] and tab.has_text(css("main"), "Set to 23°C")
+
+    tab.click("Remove")
+    tab.click("Remove the room")
+    expect tab.texts(css(".room-card h2")) == ["den"]
+  })
+}
+
+test "a name that's blank or taken is refused, with the reason" with test_tabs {
+  play(() => {
+    tab = signed_in("admin").open_tab("/")
+    add_by_form(tab, "Loft", "21°C")
+    add_by_form(tab, "LOFT ", "21°C")
+    expect tab.is_visible("There's already a room called Loft.")
+    tab.type("Name", "  ")
+    tab.click("Save")
+    expect tab.is_visible("Enter a name of up to 60 characters.")
+  })
+}
+
+test "changing the scale and changing it back loses nothing" with test_tabs {
+  play(() => {
+    tab = signed_in("admin").open_tab("/")
+    add_by_form(tab, "Loft", "21°C")
+    tab.click("°F")
+    expect tab.has_text(css(".room-card"), "Set to 69.8°F")
+    tab.click("Loft")
+    tab.click("Edit")
+    tab.type("Name", "Attic")
+    tab.click("Save")
+    tab.click("Rooms")
+    tab.click("°C")
+    expect tab.is_visible("Attic") and tab.has_text(css(".room-card"), "Set to 21°C")
+  })
+}
+
+test "a worker isn't offered a manager's buttons, and is refused their calls" with test_tabs {
+  play(() => {
+    (loft, ann) = (add_room(signed_in("admin"), "Loft", 21), joined("ann"))
+    tab = ann.open_tab("/")
+    expect not tab.is_visible("Add a room") and not tab.is_visible("°F")
+    tab.click("Loft")
+    expect not tab.is_visible("Edit") and not tab.is_visible("Remove")
+
+    (saved, wanted) = (details_of("Loft", 21), details_of("Sauna", 30))
+    for (caller, status) in [(ann, 403), (anonymous(), 401)] {
+      expect caller.post_call(Server.rooms.add(wanted)).status() == status
+      expect caller.post_call(Server.rooms.update(loft, Edit.of(saved, wanted))).status() == status
+      expect caller.post_call(Server.rooms.remove(loft, Seen.of(saved))).status() == status
+      expect caller.post_call(Server.rooms.set_scale(:fahrenheit)).status() == status
+    }
+  })
+}
+
+test "a screen that's out of date can't undo another manager's edit, or remove the room" {
+  play(() => {
+    (admin, (meg, _)) = (signed_in("admin"), invited("meg", :manager))
+    (loft, seen) = (add_room(admin, "Loft", 21), details_of("Loft", 21))
+    _ = admin.send(Server.rooms.update(loft, Edit.of(seen, details_of("Loft", 23))))
+    expect meg.send(Server.rooms.update(loft, Edit.of(seen, details_of("Loft", 19)))) fails e
+      and e.code == "changed_elsewhere"
+    expect meg.send(Server.rooms.remove(loft, Seen.of(seen))) fails e
+      and e.code == "changed_elsewhere"
+    expect meg.send(Server.office.room(loft)).details == details_of("Loft", 23)
+  })
+}
+
+test "of two managers who add the same room at once, one succeeds" {
+  play(() => {
+    managers = [signed_in("admin"), invited("meg", :manager).0]
+    replies =
+      tasks.map_index(2, i => managers[i].post_call(Server.rooms.add(details_of("Loft", 21))))
+    expect replies.count(reply => reply.status() == 200) == 1
+    expect managers[0].send(Server.office.rooms()).size == 1
+  })
+}
+
+test "a room is added once, with no complaint, if the reply is lost" with test_tabs {
+  play(() => {
+    tab = signed_in("admin").open_tab("/")
+    tab.set_network(:lost_reply(1), only: "/_calls/rooms/add")
+    add_by_form(tab, "Loft", "21°C")
+    wait(45s)
+    expect tab.texts(css(".room-card h2")) == ["Loft"] and not tab.is_visible("Save")
+  })
+}
