@@ -10,15 +10,25 @@ pub fn Details.new(saved: state.Room) -> Details {
   Details { name: saved.name, setting: saved.setting }
 }
 
-pub data Room { key id: Text, details: Details }
+// `is_mine` is true of the room that the user sits in.
+pub data Room { key id: Text, details: Details, occupants: Int, is_mine: Bool }
 
 export query scale(_: User, db: State) -> Scale { db.scale }
 
 // The rooms are in order of their names.
-export query rooms(_: User, db: State) -> List<Room> {
-  access.rooms(db).map(((id, saved)) => shown(id, saved))
+export query rooms(user: User, db: State) -> List<Room> {
+  access.rooms(db).map(((id, saved)) => shown(db, user, id, saved))
 }
 
-export query room(_: User, db: State, id: Text) -> Room { shown(id, access.room(db, id)) }
+export query room(user: User, db: State, id: Text) -> Room {
+  shown(db, user, id, access.room(db, id))
+}
 
-fn shown(id: Str, saved: state.Room) -> Room { Room { id, details: Details(saved) } }
+fn shown(db: State, user: User, id: Str, saved: state.Room) -> Room {
+  Room {
+    id,
+    details: Details(saved),
+    occupants: access.occupant_count(db, id),
+    is_mine: access.own_room_id(db, user) == id,
+  }
+}

@@ -21,6 +21,7 @@ export mutation update(_: Staff, edit db: State, id: Text, change: Edit<Details>
 export mutation remove(_: Staff, edit db: State, id: Text, seen: Seen<Details>) {
   if not db.rooms.has(id) { return }
   seen.check_unchanged(Details(access.room(db, id)))
+  for user_id in db.seats.all_with_key(it => it.room, id).keys() { db.seats.remove(user_id) }
   db.rooms.remove(id)
 }
 

@@ -24,10 +24,19 @@ pub RoomIndexes is store.Indexes<Text, Room> {
   fn add_keys(edit self, _id: Text, room: Room) { @name.add_unique(unicode.name_key(room.name)) }
 }
 
+pub data SeatIndexes { room: store.Index<Text> }
+
+pub SeatIndexes is store.Indexes<Text, Text> {
+  fn add_keys(edit self, _user_id: Text, room_id: Text) { @room.add(room_id) }
+}
+
 pub type State {
   pub scale: Scale = :celsius,
   pub names: store.Table<Text, UserName> = store.Table(),                           // by user id
   pub rooms: store.Table<Text, Room, store.InMemory, RoomIndexes> = store.Table(),  // by id
+
+  // The id of the room that each user sits in. Their own id is the key, so nobody has two.
+  pub seats: store.Table<Text, Text, store.InMemory, SeatIndexes> = store.Table(),
 }
 
 pub State is store.Tables
@@ -53,7 +62,7 @@ pub State is saved_state.Stored {
   // This runs after every change, whichever mutation, job or sign-up made it. If a rule is broken,
   // nothing is saved. state.tests breaks each one on purpose.
   fn rules(before: State, after: State, edit tx: saved_state.Tx) {
-    State { scale, names, rooms } = after
+    State { scale, names, rooms, seats } = after
     is_manager = tx.role >= Role.manager.rank()
 
     only_own_name = names.all_changes(before.names, (user_id, _, _) => user_id == tx.user_id)
@@ -65,5 +74,29 @@ pub State is saved_state.Stored {
       is_same_office or is_manager,
     )
     proved require kept_office
+
+    only_own_seat = seats.all_changes(before.seats, (user_id, _, room_id) => {
+      user_id == tx.user_id or (is_manager and room_id is none)
+    })
+
+    kept_seats = tx.keeps_rule(
+      "people choose their own rooms, though a manager can take them out",
+      only_own_seat,
+    )
+    proved require kept_seats
+  }
+
+  // These are also tested on the rows that a new release starts with.
+  fn invariants(before: State, after: State, edit checks: saved_state.Checks) {
+    State { rooms, seats, .. } = after
+
+    room_exists = seats.all_new_values(before.seats, room_id => room_id, id => rooms.has(id))
+    checks.guard_rule("people only sit in rooms that exist", room_exists)
+
+    nobody_left = rooms.all_changes(
+      before.rooms,
+      (id, _, _) => rooms.has(id) or seats.count_by(it => it.room, id) == 0,
+    )
+    checks.guard_rule("nobody is left in a room that's removed", nobody_left)
   }
 }

@@ -4,11 +4,12 @@ import ../share/temperature { celsius }
 
 const manager = Role.manager.rank()
 
-// Returns whether the rules let `user_id` make this edit, starting from an office with one
-// room.
+// Returns whether the rules let `user_id` make this edit, starting from an office in which
+// Ann sits in the only room.
 fn is_allowed(user_id: Str, role: Int = 0, make_edit: fn(edit State)) -> Bool {
   var before = State {}
   before.rooms.insert("loft", Room { name: "Loft", setting: celsius(21) })
+  before.seats.insert("ann", "loft")
   var after = copy before, tx = saved_state.fake_tx(user_id, Moment.epoch(), role)
   make_edit(edit after)
   saved_state.run_rules(before, after, edit tx)
@@ -25,6 +26,27 @@ test "only a manager can change the rooms or the scale" {
   (role, id) = (each(0, manager), each("loft", "den"))
   den = Room { name: "Den", setting: celsius(20) }
   expect is_allowed("bo", role, current => current.rooms.put(id, den)) == (role == manager)
-  expect is_allowed("bo", role, current => current.rooms.remove("loft")) == (role == manager)
   expect is_allowed("bo", role, current => { current.scale = :fahrenheit }) == (role == manager)
+}
+
+test "people choose their own rooms, though a manager can take them out" {
+  expect is_allowed("bo", current => current.seats.put("bo", "loft"))
+  expect not is_allowed("meg", manager, current => current.seats.put("bo", "loft"))
+  expect not is_allowed("bo", current => current.seats.remove("ann"))
+  expect is_allowed("meg", manager, current => current.seats.remove("ann"))
+}
+
+test "nobody sits in a room that doesn't exist" {
+  expect not is_allowed("ann", current => current.seats.put("ann", "den"))
+  expect not is_allowed("meg", manager, current => current.rooms.remove("loft"))
+}
+
+test "only a manager can remove a room, even once it's empty" {
+  role = each(0, manager)
+  is_removed = is_allowed("ann", role, current => {
+    current.seats.remove("ann")
+    current.rooms.remove("loft")
+  })
+
+  expect is_removed == (role == manager)
 }

@@ -7,8 +7,10 @@ import ../../share/temperature { Scale }
 import ../../src/account
 import ../../src/office { Room }
 import ../../src/rooms
+import ../../src/seats
 import ./layout { Shell }
 import ./room_forms { EditRoomDialog }
+import ./room_parts { RoomFacts }
 
 view RoomScreen(id: Text) at "/rooms/{id}" in Shell {
   live room = await Server.office.room(id)
@@ -19,9 +21,16 @@ view RoomScreen(id: Text) at "/rooms/{id}" in Shell {
   <header>
     <hgroup>
       <h1>{@room.details.name}</h1>
-      <p>"Set to {@scale.show(@room.details.setting)}"</p>
+      <RoomFacts room={@room} scale={@scale}/>
     </hgroup>
     if @is_manager { <ManagerTools room={@room} scale={@scale}/> }
+    if @room.is_mine {
+      <button on.click={await Server.seats.leave(id)}>"I no longer sit here"</button>
+    } else {
+      <button on.click={await Server.seats.move_to(id)}>
+        <Icon name={icons.armchair}/>"Make this my room"
+      </button>
+    }
   </header>
 }
 

@@ -6,6 +6,7 @@ import ../../src/office { Room }
 import ../../src/rooms
 import ./layout { Shell }
 import ./room_forms { NewRoomDialog }
+import ./room_parts { RoomFacts }
 
 view RoomsScreen() at "/" in Shell {
   live all_rooms = await Server.office.rooms()
@@ -45,7 +46,7 @@ view RoomCard(room: Room, scale: Scale) {
   <li class="card stack room-card">
     <hgroup>
       <h2><a href="/rooms/{room.id}">{room.details.name}</a></h2>
-      <p>"Set to {scale.show(room.details.setting)}"</p>
+      <RoomFacts room={room} scale={scale}/>
     </hgroup>
   </li>
 }

@@ -1,0 +1,73 @@
+import calls { Seen }
+import tasks
+import test_tabs { css }
+import server/scenarios { TestClient, becomes_true }
+import ./account { joined, signed_in }
+import ./main { play }
+import ./people { invited }
+import ./rooms { add_room, details_of }
+import ./office
+
+with scenarios
+
+fn headcounts(viewer: TestClient) -> List<Int> {
+  viewer.send(Server.office.rooms()).map(room => room.occupants)
+}
+
+test "a worker sits in one room at a time" with test_tabs {
+  play(() => {
+    admin = signed_in("admin")
+    (den, loft) = (add_room(admin, "Den", 19), add_room(admin, "Loft", 21))
+    tab = joined("ann").open_tab("/rooms/{den}")
+    tab.click("Make this my room")
+    expect tab.is_visible("Set to 19°C · Just you")
+    joined("bo").send(Server.seats.move_to(den))
+    expect becomes_true(10s, () => tab.is_visible("Set to 19°C · You and 1 other"))
+
+    tab.visit("/rooms/{loft}")
+    tab.click("Make this my room")
+    expect headcounts(admin) == [1, 1]
+    tab.click("I no longer sit here")
+    tab.click("Rooms")
+    expect tab.texts(css(".room-facts"))
+      == ["Set to 19°C · 1 person", "Set to 21°C · Nobody sits here"]
+  })
+}
+
+test "leaving from an old screen doesn't undo a later move" {
+  play(() => {
+    (admin, ann) = (signed_in("admin"), joined("ann"))
+    (den, loft) = (add_room(admin, "Den", 19), add_room(admin, "Loft", 21))
+    ann.send(Server.seats.move_to(den))
+    ann.send(Server.seats.move_to(loft))
+    ann.send(Server.seats.leave(den))
+    expect headcounts(ann) == [0, 1]
+  })
+}
+
+test "someone whose account is disabled no longer sits anywhere" {
+  play(() => {
+    (admin, (ann, ann_id)) = (signed_in("admin"), invited("ann"))
+    ann.send(Server.seats.move_to(add_room(admin, "Den", 19)))
+    admin.send(Server.people.set_disabled(ann_id, true))
+    expect headcounts(admin) == [0]
+  })
+}
+
+test "a room can be removed while one person sits in it and another is moving in" {
+  play(() => {
+    simulate(only: [], () => {
+      (admin, ann) = (signed_in("admin"), joined("ann"))
+      den = add_room(admin, "Den", 19)
+      admin.send(Server.seats.move_to(den))
+      replies = tasks.map_index(2, i => match i {
+        0 => ann.post_call(Server.seats.move_to(den))
+        else => admin.post_call(Server.rooms.remove(den, Seen.of(details_of("Den", 19))))
+      })
+
+      expect replies[0].status() is 200 | 404 and replies[1].status() == 200
+      expect ann.send(Server.seats.move_to(den)) fails e
+        and e.message == "That room is no longer listed."
+    })
+  })
+}
