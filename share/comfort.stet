@@ -1,4 +1,5 @@
 // Works out from one person's reports which temperatures are known to bother them.
+import json { Json }
 import ./temperature { Temperature }
 
 pub table Feeling | label: Str {
@@ -17,6 +18,9 @@ pub data Comfort {
   fine_up_to: Temperature? = none,
   hot_from: Temperature? = none,
 }
+
+// A saved Comfort is sent whole to the person whom it describes.
+pub Comfort is Json
 
 pub fn Comfort.is_cold(self, temperature: Temperature) -> Bool {
   @cold_up_to is some(limit) and temperature <= limit

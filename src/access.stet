@@ -2,7 +2,9 @@
 // test the user themselves.
 import calls
 import server/backend { User }
-import ./state { Room, State }
+import server/private_rows { Private }
+import ../share/comfort { Comfort }
+import ./state { Report, Room, State }
 
 // ## Rooms
 // Everyone who is signed in may see every room, and how many sit there, but not who.
@@ -16,3 +18,27 @@ pub fn room(db: State, id: Str) -> Room {
 pub fn occupant_count(db: State, room_id: Str) -> Int { db.seats.count_by(it => it.room, room_id) }
 
 pub fn own_room_id(db: State, user: User) -> Text? { db.seats.get(user.id) }
+
+// ## Reports
+// Only their author may see them, whatever anyone else's role is.
+
+// Returns none if the row is someone else's.
+pub fn own<T>(user: User, stored: Private<T>) -> read T? {
+  from stored
+
+  claim if result is not none { stored.owner == user.id }
+
+  stored.read(private_rows.read_as(user.id))
+}
+
+// Gives each report with its number, from the oldest.
+pub fn own_reports(db: State, user: User) -> List<(Int, Report)> {
+  db.reports.all().under(user.id).to_list().map(((key, stored)) => {
+    (key.1, own(user, stored) else panic("a report is filed under its author"))
+  })
+}
+
+pub fn own_comfort(db: State, user: User) -> Comfort {
+  stored = db.comforts.get(user.id) else return Comfort {}
+  own(user, stored) else panic("a comfort is filed under its owner")
+}

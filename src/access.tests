@@ -4,6 +4,7 @@ import server/two_worlds
 import ./account { joined, signed_in }
 import ./main { play }
 import ./people { invited }
+import ./reports { report }
 import ./rooms { add_room }
 
 // This fails if a user can see or change what's another's, or use what's only for staff. It finds
@@ -15,7 +16,7 @@ test "each route keeps users apart" with scenarios {
     :shared("/_calls/account/join"),
     :shared("/_calls/reset/*"),
     :shared("/_calls/office/*"),
-    :shared_input("/_calls/seats/*", "room_id"),
+    :shared_input("/_calls/seats/* /_calls/reports/add", "room_id"),
   ])
 }
 
@@ -49,7 +50,8 @@ fn set_up_users(name: Str) -> Customer {
   expect signed_out.post("/_calls/sign_out", "").status() == 204
   ((clerk, _), (leaver, leaver_id)) =
     (invited("clerk-{name}", :manager), invited("left-{name}", :manager))
-  _ = add_room(admin, "Room of {name}", 21)
+  room_id = add_room(admin, "Room of {name}", 21)
+  for author in [copy user, copy leaver] { report(author, room_id, :cold, 19) }
   Customer {
     people: [user],
     staff: [copy admin, copy clerk],  // They may see every user's data.

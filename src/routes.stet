@@ -5,6 +5,7 @@ import ./account
 import ./account_mail
 import ./office
 import ./people
+import ./reports
 import ./reset
 import ./rooms
 import ./seats
@@ -22,6 +23,7 @@ pub fn add(edit router: backend.Router) {
   account.add_routes(edit router)
   office.add_routes(edit router)
   people.add_routes(edit router)
+  reports.add_routes(edit router)
   reset.add_routes(edit router)
   rooms.add_routes(edit router)
   seats.add_routes(edit router)

@@ -2,8 +2,10 @@
 // synced to a log on disk before the reply is sent.
 import unicode
 import server/members
+import server/private_rows { Private }
 import server/saved_state
 import server/store
+import ../share/comfort { Comfort, Observation }
 import ../share/temperature { Scale, Setting }
 import ./roles { Role }
 
@@ -30,6 +32,9 @@ pub SeatIndexes is store.Indexes<Text, Text> {
   fn add_keys(edit self, _user_id: Text, room_id: Text) { @room.add(room_id) }
 }
 
+// A report keeps its room's name, so that it still makes sense once the room has been removed.
+pub data Report { observation: Observation, room_name: Text, made_at: Moment }
+
 pub type State {
   pub scale: Scale = :celsius,
   pub names: store.Table<Text, UserName> = store.Table(),                           // by user id
@@ -37,6 +42,13 @@ pub type State {
 
   // The id of the room that each user sits in. Their own id is the key, so nobody has two.
   pub seats: store.Table<Text, Text, store.InMemory, SeatIndexes> = store.Table(),
+
+  // By author and number. Each author has their own numbers, since gaps in shared ones would show
+  // when other people report.
+  pub reports: store.Table<(Text, Int), Private<Report>> = store.Table(),
+
+  // What each author's reports add up to. Charts are made from these, and never read a report.
+  pub comforts: store.Table<Text, Private<Comfort>> = store.Table(),
 }
 
 pub State is store.Tables
@@ -62,7 +74,7 @@ pub State is saved_state.Stored {
   // This runs after every change, whichever mutation, job or sign-up made it. If a rule is broken,
   // nothing is saved. state.tests breaks each one on purpose.
   fn rules(before: State, after: State, edit tx: saved_state.Tx) {
-    State { scale, names, rooms, seats } = after
+    State { scale, names, rooms, seats, reports, comforts } = after
     is_manager = tx.role >= Role.manager.rank()
 
     only_own_name = names.all_changes(before.names, (user_id, _, _) => user_id == tx.user_id)
@@ -84,6 +96,25 @@ pub State is saved_state.Stored {
       only_own_seat,
     )
     proved require kept_seats
+
+    only_own_reports = reports.all_changes(
+      before.reports,
+      (key, _, row) => is_own(tx.user_id, key.0, row),
+    ) and comforts.all_changes(before.comforts, (key, _, row) => is_own(tx.user_id, key, row))
+    kept_reports =
+      tx.keeps_rule("only its author can make, change or delete a report", only_own_reports)
+    proved require kept_reports
+
+    // By the rule above, only this user's reports can have changed.
+    reader = private_rows.read_as(tx.user_id)
+    history =
+      reports.all().under(tx.user_id).values().filter_map(row => row.read(reader)?.observation)
+    is_up_to_date = match comforts.get(tx.user_id) {
+      some(row) => not history.is_empty() and row.read(reader) == comfort.from_history(history)
+      none => history.is_empty()
+    }
+
+    tx.guard_rule("what's charted for a person is what their reports add up to", is_up_to_date)
   }
 
   // These are also tested on the rows that a new release starts with.
@@ -99,4 +130,9 @@ pub State is saved_state.Stored {
     )
     checks.guard_rule("nobody is left in a room that's removed", nobody_left)
   }
+}
+
+// Whether a row is filed under this user's id and, unless it has been removed, is private to them.
+fn is_own<T>(user_id: Str, filed_under: Str, row: Private<T>?) -> Bool {
+  filed_under == user_id and (row is none or row?.owner == user_id)
 }

@@ -1,0 +1,98 @@
+// A person's own reports. No export here takes a user's id, so none can be aimed at someone else.
+import calls { Seen }
+import server/backend { Tx, User }
+import server/private_rows { Private }
+import ../share/comfort { Comfort, Observation }
+import ./access
+import ./state { State }
+
+pub data Report { key number: Int, observation: Observation, room_name: Text, made_at: Moment }
+pub data ListedReport { report: Report, is_overridden: Bool }
+
+// `overrides` is how many reports counted until this one was made, and now don't.
+pub data Receipt { report: Report, overrides: Int }
+
+// Each change goes through its author's whole history, so a script mustn't be able to pile one up.
+const daily_limit = 50
+
+export query my_comfort(user: User, db: State) -> Comfort { access.own_comfort(db, user) }
+
+// Gives the newest first.
+export query mine(user: User, db: State) -> List<ListedReport> {
+  history = history_of(db, user)
+  standing = comfort.which_stand(observations(history))
+  List
+    .filled_by(history.size, i => ListedReport {
+      report: history[i],
+      is_overridden: not standing[i],
+    })
+    .reversed()
+}
+
+export mutation add(
+  user: User,
+  edit db: State,
+  edit tx: Tx,
+  room_id: Text,
+  observation: Observation,
+) -> Receipt {
+  room_name = access.room(db, room_id).name
+  earlier = history_of(db, user)
+  if earlier.count(it => tx.now - it.made_at < 24h) >= daily_limit {
+    fail calls.invalid(
+      "You've made {daily_limit} reports in the last 24 hours. Try again tomorrow."
+    )
+  }
+
+  number = (earlier.last()?.number else 0) + 1
+  saved = state.Report { observation, room_name, made_at: tx.now }
+  db.reports.insert((tx.user_id, number), Private(tx.user_id, saved))
+  update_comfort(edit db, tx, history_of(db, user))
+
+  Receipt {
+    report: shown(number, saved),
+    overrides: count_standing(earlier) + 1 - count_standing(history_of(db, user)),
+  }
+}
+
+// The newest report's number is used again once it's deleted, so this compares the whole report.
+export mutation delete(user: User, edit db: State, edit tx: Tx, seen: Seen<Report>) {
+  report = history_of(db, user).first_where(it => it.number == seen.value.number) else return
+  seen.check_unchanged(report, message: "That report has already been deleted.")
+  db.reports.remove((tx.user_id, report.number))
+  update_comfort(edit db, tx, history_of(db, user))
+}
+
+export mutation delete_all(user: User, edit db: State, edit tx: Tx, newest_seen: Seen<Report>) {
+  history = history_of(db, user)
+  newest_seen.check_unchanged(history.last() else return)
+  for report in history { db.reports.remove((tx.user_id, report.number)) }
+  update_comfort(edit db, tx, [])
+}
+
+fn update_comfort(edit db: State, tx: Tx, history: [Report]) {
+  if history.is_empty() {
+    db.comforts.remove(tx.user_id)
+  } else {
+    db.comforts.put(tx.user_id, Private(tx.user_id, comfort.from_history(observations(history))))
+  }
+}
+
+fn history_of(db: State, user: User) -> List<Report> {
+  access.own_reports(db, user).map(((number, saved)) => shown(number, saved))
+}
+
+fn shown(number: Int, saved: state.Report) -> Report {
+  Report {
+    number,
+    observation: saved.observation,
+    room_name: saved.room_name,
+    made_at: saved.made_at,
+  }
+}
+
+fn observations(history: [Report]) -> List<Observation> { history.map(it => it.observation) }
+
+fn count_standing(history: [Report]) -> Int {
+  comfort.which_stand(observations(history)).count(stands => stands)
+}
