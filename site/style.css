@@ -3,6 +3,15 @@
 /* Blue, green and orange mean cold, fine and hot, so everything else stays quiet. */
 @palette { color: #0f766e; gray: warm; buttons: ink }
 
+.cold { --feeling: #3b8fe0; --feeling-soft: light-dark(#dcecfc, #16324f); --feeling-ink: light-dark(#14579c, #9ccbfa) }
+.fine { --feeling: #2f9e6e; --feeling-soft: light-dark(#d7f2e3, #143a2a); --feeling-ink: light-dark(#136540, #8fdcb4) }
+.hot { --feeling: #e8682f; --feeling-soft: light-dark(#fde5d6, #4a2412); --feeling-ink: light-dark(#a03a0b, #fbb48f) }
+
+/* Charts, strips and axes have a column for each degree, and line up because they share this. */
+.degrees { display: grid; grid-auto-flow: column; grid-auto-columns: minmax(0, 1fr); gap: 2px; padding: 0; list-style: none }
+
+.note { display: flex; align-items: center; gap: 0.375rem; color: var(--muted-foreground) }
+.note svg { flex: none }
 .account-link { display: flex; text-decoration: none }
 
 .sign-in { width: 100%; max-width: 24rem; margin-inline: auto }

@@ -1,4 +1,5 @@
 import tasks
+import test_tabs { BrowserTab, css }
 import server/scenarios { TestClient, anonymous, kill, start, wait }
 import ../share/comfort { Feeling, felt }
 import ../share/temperature { celsius }
@@ -97,5 +98,85 @@ test "the fifty-first report in a day has to wait" {
     expect report(ann, loft, :fine, 21) fails e and e.message.contains("Try again tomorrow.")
     wait(1h)
     report(ann, loft, :fine, 21)
+  })
+}
+
+// ## Through the page
+
+pub fn report_by_form(tab: BrowserTab, feeling: Feeling, degrees: Int) {
+  tab.type("The wall thermometer reads", "{degrees}")
+  tab.click("I'm {feeling.name}")
+}
+
+fn limits(tab: BrowserTab) -> List<Text> { tab.texts(css(".limits dd")) }
+
+test "a worker reports, sees what bothers them, and undoes a slip" with test_tabs {
+  with_worker((ann, _) => {
+    tab = ann.open_tab("/")
+    expect limits(tab) == ["Not known", "Not known", "Not known"]
+    report_by_form(tab, :cold, 18)
+    report_by_form(tab, :hot, 26)
+    report_by_form(tab, :fine, 21)
+    tab.click("One degree higher")
+    tab.click("I'm fine")
+    expect limits(tab) == ["18°C and below", "21 to 22°C", "26°C and above"]
+    expect Feeling.all.map(it => tab.count(css(".strip .{it.name}"))) == [4, 2, 5]
+
+    wait(1m)
+    report_by_form(tab, :hot, 20)
+    expect tab.is_visible("Saved: hot at 20°C. That overrides 2 earlier reports.")
+    expect limits(tab) == ["18°C and below", "Not known", "20°C and above"]
+    tab.click("Undo")
+    expect limits(tab) == ["18°C and below", "21 to 22°C", "26°C and above"]
+  })
+}
+
+test "the form starts at the worker's own room, but they can report from another" with test_tabs {
+  with_worker((ann, _) => {
+    _ = add_room(signed_in("admin"), "Den", 18)
+    tab = ann.open_tab("/")
+    tab.click("I sit in Loft")
+    tab.click("I'm fine")
+    expect newest(ann).room_name == "Loft" and newest(ann).observation == felt(:fine, 21)
+    tab.type("I'm in", "Den")
+    tab.click("One degree lower")
+    tab.click("I'm cold")
+    expect newest(ann).room_name == "Den" and newest(ann).observation == felt(:cold, 20)
+  })
+}
+
+test "a reading that makes no sense is explained, and can't be sent" with test_tabs {
+  with_worker((ann, loft) => {
+    tab = ann.open_tab("/")
+    for typed in ["", "warm", "21.5", "72", "-1"] {
+      tab.type("The wall thermometer reads", typed)
+      expect tab.is_visible("Enter the nearest whole degree, from 0 to 45.")
+        and tab.is_disabled("I'm hot")
+    }
+
+    body = `{"room_id":"ID","observation":{"feeling":"hot","reading":9999}}`.replace("ID", loft)
+    expect ann.post("/_calls/reports/add", body).contains("A reading has to be from 0 to 45")
+  })
+}
+
+test "the form follows a change of scale, and earlier reports keep their meaning" with test_tabs {
+  with_worker((ann, _) => {
+    tab = ann.open_tab("/")
+    report_by_form(tab, :cold, 19)
+    signed_in("admin").send(Server.rooms.set_scale(:fahrenheit))
+    wait(10s)
+    expect tab.value("The wall thermometer reads") == "70"
+    report_by_form(tab, :hot, 76)
+    expect limits(tab) == ["66.2°F and below", "Not known", "76°F and above"]
+  })
+}
+
+test "a report is made once, whatever the network does" with test_tabs {
+  with_worker((ann, _) => {
+    tab = ann.open_tab("/")
+    tab.set_network(each(:lost_request(1), :lost_reply(1), :repeat(5s)))
+    report_by_form(tab, :cold, 19)
+    wait(45s)
+    expect ann.send(Server.reports.mine()).size == 1
   })
 }

@@ -26,7 +26,7 @@ fn add_by_form(tab: BrowserTab, name: Str, setting: Str) {
 
 test "a manager adds, edits and removes rooms" with test_tabs {
   play(() => {
-    tab = invited("meg", :manager).0.open_tab("/")
+    tab = invited("meg", :manager).0.open_tab("/rooms")
     add_by_form(tab, " Loft ", "21°C")
     add_by_form(tab, "den", "19°C")
     expect tab.texts(css(".room-card h2")) == ["den", "Loft"]
@@ -46,7 +46,7 @@ test "a manager adds, edits and removes rooms" with test_tabs {
 
 test "a name that's blank or taken is refused, with the reason" with test_tabs {
   play(() => {
-    tab = signed_in("admin").open_tab("/")
+    tab = signed_in("admin").open_tab("/rooms")
     add_by_form(tab, "Loft", "21°C")
     add_by_form(tab, "LOFT ", "21°C")
     expect tab.is_visible("There's already a room called Loft.")
@@ -58,7 +58,7 @@ test "a name that's blank or taken is refused, with the reason" with test_tabs {
 
 test "changing the scale and changing it back loses nothing" with test_tabs {
   play(() => {
-    tab = signed_in("admin").open_tab("/")
+    tab = signed_in("admin").open_tab("/rooms")
     add_by_form(tab, "Loft", "21°C")
     tab.click("°F")
     expect tab.has_text(css(".room-card"), "Set to 69.8°F")
@@ -75,7 +75,7 @@ test "changing the scale and changing it back loses nothing" with test_tabs {
 test "a worker isn't offered a manager's buttons, and is refused their calls" with test_tabs {
   play(() => {
     (loft, ann) = (add_room(signed_in("admin"), "Loft", 21), joined("ann"))
-    tab = ann.open_tab("/")
+    tab = ann.open_tab("/rooms")
     expect not tab.is_visible("Add a room") and not tab.is_visible("°F")
     tab.click("Loft")
     expect not tab.is_visible("Edit") and not tab.is_visible("Remove")
@@ -115,7 +115,7 @@ test "of two managers who add the same room at once, one succeeds" {
 
 test "a room is added once, with no complaint, if the reply is lost" with test_tabs {
   play(() => {
-    tab = signed_in("admin").open_tab("/")
+    tab = signed_in("admin").open_tab("/rooms")
     tab.set_network(:lost_reply(1), only: "/_calls/rooms/add")
     add_by_form(tab, "Loft", "21°C")
     wait(45s)

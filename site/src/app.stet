@@ -9,6 +9,7 @@ import ./reset_screens
 import ./room_screen
 import ./rooms_screen
 import ./sign_in { SignInForm }
+import ./today_screen
 
 // The page's settings, which an ordinary app leaves as they are.
 const config = site.Config {}
@@ -22,7 +23,7 @@ view ErrorPage(error: CallError) at else in Layout {
   } else {
     <main class="flow narrow">
       <h1>{error.message}</h1>
-      <a href="/">"Go to the first page"</a>
+      <a href="/">"Back to Today"</a>
     </main>
   }
 }

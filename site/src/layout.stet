@@ -3,6 +3,8 @@ import avatar { Avatar }
 import icons { Icon }
 import router
 import widgets/dialog
+import widgets/toasts
+import widgets/tooltips
 import ../../src/account
 import ./sign_in { SignInAgain }
 
@@ -34,7 +36,8 @@ pub view Shell(children: view()) in Layout {
     <header>
       <a class="brand" href="/"><Icon name={icons.thermometer}/>"Too Hot, Too Cold"</a>
       <nav>
-        <a href="/" aria-current={current("")}><Icon name={icons.door_open}/>"Rooms"</a>
+        <a href="/" aria-current={current("")}><Icon name={icons.sun_snow}/>"Today"</a>
+        <a href="/rooms" aria-current={current("rooms")}><Icon name={icons.door_open}/>"Rooms"</a>
         if @is_manager {
           <a href="/people" aria-current={current("people")}><Icon name={icons.users}/>"People"</a>
         }
@@ -47,6 +50,8 @@ pub view Shell(children: view()) in Layout {
     <main class="flow">children()</main>
   </div>
   <dialog.ConfirmDialog/>
+  <toasts.ToastList/>
+  <tooltips.Tooltips/>
 }
 
 fn current(section: Str) -> Literal? {

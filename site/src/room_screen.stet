@@ -47,7 +47,7 @@ view ManagerTools(room: Room, scale: Scale) {
     )
     if not is_sure { return }
     await Server.rooms.remove(room.id, @decision.seen)
-    router.replace("/")
+    router.replace("/rooms")
   }
 
   <button class="ghost" on.click={@is_editing = true}><Icon name={icons.pencil}/>"Edit"</button>

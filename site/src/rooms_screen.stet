@@ -8,7 +8,7 @@ import ./layout { Shell }
 import ./room_forms { NewRoomDialog }
 import ./room_parts { RoomFacts }
 
-view RoomsScreen() at "/" in Shell {
+view RoomsScreen() at "/rooms" in Shell {
   live all_rooms = await Server.office.rooms()
   live scale = await Server.office.scale()
   live is_manager = await Server.account.is_manager()

@@ -1,0 +1,30 @@
+.strip li {
+  display: flex;
+  align-items: center;
+  justify-content: center;
+  height: 1.75rem;
+  border-radius: 4px;
+  background: var(--feeling-soft, var(--secondary));
+  color: var(--feeling-ink);
+}
+
+.strip :global(svg) { width: min(0.875rem, 80%) }
+
+.axis {
+  container-type: inline-size;
+  justify-items: center;
+  margin-block: 0.25rem;
+  color: var(--muted-foreground);
+  font-size: 0.75rem;
+  font-variant-numeric: tabular-nums;
+}
+
+@container (width < 20rem) { .axis span:nth-child(odd) { visibility: hidden } }
+@container (width < 34rem) { .fahrenheit span:nth-child(odd) { visibility: hidden } }
+
+.limits { display: flex; justify-content: space-between; gap: 0.75rem; margin: 0 }
+.limits dt { display: flex; align-items: center; gap: 0.375rem; color: var(--feeling-ink); font-weight: 600 }
+.limits dd { margin: 0 }
+.limits > div { display: grid; align-content: start }
+.limits .fine { justify-items: center; text-align: center }
+.limits .hot { justify-items: end; text-align: end }

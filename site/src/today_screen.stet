@@ -1,0 +1,70 @@
+// The first screen, where a worker makes a report and sees what follows from it.
+import icons { Icon }
+import ../../src/account
+import ../../src/office { Room }
+import ../../src/reports
+import ../../src/seats
+import ./feelings { ComfortSummary }
+import ./layout { Shell }
+import ./report_form { ReportForm }
+
+view TodayScreen() at "/" in Shell {
+  live name = await Server.account.my_name()
+  live rooms = await Server.office.rooms()
+  live scale = await Server.office.scale()
+  live mine = await Server.reports.my_comfort()
+  live is_manager = await Server.account.is_manager()
+  live my_room = @rooms.first_where(room => room.is_mine)
+
+  <h1>"Hello, {@name}"</h1>
+  if @rooms.first() is some(first_room) {
+    likely_room = @my_room else first_room
+    <div class="today">
+      <div class="stack">
+        <ReportForm
+          key="{likely_room.id} {@scale.name}"
+          rooms={@rooms}
+          likely_room={likely_room}
+          scale={@scale}
+        />
+        <ComfortSummary mine={@mine} scale={@scale}/>
+      </div>
+      <div class="stack">
+        if @my_room is none { <SeatPicker rooms={@rooms}/> }
+      </div>
+    </div>
+  } else {
+    <NoRooms is_manager={@is_manager}/>
+  }
+}
+
+view NoRooms(is_manager: Bool) {
+  <div class="empty">
+    <Icon name={icons.door_open}/>
+    <p>"No rooms have been listed yet."</p>
+    if is_manager {
+      <a class="button primary" href="/rooms">"List the rooms"</a>
+    } else {
+      <p>"Once your office manager adds them, you can say here how they feel."</p>
+    }
+  </div>
+}
+
+view SeatPicker(rooms: List<Room>) {
+  <div class="card stack seat-picker">
+    <hgroup>
+      <h2>"Where do you sit?"</h2>
+      <p>"Choose your room, so that you count toward its best setting."</p>
+    </hgroup>
+    <div class="row">
+      for room in rooms {
+        <button
+          aria-label="I sit in {room.details.name}"
+          on.click={await Server.seats.move_to(room.id)}
+        >
+          <Icon name={icons.armchair}/>{room.details.name}
+        </button>
+      }
+    </div>
+  </div>
+}
