@@ -6,6 +6,7 @@
 .cold { --feeling: #3b8fe0; --feeling-soft: light-dark(#dcecfc, #16324f); --feeling-ink: light-dark(#14579c, #9ccbfa) }
 .fine { --feeling: #2f9e6e; --feeling-soft: light-dark(#d7f2e3, #143a2a); --feeling-ink: light-dark(#136540, #8fdcb4) }
 .hot { --feeling: #e8682f; --feeling-soft: light-dark(#fde5d6, #4a2412); --feeling-ink: light-dark(#a03a0b, #fbb48f) }
+.badge:is(.cold, .fine, .hot) { background: var(--feeling-soft); color: var(--feeling-ink) }
 
 /* Charts, strips and axes have a column for each degree, and line up because they share this. */
 .degrees { display: grid; grid-auto-flow: column; grid-auto-columns: minmax(0, 1fr); gap: 2px; padding: 0; list-style: none }

@@ -180,3 +180,32 @@ test "a report is made once, whatever the network does" with test_tabs {
     expect ann.send(Server.reports.mine()).size == 1
   })
 }
+
+fn column(tab: BrowserTab, position: Int) -> List<Text> {
+  tab.texts(css("tbody tr > :nth-child({position})"))
+}
+
+test "a worker reviews their reports, deletes one, and starts over" with test_tabs {
+  with_worker((ann, loft) => {
+    report(ann, loft, :hot, 27)
+    report(ann, loft, :cold, 22)
+    wait(3h)
+    report(ann, add_room(signed_in("admin"), "Den", 20), :fine, 20)
+    tab = ann.open_tab("/reports")
+    expect column(tab, 1) == ["Fine", "Cold", "Hot"]
+    expect column(tab, 2) == ["20°C", "22°C", "27°C"]
+    expect column(tab, 3) == ["Den", "Loft", "Loft"]
+    expect column(tab, 4)[1] == "3 hours ago"
+    expect column(tab, 5) == ["Counts", "Overridden", "Counts"]
+
+    tab.click("Delete fine at 20°C")
+    tab.click("Delete the report")
+    expect column(tab, 5) == ["Counts", "Counts"]
+    expect limits(tab) == ["22°C and below", "Not known", "27°C and above"]
+
+    tab.click("Start over")
+    tab.click("Delete them all")
+    expect tab.is_visible("You haven't made any reports.")
+    expect limits(tab) == ["Not known", "Not known", "Not known"]
+  })
+}

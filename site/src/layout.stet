@@ -38,6 +38,9 @@ pub view Shell(children: view()) in Layout {
       <nav>
         <a href="/" aria-current={current("")}><Icon name={icons.sun_snow}/>"Today"</a>
         <a href="/rooms" aria-current={current("rooms")}><Icon name={icons.door_open}/>"Rooms"</a>
+        <a href="/reports" aria-current={current("reports")}>
+          <Icon name={icons.notebook_text}/>"My reports"
+        </a>
         if @is_manager {
           <a href="/people" aria-current={current("people")}><Icon name={icons.users}/>"People"</a>
         }
