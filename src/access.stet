@@ -3,6 +3,7 @@
 import calls
 import server/backend { User }
 import server/private_rows { Private }
+import ../share/chart { Chart }
 import ../share/comfort { Comfort }
 import ./state { Report, Room, State }
 
@@ -41,4 +42,22 @@ pub fn own_reports(db: State, user: User) -> List<(Int, Report)> {
 pub fn own_comfort(db: State, user: User) -> Comfort {
   stored = db.comforts.get(user.id) else return Comfort {}
   own(user, stored) else panic("a comfort is filed under its owner")
+}
+
+// ## Charts
+
+// This is the only way to other people's comforts, and it gives out nothing but a group's totals.
+// It returns none until enough of the room's occupants have reported.
+pub fn room_chart(db: State, room_id: Str) -> Chart? {
+  claim if result is some(shown) { shown.people >= 3 }
+
+  setting = try db.rooms.get(room_id)?.setting
+  occupants = db.seats.all_with_key(it => it.room, room_id).keys()
+  comforts = occupants.filter_map(user_id => {
+    stored = try db.comforts.get(user_id)
+    some(copy try stored.read(private_rows.read_as(user_id)))
+  })
+
+  if comforts.size < chart.fewest_people { return none }
+  chart.of(comforts, db.scale, setting)
 }

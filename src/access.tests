@@ -1,11 +1,14 @@
 import server/access_test { Customer }
 import server/scenarios { anonymous }
 import server/two_worlds
+import ../share/comfort { felt }
 import ./account { joined, signed_in }
 import ./main { play }
+import ./office { occupant }
 import ./people { invited }
 import ./reports { report }
 import ./rooms { add_room }
+import ./seats
 
 // This fails if a user can see or change what's another's, or use what's only for staff. It finds
 // each export by itself, so keep it when you replace the example. If the app is meant to share
@@ -21,8 +24,7 @@ test "each route keeps users apart" with scenarios {
 }
 
 // The test above lets a `:shared` route send anything. This one plays a scene twice, changing only
-// a secret, and fails if any route then sends an outsider something different. Copy it for each
-// thing that your app hides, such as a private title or a bid.
+// a secret, and fails if any route then sends an outsider something different.
 test "only a manager can tell what a worker's email address is" with scenarios {
   set_time_limit(5m)
   two_worlds.run(play, worlds => {
@@ -33,6 +35,36 @@ test "only a manager can tell what a worker's email address is" with scenarios {
       outsiders: [bo, anonymous()],
       () => admin.post_call(Server.people.invite("Ann", "ann@example.com", :worker)),
       () => admin.post_call(Server.people.invite("Ann", "amy@example.com", :worker)),
+    )
+  })
+}
+
+test "in a room that has no chart, nobody can tell that someone has reported" with scenarios {
+  set_time_limit(5m)
+  two_worlds.run(play, worlds => {
+    (admin, ann) = (signed_in("admin"), joined("ann"))
+    loft = add_room(admin, "Loft", 21)
+    bo = occupant("bo", loft, 18, 25)
+    ann.send(Server.seats.move_to(loft))
+    _ = worlds.secretly(
+      owner: ann,
+      outsiders: [bo, admin, anonymous()],
+      () => ann.post_call(Server.reports.add(loft, felt(:cold, 22))),
+    )
+  })
+}
+
+test "in a room that has a chart, nobody can tell of a report that leaves its totals alone"
+    with scenarios {
+  set_time_limit(5m)
+  two_worlds.run(play, worlds => {
+    admin = signed_in("admin")
+    loft = add_room(admin, "Loft", 21)
+    workers = ["ann", "bo", "cy"].map(name => occupant(name, loft, 20, 25))
+    _ = worlds.secretly(
+      owner: workers[0],
+      outsiders: [workers[1], admin, anonymous()],
+      () => workers[0].post_call(Server.reports.add(loft, felt(:cold, 18))),
     )
   })
 }

@@ -1,5 +1,6 @@
 // What everyone sees of the office and its rooms.
 import server/backend { User }
+import ../share/chart { Chart }
 import ../share/temperature { Scale, Setting }
 import ./access
 import ./state { RoomName, State }
@@ -10,8 +11,8 @@ pub fn Details.new(saved: state.Room) -> Details {
   Details { name: saved.name, setting: saved.setting }
 }
 
-// `is_mine` is true of the room that the user sits in.
-pub data Room { key id: Text, details: Details, occupants: Int, is_mine: Bool }
+// `is_mine` is true of the room that the user sits in. `chart` is none if too few have reported.
+pub data Room { key id: Text, details: Details, occupants: Int, is_mine: Bool, chart: Chart? }
 
 export query scale(_: User, db: State) -> Scale { db.scale }
 
@@ -30,5 +31,6 @@ fn shown(db: State, user: User, id: Str, saved: state.Room) -> Room {
     details: Details(saved),
     occupants: access.occupant_count(db, id),
     is_mine: access.own_room_id(db, user) == id,
+    chart: access.room_chart(db, id),
   }
 }
