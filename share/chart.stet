@@ -17,6 +17,8 @@ pub data Chart { people: Size, tallies: List<Tally>, best: Tally, current: Tally
 // Whether no setting suits everyone.
 pub fn Chart.is_split(self) -> Bool { @best.bothered() > 0 }
 
+pub fn Chart.needs_adjusting(self) -> Bool { @best.bothered() < @current.bothered() }
+
 pub fn of(people: [Comfort], scale: Scale, current: Setting) -> Chart {
   claim result.people == people.size
   claim every setting in scale.settings() {

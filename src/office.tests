@@ -1,7 +1,7 @@
 import calls { Seen }
 import tasks
-import test_tabs { open_tab }
-import server/scenarios { TestClient, anonymous, kill, start }
+import test_tabs { css, open_tab }
+import server/scenarios { TestClient, anonymous, becomes_true, kill, start }
 import ../share/comfort { felt }
 import ./account { join_by_form, joined, signed_in }
 import ./main { play }
@@ -83,5 +83,98 @@ test "people who report at the same moment are all counted" {
     workers = ["ann", "bo", "cy", "di"].map(name => occupant(name, loft, 17, 26))
     _ = tasks.map_index(4, i => workers[i].post_call(Server.reports.add(loft, felt(:cold, 20))))
     expect counted_and_cold(workers[0], loft) == (4, 4)
+  })
+}
+
+// ## Through the page
+
+// Sets up four rooms, and returns Ann, who is too cold in the Loft.
+pub fn busy_office() -> TestClient {
+  admin = signed_in("admin")
+  (loft, den) = (add_room(admin, "Loft", 20), add_room(admin, "Den", 25))
+  (studio, _) = (add_room(admin, "Studio", 23), add_room(admin, "Booth", 24))
+  for (name, room_id, cold_at, hot_at) in [
+    ("bo", loft, 22, 25), ("cy", loft, 16, 20), ("di", loft, 18, 28),
+    ("ed", den, 18, 24), ("flo", den, 19, 25), ("gus", den, 17, 27),
+    ("hal", studio, 19, 25), ("ida", studio, 20, 26), ("jo", studio, 18, 24),
+  ] {
+    _ = occupant(name, room_id, cold_at, hot_at)
+  }
+
+  admin.send(Server.seats.move_to(loft))
+  ann = occupant("ann", loft, 22, 27)
+  report(ann, loft, :fine, 24)
+  ann
+}
+
+test "a room's chart has the right count at every degree, and marks the best" with test_tabs {
+  play(() => {
+    tab = busy_office().open_tab("/")
+    if each(false, true) { tab.click(css("h2 a")) }
+    expect tab.texts(css(".bar.cold")) == ["4", "4", "3", "3", "2", "2", "2", "2"]
+    expect tab.texts(css(".bar.hot")) == ["1", "1", "1", "1", "1", "2", "2", "3", "4", "4", "4"]
+    expect tab.attribute(css(".bars .best"), "aria-label") == "24°C: 0 cold, 1 fine, 1 hot"
+    expect tab.texts(css(".axis .current")) == ["20"]
+
+    // The sixth column is for 20°C.
+    expect tab.texts(css("figure .axis :nth-child(6)")) == ["20"]
+    expect tab.attribute(css(".bars li:nth-child(6) .cold"), "style") == "height: 50%;"
+    expect tab.attribute(css(".bars li:nth-child(6) .hot"), "style") == "height: 25%;"
+    expect tab.count(css("figure .strip .cold")) == 8
+  })
+}
+
+test "the list of rooms flags the one where no setting suits everyone" with test_tabs {
+  play(() => {
+    tab = busy_office().open_tab("/rooms")
+    expect tab.texts(css(".room-card h2")) == ["Booth", "Den", "Loft", "Studio"]
+    expect tab.texts(css(".room-card .badge"))
+      == ["Needs more reports", "Needs adjusting", "No setting suits everyone", "Bothers nobody"]
+    expect tab.texts(css(".advice")) == [
+      "25°C bothers 2 people. 23°C would bother nobody.",
+      "20°C bothers 3 people. 24°C would bother 1 person.",
+      "23°C bothers nobody, so leave it there.",
+    ]
+    expect tab.texts(css(".stats dd")) == ["3 of 4", "5", "1", "1"]
+  })
+}
+
+test "a manager adopts the best setting, and a worker's open screen follows" with test_tabs {
+  play(() => {
+    (worker, manager) = (busy_office().open_tab("/rooms"), signed_in("admin").open_tab("/rooms"))
+    for tab in [worker, manager] { tab.click("Loft") }
+    expect worker.texts(css(".stats dd"))
+      == ["24°C", "0 cold, 1 fine, 1 hot", "20°C", "2 cold, 0 fine, 1 hot", "4 of 5"]
+    expect not worker.is_visible("I've set it to 24°C")
+
+    manager.click("I've set it to 24°C")
+    expect becomes_true(
+      10s,
+      () => worker.is_visible("24°C bothers 1 person, and no setting bothers fewer."),
+    )
+    expect worker.is_visible("No setting suits everyone")
+  })
+}
+
+test "a room that bothers nobody says so, even if its best setting is another" with test_tabs {
+  play(() => {
+    loft = add_room(signed_in("admin"), "Loft", 20)
+    workers = ["ann", "bo", "cy"].map(name => occupant(name, loft, 17, 26))
+    report(workers[0], loft, :fine, 22)
+    tab = workers[1].open_tab("/")
+    expect tab.is_visible("Bothers nobody")
+    expect tab.is_visible("20°C bothers nobody, though more are known to be fine at 22°C.")
+  })
+}
+
+test "in Fahrenheit, the chart has a column for each of that scale's degrees" with test_tabs {
+  play(() => {
+    ann = busy_office()
+    signed_in("admin").send(Server.rooms.set_scale(:fahrenheit))
+    tab = ann.open_tab("/")
+    expect tab.count(css(".bars li")) == 28 and tab.texts(css(".axis .current")) == ["68"]
+
+    // Two people are cold up to 22°C, which is 71.6°F.
+    expect tab.attribute(css(".bars .best"), "aria-label") == "72°F: 0 cold, 0 fine, 1 hot"
   })
 }

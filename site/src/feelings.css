@@ -19,8 +19,17 @@
   font-variant-numeric: tabular-nums;
 }
 
-@container (width < 20rem) { .axis span:nth-child(odd) { visibility: hidden } }
-@container (width < 34rem) { .fahrenheit span:nth-child(odd) { visibility: hidden } }
+.axis span { white-space: nowrap }
+.axis .current { padding-inline: 0.25rem; border-radius: 1rem; background: var(--foreground); color: var(--background) }
+
+/* A narrow axis drops every other number, and those that would touch the current setting's. */
+@container (width < 22rem) {
+  .axis :is(:nth-child(odd):not(.current), .current + *, :has(+ .current)) { visibility: hidden }
+}
+
+@container (width < 38rem) {
+  .fahrenheit :is(:nth-child(odd):not(.current), .current + *, :has(+ .current)) { visibility: hidden }
+}
 
 .limits { display: flex; justify-content: space-between; gap: 0.75rem; margin: 0 }
 .limits dt { display: flex; align-items: center; gap: 0.375rem; color: var(--feeling-ink); font-weight: 600 }

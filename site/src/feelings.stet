@@ -29,9 +29,11 @@ pub view ComfortStrip(mine: Comfort, settings: List<Setting>, scale: Scale) {
 }
 
 // The numbers under a strip or a chart.
-pub view Axis(settings: List<Setting>, scale: Scale) {
+pub view Axis(settings: List<Setting>, scale: Scale, current: Setting? = none) {
   <div class="degrees axis {scale.name}" aria-hidden="true">
-    for setting in settings { <span>{scale.number(setting)}</span> }
+    for setting in settings {
+      <span class.current={setting == current}>{scale.number(setting)}</span>
+    }
   </div>
 }
 

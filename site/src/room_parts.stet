@@ -1,4 +1,6 @@
 // What several screens say about a room.
+import icons { Icon }
+import ../../share/chart { Chart, fewest_people }
 import ../../share/temperature { Scale }
 import ../../src/office { Room }
 
@@ -13,4 +15,45 @@ fn who_sits_in(room: Room) -> Text {
     (false, 0) => "Nobody sits here"
     (false, count) => count.with_noun("person", "people")
   }
+}
+
+pub view RoomBadge(shown: Chart?) {
+  match shown {
+    none => <span class="badge">"Needs more reports"</span>
+    some(it) if it.is_split() => <span class="badge danger">"No setting suits everyone"</span>
+    some(it) if it.needs_adjusting() => <span class="badge warning">"Needs adjusting"</span>
+    some(_) => <span class="badge success">"Bothers nobody"</span>
+  }
+}
+
+// Says in a sentence what to do about a room.
+pub fn advice(shown: Chart, scale: Scale) -> Text {
+  (best, now) = (shown.best.bothered(), shown.current.bothered())
+  at_present = "{scale.show(shown.current.setting)} bothers {headcount(now)}"
+  if shown.needs_adjusting() {
+    return "{at_present}. {scale.show(shown.best.setting)} would bother {headcount(best)}."
+  }
+
+  if shown.best != shown.current {
+    return "{at_present}, though more are known to be fine at {scale.show(shown.best.setting)}."
+  }
+
+  if shown.is_split() {
+    "{at_present}, and no setting bothers fewer."
+  } else {
+    "{at_present}, so leave it there."
+  }
+}
+
+fn headcount(count: Int) -> Text {
+  if count == 0 { "nobody" } else { count.with_noun("person", "people") }
+}
+
+pub view NoChartYet() {
+  <div class="no-chart">
+    <Icon name={icons.lock}/>
+    <p>
+      "To keep reports private, the chart appears once {fewest_people} people who sit here have reported."
+    </p>
+  </div>
 }

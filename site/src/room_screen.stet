@@ -1,20 +1,24 @@
-// One room.
-import calls
+// One room, with its chart and what to do about it.
+import calls { Edit }
 import icons { Icon }
 import router
 import widgets/dialog
+import ../../share/chart { Chart, Tally }
 import ../../share/temperature { Scale }
 import ../../src/account
-import ../../src/office { Room }
+import ../../src/office { Details, Room }
+import ../../src/reports
 import ../../src/rooms
 import ../../src/seats
+import ./charts { FullChart }
 import ./layout { Shell }
 import ./room_forms { EditRoomDialog }
-import ./room_parts { RoomFacts }
+import ./room_parts { NoChartYet, RoomBadge, RoomFacts, advice }
 
 view RoomScreen(id: Text) at "/rooms/{id}" in Shell {
   live room = await Server.office.room(id)
   live scale = await Server.office.scale()
+  live mine = await Server.reports.my_comfort()
   live is_manager = await Server.account.is_manager()
 
   <title>{@room.details.name}</title>
@@ -32,6 +36,45 @@ view RoomScreen(id: Text) at "/rooms/{id}" in Shell {
       </button>
     }
   </header>
+  if @room.chart is some(shown) {
+    <dl class="stats">
+      <SettingFigure label="Best setting" tally={shown.best} scale={@scale}/>
+      <SettingFigure label="Current setting" tally={shown.current} scale={@scale}/>
+      <div><dt>"Have reported"</dt><dd>"{shown.people} of {@room.occupants}"</dd></div>
+    </dl>
+    <div class="card stack tall-chart">
+      <div class="row">
+        <RoomBadge shown={shown}/>
+        <p class="advice">{advice(shown, @scale)}</p>
+        if @is_manager and shown.best != shown.current {
+          <AdoptBest room={@room} shown={shown} scale={@scale}/>
+        }
+      </div>
+      <FullChart shown={shown} mine={@mine} scale={@scale}/>
+    </div>
+  } else {
+    <NoChartYet/>
+  }
+}
+
+view SettingFigure(label: Str, tally: Tally, scale: Scale) {
+  <div>
+    <dt>{label}</dt>
+    <dd>{scale.show(tally.setting)}</dd>
+    <dd>"{tally.cold} cold, {tally.fine} fine, {tally.hot} hot"</dd>
+  </div>
+}
+
+// The app doesn't control the thermostat, so the manager turns it and then says so.
+view AdoptBest(room: Room, shown: Chart, scale: Scale) {
+  live wanted = Details { ..room.details, setting: shown.best.setting }
+
+  <button
+    class="primary end"
+    on.click={_ = await Server.rooms.update(room.id, Edit.of(room.details, @wanted))}
+  >
+    "I've set it to {scale.show(@wanted.setting)}"
+  </button>
 }
 
 view ManagerTools(room: Room, scale: Scale) {

@@ -4,9 +4,10 @@ import ../../share/temperature { Scale }
 import ../../src/account
 import ../../src/office { Room }
 import ../../src/rooms
+import ./charts { SmallChart }
 import ./layout { Shell }
 import ./room_forms { NewRoomDialog }
-import ./room_parts { RoomFacts }
+import ./room_parts { NoChartYet, RoomBadge, RoomFacts, advice }
 
 view RoomsScreen() at "/rooms" in Shell {
   live all_rooms = await Server.office.rooms()
@@ -18,10 +19,26 @@ view RoomsScreen() at "/rooms" in Shell {
     <h1>"Rooms"</h1>
     if @is_manager { <ManagerTools scale={@scale}/> }
   </header>
-  if @all_rooms.is_empty() { <p class="empty">"No rooms have been listed yet."</p> }
+  if @all_rooms.is_empty() {
+    <p class="empty">"No rooms have been listed yet."</p>
+  } else {
+    <Totals all_rooms={@all_rooms}/>
+  }
   <ul class="room-cards">
     for room in @all_rooms { <RoomCard room={room} scale={@scale}/> }
   </ul>
+}
+
+// These only cover the rooms that have a chart.
+view Totals(all_rooms: List<Room>) {
+  live charted = all_rooms.filter_map(room => room.chart)
+
+  <dl class="stats">
+    <div><dt>"Rooms with a chart"</dt><dd>"{@charted.size} of {all_rooms.size}"</dd></div>
+    <div><dt>"People bothered now"</dt><dd>"{@charted.sum(it => it.current.bothered())}"</dd></div>
+    <div><dt>"At the best settings"</dt><dd>"{@charted.sum(it => it.best.bothered())}"</dd></div>
+    <div><dt>"Rooms that can't suit all"</dt><dd>"{@charted.count(it => it.is_split())}"</dd></div>
+  </dl>
 }
 
 view ManagerTools(scale: Scale) {
@@ -48,5 +65,12 @@ view RoomCard(room: Room, scale: Scale) {
       <h2><a href="/rooms/{room.id}">{room.details.name}</a></h2>
       <RoomFacts room={room} scale={scale}/>
     </hgroup>
+    <div><RoomBadge shown={room.chart}/></div>
+    if room.chart is some(shown) {
+      <SmallChart shown={shown} scale={scale}/>
+      <p class="advice">{advice(shown, scale)}</p>
+    } else {
+      <NoChartYet/>
+    }
   </li>
 }

@@ -1,12 +1,16 @@
 // The first screen, where a worker makes a report and sees what follows from it.
 import icons { Icon }
+import ../../share/comfort { Comfort }
+import ../../share/temperature { Scale }
 import ../../src/account
 import ../../src/office { Room }
 import ../../src/reports
 import ../../src/seats
+import ./charts { FullChart }
 import ./feelings { ComfortSummary }
 import ./layout { Shell }
 import ./report_form { ReportForm }
+import ./room_parts { NoChartYet, RoomBadge, RoomFacts, advice }
 
 view TodayScreen() at "/" in Shell {
   live name = await Server.account.my_name()
@@ -30,7 +34,11 @@ view TodayScreen() at "/" in Shell {
         <ComfortSummary mine={@mine} scale={@scale}/>
       </div>
       <div class="stack">
-        if @my_room is none { <SeatPicker rooms={@rooms}/> }
+        if @my_room is some(room) {
+          <MyRoom room={room} mine={@mine} scale={@scale}/>
+        } else {
+          <SeatPicker rooms={@rooms}/>
+        }
       </div>
     </div>
   } else {
@@ -66,5 +74,23 @@ view SeatPicker(rooms: List<Room>) {
         </button>
       }
     </div>
+  </div>
+}
+
+view MyRoom(room: Room, mine: Comfort, scale: Scale) {
+  <div class="card stack">
+    <div class="card-title">
+      <hgroup>
+        <h2>"Your room: "<a href="/rooms/{room.id}">{room.details.name}</a></h2>
+        <RoomFacts room={room} scale={scale}/>
+      </hgroup>
+      <RoomBadge shown={room.chart}/>
+    </div>
+    if room.chart is some(shown) {
+      <p class="advice">{advice(shown, scale)}</p>
+      <FullChart shown={shown} mine={mine} scale={scale}/>
+    } else {
+      <NoChartYet/>
+    }
   </div>
 }

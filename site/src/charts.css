@@ -1,0 +1,55 @@
+figure { display: grid; gap: 0.25rem; margin: 0 }
+
+figcaption {
+  display: flex;
+  flex-wrap: wrap;
+  justify-content: space-between;
+  gap: 0.25rem 1rem;
+  color: var(--muted-foreground);
+  font-size: 0.8125rem;
+}
+
+.legend { display: flex; gap: 0.875rem }
+.legend span { display: flex; align-items: center; gap: 0.375rem }
+.legend span::before { content: ""; width: 0.625rem; height: 0.625rem; border-radius: 2px; background: var(--feeling) }
+.legend .now::before { border-radius: 50%; background: var(--foreground) }
+
+.bars { margin: 1.625rem 0 0; border-bottom: 1px solid var(--input); print-color-adjust: exact }
+.full .bars { height: var(--chart-height, 11rem) }
+.compact .bars { height: 4rem }
+.bars li { position: relative; display: flex; flex-direction: column; justify-content: end; min-height: 0 }
+.bars li:hover { background: var(--secondary) }
+.bars li.best { background: light-dark(#d7f2e3, #143a2a) }
+
+.best strong {
+  position: absolute;
+  bottom: 100%;
+  left: 50%;
+  translate: -50%;
+  min-width: 100%;
+  padding-inline: 0.3125rem;
+  border-radius: 4px;
+  background: var(--success);
+  color: var(--background);
+  font-size: 0.6875rem;
+  line-height: 1.125rem;
+  text-align: center;
+  white-space: nowrap;
+}
+
+.bar {
+  flex: none;
+  border-radius: 3px 3px 0 0;
+  background: var(--feeling);
+  color: #10151c;
+  font-size: clamp(0.5625rem, 2.6vw, 0.75rem);
+  font-weight: 600;
+  line-height: 1.4;
+  text-align: center;
+  white-space: nowrap;
+}
+
+.bar + .bar { border-radius: 0 }
+.compact .bar { font-size: 0 }
+
+@media (prefers-reduced-motion: no-preference) { .bar { transition: height 300ms } }

@@ -1,0 +1,66 @@
+// Draws how many of a room's occupants would be cold or hot at each setting.
+import ../../share/chart { Chart, Tally }
+import ../../share/comfort { Comfort, Feeling }
+import ../../share/temperature { Scale }
+import ./feelings { Axis, ComfortStrip }
+
+// The user's own feelings are drawn under the room's, degree by degree.
+pub view FullChart(shown: Chart, mine: Comfort, scale: Scale) {
+  live settings = shown.tallies.map(it => it.setting)
+
+  <figure class="full">
+    <figcaption>
+      <span>"People bothered at each {scale.symbol}, of {shown.people} who have reported"</span>
+      <span class="legend">
+        <span class="cold">"Cold"</span>
+        <span class="hot">"Hot"</span>
+        <span class="now">"Current setting"</span>
+      </span>
+    </figcaption>
+    <Bars shown={shown} scale={scale}/>
+    <Axis settings={@settings} scale={scale} current={shown.current.setting}/>
+    <ComfortStrip mine={mine} settings={@settings} scale={scale}/>
+    <small class="muted">"The bottom row is how you'd feel. Only you see it."</small>
+  </figure>
+}
+
+pub view SmallChart(shown: Chart, scale: Scale) {
+  <figure class="compact">
+    <Bars shown={shown} scale={scale}/>
+    <Axis
+      settings={shown.tallies.map(it => it.setting)}
+      scale={scale}
+      current={shown.current.setting}
+    />
+  </figure>
+}
+
+view Bars(shown: Chart, scale: Scale) {
+  <ol class="degrees bars" aria-label="People bothered at each setting">
+    for tally in shown.tallies {
+      is_best = tally.setting == shown.best.setting
+      <li
+        class.best={is_best}
+        data-tip={describe(tally, scale)}
+        aria-label={describe(tally, scale)}
+      >
+        if is_best { <strong>"Best"</strong> }
+        <Bar feeling={:hot} count={tally.hot} people={shown.people}/>
+        <Bar feeling={:cold} count={tally.cold} people={shown.people}/>
+      </li>
+    }
+  </ol>
+}
+
+// A column's full height stands for everyone who has reported.
+view Bar(feeling: Feeling, count: Size, people: Size) {
+  if count > 0 {
+    <span class="bar {feeling.name}" style.height="{100.0 * F64(count) / F64(people)}%">
+      "{count}"
+    </span>
+  }
+}
+
+fn describe(tally: Tally, scale: Scale) -> Text {
+  "{scale.show(tally.setting)}: {tally.cold} cold, {tally.fine} fine, {tally.hot} hot"
+}
