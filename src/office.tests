@@ -128,7 +128,7 @@ test "the list of rooms flags the one where no setting suits everyone" with test
   play(() => {
     tab = busy_office().open_tab("/rooms")
     expect tab.texts(css(".room-card h2")) == ["Booth", "Den", "Loft", "Studio"]
-    expect tab.texts(css(".room-card .badge"))
+    expect tab.texts(css(".room-card .badge:first-child"))
       == ["Needs more reports", "Needs adjusting", "No setting suits everyone", "Bothers nobody"]
     expect tab.texts(css(".advice")) == [
       "25°C bothers 2 people. 23°C would bother nobody.",

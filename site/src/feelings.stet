@@ -11,6 +11,17 @@ pub view FeelingIcon(feeling: Feeling) {
   }
 }
 
+// Says how a setting would feel to the user, where none means that their reports don't say.
+pub view FitBadge(feeling: Feeling?) {
+  if feeling is some(known) {
+    <span class="badge fit {known.name}">
+      <FeelingIcon feeling={known}/>"{known.label} for you"
+    </span>
+  } else {
+    <span class="badge fit">"May suit you"</span>
+  }
+}
+
 // A cell for each setting, which shows how the user would feel there.
 pub view ComfortStrip(mine: Comfort, settings: List<Setting>, scale: Scale) {
   <ol class="degrees strip" aria-label="How you feel at each setting">

@@ -1,10 +1,13 @@
 // Every room in the office.
 import icons { Icon }
+import ../../share/comfort { Comfort }
 import ../../share/temperature { Scale }
 import ../../src/account
 import ../../src/office { Room }
+import ../../src/reports
 import ../../src/rooms
 import ./charts { SmallChart }
+import ./feelings { FitBadge }
 import ./layout { Shell }
 import ./room_forms { NewRoomDialog }
 import ./room_parts { NoChartYet, RoomBadge, RoomFacts, advice }
@@ -12,6 +15,7 @@ import ./room_parts { NoChartYet, RoomBadge, RoomFacts, advice }
 view RoomsScreen() at "/rooms" in Shell {
   live all_rooms = await Server.office.rooms()
   live scale = await Server.office.scale()
+  live mine = await Server.reports.my_comfort()
   live is_manager = await Server.account.is_manager()
 
   <title>"Rooms"</title>
@@ -25,7 +29,7 @@ view RoomsScreen() at "/rooms" in Shell {
     <Totals all_rooms={@all_rooms}/>
   }
   <ul class="room-cards">
-    for room in @all_rooms { <RoomCard room={room} scale={@scale}/> }
+    for room in @all_rooms { <RoomCard room={room} mine={@mine} scale={@scale}/> }
   </ul>
 }
 
@@ -59,13 +63,16 @@ view ManagerTools(scale: Scale) {
   }
 }
 
-view RoomCard(room: Room, scale: Scale) {
+view RoomCard(room: Room, mine: Comfort, scale: Scale) {
   <li class="card stack room-card">
     <hgroup>
       <h2><a href="/rooms/{room.id}">{room.details.name}</a></h2>
       <RoomFacts room={room} scale={scale}/>
     </hgroup>
-    <div><RoomBadge shown={room.chart}/></div>
+    <div class="row">
+      <RoomBadge shown={room.chart}/>
+      <FitBadge feeling={mine.feeling_at(room.details.setting)}/>
+    </div>
     if room.chart is some(shown) {
       <SmallChart shown={shown} scale={scale}/>
       <p class="advice">{advice(shown, scale)}</p>

@@ -6,6 +6,8 @@ import ../../src/account
 import ../../src/office { Room }
 import ../../src/reports
 import ../../src/seats
+import ../../src/suggestions
+import ./better_rooms { BetterRooms }
 import ./charts { FullChart }
 import ./feelings { ComfortSummary }
 import ./layout { Shell }
@@ -17,6 +19,7 @@ view TodayScreen() at "/" in Shell {
   live rooms = await Server.office.rooms()
   live scale = await Server.office.scale()
   live mine = await Server.reports.my_comfort()
+  live better = await Server.suggestions.better_rooms()
   live is_manager = await Server.account.is_manager()
   live my_room = @rooms.first_where(room => room.is_mine)
 
@@ -36,6 +39,7 @@ view TodayScreen() at "/" in Shell {
       <div class="stack">
         if @my_room is some(room) {
           <MyRoom room={room} mine={@mine} scale={@scale}/>
+          <BetterRooms better={@better} current={room.details.setting} mine={@mine} scale={@scale}/>
         } else {
           <SeatPicker rooms={@rooms}/>
         }

@@ -1,0 +1,39 @@
+// Tells a worker how their own room's setting suits them, and which others would suit them better.
+import ../../share/comfort { Comfort }
+import ../../share/temperature { Scale, Setting }
+import ../../src/suggestions { Suggestion }
+import ./feelings { FitBadge }
+
+pub view BetterRooms(better: List<Suggestion>, current: Setting, mine: Comfort, scale: Scale) {
+  <div class="card stack better-rooms">
+    <hgroup>
+      <h2>"Would another room suit you better?"</h2>
+      <p>{answer(mine, current, scale, has_better: not better.is_empty())}</p>
+    </hgroup>
+    if not better.is_empty() {
+      <ul class="list">
+        for room in better {
+          <li>
+            <div>
+              <a href="/rooms/{room.room_id}">{room.name}</a>
+              <small>"Set to {scale.show(room.setting)}"</small>
+            </div>
+            <FitBadge feeling={mine.feeling_at(room.setting)}/>
+          </li>
+        }
+      </ul>
+    }
+  </div>
+}
+
+fn answer(mine: Comfort, current: Setting, scale: Scale, has_better: Bool) -> Text {
+  here = "your room's {scale.show(current)}"
+  match (mine.feeling_at(current), has_better) {
+    (some(:fine), _) => "You're fine at {here}, so there's no need to move."
+    (some(feeling), true) => "You're {feeling.name} at {here}. You could try:"
+    (some(feeling), false) =>
+      "You're {feeling.name} at {here}, but no other room's setting would suit you."
+    (none, true) => "Your reports don't say how {here} feels. You'd be fine in:"
+    (none, false) => "Your reports don't say how {here} feels. Keep reporting to find out."
+  }
+}
