@@ -22,6 +22,8 @@ pub data Comfort {
 // A saved Comfort is sent whole to the person whom it describes.
 pub Comfort is Json
 
+pub fn Comfort.is_unknown(self) -> Bool { self == Comfort {} }
+
 pub fn Comfort.is_cold(self, temperature: Temperature) -> Bool {
   @cold_up_to is some(limit) and temperature <= limit
 }

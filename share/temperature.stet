@@ -9,6 +9,9 @@ pub type Temperature = Int
 pub type Setting = Int
   where 590 <= it <= 860, "A setting has to be from 15 to 30 °C, which is 59 to 86 °F."
 
+// This is 20 °C, which is also a whole 68 °F.
+pub const usual_setting: Setting = 680
+
 // `zero` is the scale's 0°, and `step` is one of its degrees, both in a Temperature's units.
 pub table Scale | symbol: Str | zero: Int | step: Int | lowest: Int | highest: Int {
   celsius       | "°C"        | 320       | 18        | 0           | 45

@@ -6,7 +6,7 @@
 .cold { --feeling: #68aef0; --feeling-soft: light-dark(#dcecfc, #16324f); --feeling-ink: light-dark(#14579c, #9ccbfa) }
 .fine { --feeling: #2f9e6e; --feeling-soft: light-dark(#d7f2e3, #143a2a); --feeling-ink: light-dark(#136540, #8fdcb4) }
 .hot { --feeling: #f58e5c; --feeling-soft: light-dark(#fde5d6, #4a2412); --feeling-ink: light-dark(#a03a0b, #fbb48f) }
-.badge:is(.cold, .fine, .hot) { background: var(--feeling-soft); color: var(--feeling-ink) }
+.badge:is(.cold, .fine, .hot) { margin-inline: 0; background: var(--feeling-soft); color: var(--feeling-ink) }
 
 /* Charts, strips and axes have a column for each degree, and line up because they share this. */
 .degrees { display: grid; grid-auto-flow: column; grid-auto-columns: minmax(0, 1fr); gap: 2px; padding: 0; list-style: none }
@@ -24,7 +24,8 @@
   text-align: center;
 }
 
-.tall-chart { --chart-height: clamp(11rem, 25vw, 17rem) }
+.tall-chart { --chart-height: clamp(12rem, 25vw, 19rem) }
+.stats { margin-bottom: 0.75rem }
 .card-title { display: flex; flex-wrap: wrap; align-items: start; justify-content: space-between; gap: 0.5rem }
 .note { display: flex; align-items: center; gap: 0.375rem; color: var(--muted-foreground) }
 .note svg { flex: none }

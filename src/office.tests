@@ -111,15 +111,15 @@ test "a room's chart has the right count at every degree, and marks the best" wi
   play(() => {
     tab = busy_office().open_tab("/")
     if each(false, true) { tab.click(css("h2 a")) }
-    expect tab.texts(css(".bar.cold")) == ["4", "4", "3", "3", "2", "2", "2", "2"]
-    expect tab.texts(css(".bar.hot")) == ["1", "1", "1", "1", "1", "2", "2", "3", "4", "4", "4"]
+    expect tab.texts(css(".count.cold")) == ["4", "4", "3", "3", "2", "2", "2", "2"]
+    expect tab.texts(css(".count.hot")) == ["1", "1", "1", "1", "1", "2", "2", "3", "4", "4", "4"]
     expect tab.attribute(css(".bars .best"), "aria-label") == "24°C: 0 cold, 1 fine, 1 hot"
     expect tab.texts(css(".axis .current")) == ["20"]
 
     // The sixth column is for 20°C.
     expect tab.texts(css("figure .axis :nth-child(6)")) == ["20"]
-    expect tab.attribute(css(".bars li:nth-child(6) .cold"), "style") == "height: 50%;"
-    expect tab.attribute(css(".bars li:nth-child(6) .hot"), "style") == "height: 25%;"
+    expect tab.attribute(css(".bars li:nth-child(6) .bar.cold"), "style") == "height: 50%;"
+    expect tab.attribute(css(".bars li:nth-child(6) .bar.hot"), "style") == "height: 25%;"
     expect tab.count(css("figure .strip .cold")) == 8
   })
 }

@@ -14,12 +14,15 @@ figcaption {
 .legend span::before { content: ""; width: 0.625rem; height: 0.625rem; border-radius: 2px; background: var(--feeling) }
 .legend .now::before { border-radius: 50%; background: var(--foreground) }
 
-.bars { margin: 1.625rem 0 0; border-bottom: 1px solid var(--input); print-color-adjust: exact }
-.full .bars { height: var(--chart-height, 11rem) }
+.bars { margin: 1.375rem 0 0; border-bottom: 1px solid var(--input); print-color-adjust: exact }
+.full .bars { height: var(--chart-height, 12rem) }
 .compact .bars { height: 4rem }
 .bars li { position: relative; display: flex; flex-direction: column; justify-content: end; min-height: 0 }
 .bars li:hover { background: var(--secondary) }
-.bars li.best { background: light-dark(#d7f2e3, #143a2a) }
+.bars li.best { outline: 1.5px dashed var(--success); outline-offset: -1px }
+
+/* The counts go above the bars, since in a large room one person's bar is too thin to hold one. */
+.full .bars li { padding-top: 2.25rem }
 
 .best strong {
   position: absolute;
@@ -37,19 +40,18 @@ figcaption {
   white-space: nowrap;
 }
 
-.bar {
+.count {
   flex: none;
-  border-radius: 3px 3px 0 0;
-  background: var(--feeling);
-  color: #10151c;
-  font-size: clamp(0.5625rem, 2.6vw, 0.75rem);
+  align-self: center;
+  color: var(--feeling-ink);
+  font-size: clamp(0.5625rem, 2.4vw, 0.8125rem);
   font-weight: 600;
-  line-height: 1.4;
-  text-align: center;
+  line-height: 1.0625rem;
   white-space: nowrap;
 }
 
+.compact .count { display: none }
+.bar { flex: none; border-radius: 3px 3px 0 0; background: var(--feeling) }
 .bar + .bar { border-radius: 0 }
-.compact .bar { font-size: 0 }
 
 @media (prefers-reduced-motion: no-preference) { .bar { transition: height 300ms } }

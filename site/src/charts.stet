@@ -19,8 +19,10 @@ pub view FullChart(shown: Chart, mine: Comfort, scale: Scale) {
     </figcaption>
     <Bars shown={shown} scale={scale}/>
     <Axis settings={@settings} scale={scale} current={shown.current.setting}/>
-    <ComfortStrip mine={mine} settings={@settings} scale={scale}/>
-    <small class="muted">"The bottom row is how you'd feel. Only you see it."</small>
+    if not mine.is_unknown() {
+      <ComfortStrip mine={mine} settings={@settings} scale={scale}/>
+      <small class="muted">"The bottom row is how you'd feel. Only you see it."</small>
+    }
   </figure>
 }
 
@@ -45,6 +47,8 @@ view Bars(shown: Chart, scale: Scale) {
         aria-label={describe(tally, scale)}
       >
         if is_best { <strong>"Best"</strong> }
+        if tally.hot > 0 { <span class="count hot">"{tally.hot}"</span> }
+        if tally.cold > 0 { <span class="count cold">"{tally.cold}"</span> }
         <Bar feeling={:hot} count={tally.hot} people={shown.people}/>
         <Bar feeling={:cold} count={tally.cold} people={shown.people}/>
       </li>
@@ -55,9 +59,7 @@ view Bars(shown: Chart, scale: Scale) {
 // A column's full height stands for everyone who has reported.
 view Bar(feeling: Feeling, count: Size, people: Size) {
   if count > 0 {
-    <span class="bar {feeling.name}" style.height="{100.0 * F64(count) / F64(people)}%">
-      "{count}"
-    </span>
+    <span class="bar {feeling.name}" style.height="{100.0 * F64(count) / F64(people)}%"></span>
   }
 }
 

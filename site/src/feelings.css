@@ -20,7 +20,7 @@
 }
 
 .axis span { white-space: nowrap }
-.axis .current { padding-inline: 0.25rem; border-radius: 1rem; background: var(--foreground); color: var(--background) }
+.axis .current { padding-inline: 0.1875rem; border-radius: 1rem; background: var(--foreground); color: var(--background) }
 
 /* A narrow axis drops every other number, and those that would touch the current setting's. */
 @container (width < 22rem) {

@@ -9,7 +9,7 @@
 }
 
 .thermometer > div { display: flex; align-items: baseline; color: var(--muted-foreground); font-size: 1.5rem }
-.thermometer button { width: 2.75rem; height: 2.75rem; border-radius: 50% }
+.thermometer button { width: 2.75rem; height: 2.75rem; border-radius: 50%; background: var(--card) }
 
 .thermometer input {
   width: 3.2ch;

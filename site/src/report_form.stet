@@ -66,7 +66,7 @@ pub view ReportForm(rooms: List<Room>, likely_room: Room, scale: Scale) {
       }
     </div>
     <small class="note">
-      <Icon name={icons.lock}/>"Only you can see your reports. Others see a room's totals."
+      <Icon name={icons.lock}/>"Only you can see your reports. Others see totals."
     </small>
   </div>
 }

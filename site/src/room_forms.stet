@@ -1,13 +1,10 @@
 // The dialogs in which a manager adds a room or edits one.
 import editing { Draft }
 import widgets/dialog
-import ../../share/temperature { Scale, Setting }
+import ../../share/temperature { Scale, Setting, usual_setting }
 import ../../src/office { Details, Room }
 import ../../src/rooms
 import ./layout { Field }
-
-// This is 20 °C, which is also a whole 68 °F.
-const usual_setting: Setting = 680
 
 pub view NewRoomDialog(scale: Scale, on.close) {
   var draft = Draft<Details>.blank().preset((edit new) => new.setting.set(usual_setting))

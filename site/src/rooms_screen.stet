@@ -40,7 +40,9 @@ view Totals(all_rooms: List<Room>) {
   <dl class="stats">
     <div><dt>"Rooms with a chart"</dt><dd>"{@charted.size} of {all_rooms.size}"</dd></div>
     <div><dt>"People bothered now"</dt><dd>"{@charted.sum(it => it.current.bothered())}"</dd></div>
-    <div><dt>"At the best settings"</dt><dd>"{@charted.sum(it => it.best.bothered())}"</dd></div>
+    <div>
+      <dt>"Bothered at best settings"</dt><dd>"{@charted.sum(it => it.best.bothered())}"</dd>
+    </div>
     <div><dt>"Rooms that can't suit all"</dt><dd>"{@charted.count(it => it.is_split())}"</dd></div>
   </dl>
 }
@@ -50,7 +52,11 @@ view ManagerTools(scale: Scale) {
 
   <div class="segmented" role="group" aria-label="The office's scale">
     for choice in Scale.all {
-      <button aria-pressed={choice == scale} on.click={await Server.rooms.set_scale(choice)}>
+      <button
+        data-tip="Show everyone {choice.symbol}"
+        aria-pressed={choice == scale}
+        on.click={await Server.rooms.set_scale(choice)}
+      >
         {choice.symbol}
       </button>
     }
@@ -71,7 +77,9 @@ view RoomCard(room: Room, mine: Comfort, scale: Scale) {
     </hgroup>
     <div class="row">
       <RoomBadge shown={room.chart}/>
-      <FitBadge feeling={mine.feeling_at(room.details.setting)}/>
+      if not mine.is_unknown() {
+        <FitBadge feeling={mine.feeling_at(room.details.setting)}/>
+      }
     </div>
     if room.chart is some(shown) {
       <SmallChart shown={shown} scale={scale}/>
