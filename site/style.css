@@ -25,7 +25,8 @@
 }
 
 .tall-chart { --chart-height: clamp(12rem, 25vw, 19rem) }
-.stats { margin-bottom: 0.75rem }
+h1, h2, .list { overflow-wrap: anywhere }
+.stats { padding-bottom: 0.75rem }
 .card-title { display: flex; flex-wrap: wrap; align-items: start; justify-content: space-between; gap: 0.5rem }
 .note { display: flex; align-items: center; gap: 0.375rem; color: var(--muted-foreground) }
 .note svg { flex: none }

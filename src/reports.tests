@@ -209,3 +209,16 @@ test "a worker reviews their reports, deletes one, and starts over" with test_ta
     expect limits(tab) == ["Not known", "Not known", "Not known"]
   })
 }
+
+test "if the chosen room is removed, the form goes back to one that's listed" with test_tabs {
+  with_worker((ann, loft) => {
+    admin = signed_in("admin")
+    _ = add_room(admin, "Den", 18)
+    tab = ann.open_tab("/")
+    tab.type("I'm in", "Loft")
+    admin.send(Server.rooms.remove(loft, Seen.of(details_of("Loft", 21))))
+    wait(10s)
+    report_by_form(tab, :hot, 25)
+    expect newest(ann).room_name == "Den"
+  })
+}

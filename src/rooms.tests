@@ -122,3 +122,14 @@ test "a room is added once, with no complaint, if the reply is lost" with test_t
     expect tab.texts(css(".room-card h2")) == ["Loft"] and not tab.is_visible("Save")
   })
 }
+
+test "someone who is looking at a room is told when it's removed" with test_tabs {
+  play(() => {
+    admin = signed_in("admin")
+    loft = add_room(admin, "Loft", 21)
+    tab = joined("ann").open_tab("/rooms/{loft}")
+    admin.send(Server.rooms.remove(loft, Seen.of(details_of("Loft", 21))))
+    wait(10s)
+    expect tab.is_visible("That room is no longer listed.")
+  })
+}

@@ -22,9 +22,9 @@ view ErrorPage(error: CallError) at else in Layout {
   if error.kind is :signed_out and not Server.session_ended {
     <Welcome/>
   } else {
-    <main class="flow narrow">
+    <div class="empty">
       <h1>{error.message}</h1>
-      <a href="/">"Back to Today"</a>
-    </main>
+      <a class="button" href="/">"Back to Today"</a>
+    </div>
   }
 }

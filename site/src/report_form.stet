@@ -10,7 +10,8 @@ import ./feelings { FeelingIcon }
 
 // The form starts at `likely_room`, and at its setting, which the reading is usually close to.
 pub view ReportForm(rooms: List<Room>, likely_room: Room, scale: Scale) {
-  var room_id = likely_room.id
+  var chosen_id = likely_room.id
+  live room_id = if rooms.any(it => it.id == @chosen_id) { @chosen_id } else { likely_room.id }
   var degrees: Int? = scale.nearest_degree(likely_room.details.setting)
   live reading = if @degrees is some(typed) { scale.reading(typed) } else { none }
 
@@ -28,7 +29,7 @@ pub view ReportForm(rooms: List<Room>, likely_room: Room, scale: Scale) {
     <h2>"How does it feel?"</h2>
     <label>
       "I'm in"
-      <select value={edit @room_id} data-never-store="">
+      <select value={@room_id} on.change={@chosen_id = value} data-never-store="">
         for room in rooms { <option value={room.id}>{room.details.name}</option> }
       </select>
     </label>
@@ -75,6 +76,7 @@ action offer_undo(receipt: Receipt, scale: Scale) {
   overlap if running
 
   if await toasts.show_with_button(confirmation(receipt, scale), "Undo", kind: :success) {
+    // allow(unchecked-edit): no refresh can change a receipt.
     await Server.reports.delete(Seen.of(receipt.report))
   }
 }

@@ -1,5 +1,5 @@
 // The user's own reports, and which of them still count.
-import calls { Seen }
+import calls
 import fields
 import icons { Icon }
 import extra/data_table
@@ -33,6 +33,10 @@ view ReportsScreen() at "/reports" in Shell {
     </div>
   } else {
     <ReportTable listed={@listed} scale={@scale}/>
+    <small class="note">
+      <Icon name={icons.eye}/>
+      "A room's totals change when you report or move, so someone who watches them closely could guess how you feel."
+    </small>
   }
 }
 
@@ -111,17 +115,17 @@ view ReportTable(listed: List<ListedReport>, scale: Scale) {
 }
 
 view DeleteButton(report: Report, scale: Scale) {
+  live decision = calls.deciding_on(report)
   live summary = "{report.observation.feeling.name} at {scale.show(report.observation.reading)}"
 
   fn delete() {
-    seen = Seen.of(report)
     is_sure = await dialog.confirm(
       "Delete “{@summary}”?",
       detail: "It will be as if you had never made this report.",
       accept: "Delete the report",
       is_destructive: true,
     )
-    if is_sure { await Server.reports.delete(seen) }
+    if is_sure { await Server.reports.delete(@decision.seen) }
   }
 
   <button class="ghost icon small" aria-label="Delete {@summary}" on.click={await delete()}>

@@ -5,7 +5,7 @@ import ../../share/temperature { Scale }
 import ../../src/office { Room }
 
 pub view RoomFacts(room: Room, scale: Scale) {
-  <p class="room-facts">"Set to {scale.show(room.details.setting)} · {who_sits_in(room)}"</p>
+  <p class="room-facts muted">"Set to {scale.show(room.details.setting)} · {who_sits_in(room)}"</p>
 }
 
 fn who_sits_in(room: Room) -> Text {

@@ -41,7 +41,7 @@ view TodayScreen() at "/" in Shell {
           <MyRoom room={room} mine={@mine} scale={@scale}/>
           <BetterRooms better={@better} current={room.details.setting} mine={@mine} scale={@scale}/>
         } else {
-          <SeatPicker rooms={@rooms}/>
+          <SeatPicker rooms={@rooms} scale={@scale}/>
         }
       </div>
     </div>
@@ -62,22 +62,28 @@ view NoRooms(is_manager: Bool) {
   </div>
 }
 
-view SeatPicker(rooms: List<Room>) {
+view SeatPicker(rooms: List<Room>, scale: Scale) {
   <div class="card stack seat-picker">
     <hgroup>
       <h2>"Where do you sit?"</h2>
       <p>"Choose your room, so that you count toward its best setting."</p>
     </hgroup>
-    <div class="row">
+    <ul class="list">
       for room in rooms {
-        <button
-          aria-label="I sit in {room.details.name}"
-          on.click={await Server.seats.move_to(room.id)}
-        >
-          <Icon name={icons.armchair}/>{room.details.name}
-        </button>
+        <li>
+          <div>
+            <a href="/rooms/{room.id}">{room.details.name}</a>
+            <RoomFacts room={room} scale={scale}/>
+          </div>
+          <button
+            aria-label="I sit in {room.details.name}"
+            on.click={await Server.seats.move_to(room.id)}
+          >
+            <Icon name={icons.armchair}/>"I sit here"
+          </button>
+        </li>
       }
-    </div>
+    </ul>
   </div>
 }
 
