@@ -11,8 +11,7 @@ import ./rooms { add_room }
 import ./seats
 
 // This fails if a user can see or change what's another's, or use what's only for staff. It finds
-// each export by itself, so keep it when you replace the example. If the app is meant to share
-// something, list that here.
+// each export by itself, so only what's meant to be shared is listed.
 test "each route keeps users apart" with scenarios {
   set_time_limit(5m)
   access_test.run(play, set_up_users, [
@@ -42,7 +41,7 @@ test "only a manager can tell what a worker's email address is" with scenarios {
 test "in a room that has no chart, nobody can tell that someone has reported" with scenarios {
   set_time_limit(5m)
   two_worlds.run(play, worlds => {
-    (admin, ann) = (signed_in("admin"), joined("ann"))
+    (admin, ann) = (signed_in("admin"), invited("ann").0)
     loft = add_room(admin, "Loft", 21)
     bo = occupant("bo", loft, 18, 25)
     ann.send(Server.seats.move_to(loft))
@@ -63,7 +62,7 @@ test "in a room that has a chart, nobody can tell of a report that leaves its to
     workers = ["ann", "bo", "cy"].map(name => occupant(name, loft, 20, 25))
     _ = worlds.secretly(
       owner: workers[0],
-      outsiders: [workers[1], admin, anonymous()],
+      outsiders: [workers[1], invited("meg", :manager).0, anonymous()],
       () => workers[0].post_call(Server.reports.add(loft, felt(:cold, 18))),
     )
   })

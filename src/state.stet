@@ -61,7 +61,7 @@ pub const store_options: saved_state.Options = saved_state.Options {
     token_transport: :cookie,
     names: :confirmed_emails,
     // So that an admin who leaves can be removed by another. Any admin can then demote or disable
-    // the rest, so say that in your README.
+    // the rest.
     top_role: Role.admin.rank(),
   },
 }
@@ -122,7 +122,8 @@ pub State is saved_state.Stored {
     State { rooms, seats, .. } = after
 
     room_exists = seats.all_new_values(before.seats, room_id => room_id, id => rooms.has(id))
-    checks.guard_rule("people only sit in rooms that exist", room_exists)
+    kept_room_exists = checks.keeps_rule("people only sit in rooms that exist", room_exists)
+    proved require kept_room_exists
 
     nobody_left = rooms.all_changes(
       before.rooms,
