@@ -1,0 +1,118 @@
+#!/usr/bin/env python3
+"""Runs the built server with 200 rooms and a crowded one, whose occupants each make a whole day's
+allowance of reports. Its chart is compared with one that's worked out here, from the brief."""
+import http.client
+import json
+import os
+import random
+import re
+import subprocess
+import time
+import uuid
+from pathlib import Path
+
+PASSWORD = "a-long-password"
+DEGREES = range(15, 31)
+LOG = Path("server.log")
+
+
+def temperature(celsius):
+    return 320 + 18 * celsius
+
+
+class Client:
+    cookie = ""
+
+    def call(self, route, **arguments):
+        connection = http.client.HTTPConnection("127.0.0.1", os.environ["PORT"], timeout=30)
+        connection.request("POST", f"/_calls/{route}", json.dumps(arguments), {
+            "content-type": "application/json",
+            "cookie": self.cookie,
+            "origin": f"http://127.0.0.1:{os.environ['PORT']}",
+            "idempotency-key": str(uuid.uuid4()),
+        })
+        reply = connection.getresponse()
+        body = reply.read()
+        connection.close()
+        assert reply.status == 200, (route, reply.status, body)
+        if cookies := reply.headers.get_all("set-cookie"):
+            self.cookie = "; ".join(cookie.split(";")[0] for cookie in cookies)
+        return json.loads(body or "null")
+
+
+def keep_trying(attempt, expected_error):
+    for _ in range(600):
+        try:
+            return attempt()
+        except expected_error:
+            time.sleep(0.05)
+    return attempt()
+
+
+def join(name):
+    worker, email = Client(), f"{name}@example.com"
+    worker.call("account/join", name=name, email=email, password=PASSWORD, code=None)
+    mailed_code = rf'to "{email}".*\n.*mail: +(\S+)\n'
+    code = keep_trying(lambda: re.findall(mailed_code, LOG.read_text())[0], IndexError)
+    worker.call("account/join", name=name, email=email, password=PASSWORD, code=code)
+    return worker
+
+
+def covered(feeling, reading):
+    return {
+        "cold": {degree for degree in DEGREES if degree <= reading},
+        "fine": {reading},
+        "hot": {degree for degree in DEGREES if degree >= reading},
+    }[feeling]
+
+
+def report_all_day(worker, room_id):
+    """Returns the feeling and the degrees of each report that still counts."""
+    standing, ideal = [], random.randint(19, 25)
+    for _ in range(50):
+        reading = random.choice(DEGREES)
+        felt = reading - ideal + random.randint(-2, 2)
+        feeling = "cold" if felt < -1 else "hot" if felt > 1 else "fine"
+        observation = {"feeling": feeling, "reading": temperature(reading)}
+        worker.call("reports/add", room_id=room_id, observation=observation)
+        degrees = covered(feeling, reading)
+        standing = [older for older in standing if older[0] == feeling or not older[1] & degrees]
+        standing.append((feeling, degrees))
+    return standing
+
+
+def check_large_office():
+    admin = Client()
+    keep_trying(
+        lambda: admin.call("account/sign_in", email="admin@example.com", password=PASSWORD),
+        ConnectionError,
+    )
+    for number in range(200):
+        details = {"name": f"Room {number}", "setting": temperature(21)}
+        room_id = admin.call("rooms/add", details=details)
+
+    people = []
+    for number in range(40):
+        worker = join(f"worker{number}")
+        worker.call("seats/move_to", room_id=room_id)
+        people.append(report_all_day(worker, room_id))
+
+    [chart] = [room["chart"] for room in admin.call("office/rooms") if room.get("chart")]
+    for feeling in ["cold", "hot"]:
+        expected = [
+            sum(any(felt == feeling and degree in at for felt, at in person) for person in people)
+            for degree in DEGREES
+        ]
+        assert [tally[feeling] for tally in chart["tallies"]] == expected, (feeling, chart)
+
+
+random.seed(1)
+settings = {"SMTP": "log", "ADMIN_EMAIL": "admin@example.com", "ADMIN_PASSWORD": PASSWORD}
+with LOG.open("w") as log:
+    command = ["timeout", "300", os.environ["PROGRAM"]]
+    server = subprocess.Popen(command, env=os.environ | settings, stdout=log, stderr=log)
+    try:
+        check_large_office()
+    finally:
+        server.terminate()
+        server.wait()
