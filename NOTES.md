@@ -6,8 +6,9 @@ The brief leaves these open. Each says what the app does today.
 1. **Should a room of one or two people have a chart?** Its chart would be as good as their
    reports, so privacy wins: a chart appears once three of a room's occupants have reported.
 2. **How much may a chart give away?** Its counts are exact and current. So someone who watches it
-   while a coworker reports or moves can work out which degrees bother that coworker, and a degree
-   that bothers everyone plainly bothers each of them. Hiding that would take blurred or late counts.
+   while a coworker reports, moves or is disabled can work out how each degree feels to that coworker,
+   and so guess at a report. A degree that bothers everyone plainly bothers each of them. Hiding that
+   would take blurred or late counts, so the app says it under My reports instead.
 3. **Is a contradicted report overridden whole, or only where the two disagree?** Whole. After "cold
    at 22" and then "fine at 20", nothing is known about 19.
 4. **Is "another room's setting" its thermostat's, or its best one?** Its thermostat's, which a
