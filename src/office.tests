@@ -121,6 +121,8 @@ test "a room's chart has the right count at every degree, and marks the best" wi
     expect tab.attribute(css(".bars li:nth-child(6) .bar.cold"), "style") == "height: 50%;"
     expect tab.attribute(css(".bars li:nth-child(6) .bar.hot"), "style") == "height: 25%;"
     expect tab.count(css("figure .strip .cold")) == 8
+    expect tab.attribute(css("figure .strip li:nth-child(6)"), "aria-label") == "20°C: cold"
+    expect tab.is_visible("People bothered at each °C, of 4 who have reported")
   })
 }
 

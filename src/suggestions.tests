@@ -51,3 +51,16 @@ test "a worker is told when there's nowhere better to go" with scenarios, test_t
     )
   })
 }
+
+test "a worker who doesn't know about their room is shown one that's fine"
+    with scenarios, test_tabs {
+  play(() => {
+    admin = signed_in("admin")
+    _ = (add_room(admin, "Loft", 24), add_room(admin, "Den", 21), add_room(admin, "Booth", 19))
+    tab = joined("ann").open_tab("/")
+    tab.click("I sit in Loft")
+    report_by_form(tab, :fine, 21)
+    expect tab.is_visible("Your reports don't say how your room's 24°C feels. You'd be fine in:")
+    expect tab.texts(css(".better-rooms a")) == ["Den"]
+  })
+}
