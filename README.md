@@ -24,7 +24,7 @@ Three more rules are checked on every change: room names are unique, nobody is l
 
 - share/ has the arithmetic, which both sides use. Start at comfort.stet, and then chart.stet.
 - src/ is the server. state.stet has the saved data and its rules, and access.stet says who may see what.
-- site/ is the page, which starts in site/src/app.stet. It uses Stet's look, data table, dialogs, menus, toasts, tooltips and icons. The charts are drawn by hand, since Stet has no part for them.
+- site/ is the page, which starts in site/src/app.stet. It uses Stet's look, data table, dialogs, menus, toasts, tooltips and icons. The charts are drawn by hand, since Stet has no part for them. A report's room is a plain select and not a combobox, since it starts at your own room, and shouldn't open a phone's keyboard.
 
 ## Putting it online
 Stet's pages are experimental, and `stet doc KNOWN.pages` lists their known bugs.
