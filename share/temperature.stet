@@ -20,6 +20,9 @@ pub table Scale | symbol: Str | zero: Int | step: Int | lowest: Int | highest: I
 
 // Returns none for a reading that no room could have.
 pub fn Scale.reading(self, degrees: Int) -> Temperature? {
+  spec exact = @exactly(degrees)
+  claim if result is some(it) { it == exact } else { not 320 <= exact <= 1130 }
+
   if not @lowest <= degrees <= @highest { return none }
   Temperature.of(@zero + degrees * @step)
 }
@@ -30,8 +33,15 @@ pub fn Scale.nearest_degree(self, temperature: Temperature) -> Int {
 
 // Every whole degree that a thermostat can be set to, from the coolest.
 pub fn Scale.settings(self) -> List<Setting> {
+  claim every setting: Setting { result.has(setting) == @is_whole_degree(setting) }
+  claim is_rising(result)
+
   var settings = List<Setting>()
   for degrees in @lowest..=@highest {
+    invariant every setting: Setting {
+      settings.has(setting) == (@is_whole_degree(setting) and setting < @exactly(degrees))
+    }
+
     if Setting.of(@zero + degrees * @step) is some(setting) { settings.push(setting) }
   }
 
@@ -40,7 +50,11 @@ pub fn Scale.settings(self) -> List<Setting> {
 
 // After a change of scale, a thermostat's `current` setting may lie between two degrees.
 pub fn Scale.settings_with(self, current: Setting) -> List<Setting> {
-  claim result.has(current) and every setting in @settings() { result.has(setting) }
+  claim every setting: Setting {
+    result.has(setting) == (setting == current or @is_whole_degree(setting))
+  }
+
+  claim is_rising(result)
 
   var settings = @settings()
   if not settings.has(current) { settings.push(current) }
@@ -54,3 +68,27 @@ pub fn Scale.number(self, temperature: Temperature) -> Text {
 }
 
 pub fn Scale.show(self, temperature: Temperature) -> Text { "{@number(temperature)}{@symbol}" }
+
+// ## What the claims mean by a degree
+// These don't read Scale's columns, so that a wrong number there can't pass.
+
+spec fn Scale.exactly(self, degrees: Int) -> Int {
+  match self {
+    :celsius => 320 + 18 * degrees
+    :fahrenheit => 10 * degrees
+  }
+}
+
+pub spec fn Scale.is_whole_degree(self, setting: Setting) -> Bool {
+  match self {
+    :celsius => (setting - 320) % 18 == 0
+    :fahrenheit => setting % 10 == 0
+  }
+}
+
+// Whether they go from the coolest, with none twice.
+pub spec fn is_rising(settings: [Setting]) -> Bool {
+  every j in 0..settings.size {
+    every i in 0..j { settings[i] < settings[j] }
+  }
+}
