@@ -39,6 +39,12 @@ pub fn Comfort.is_fine(self, temperature: Temperature) -> Bool {
 
 // Returns none where nothing is known.
 pub fn Comfort.feeling_at(self, temperature: Temperature) -> Feeling? {
+  claim if is_consistent(self) {
+    (result == :cold) == @is_cold(temperature)
+      and (result == :fine) == @is_fine(temperature)
+      and (result == :hot) == @is_hot(temperature)
+  }
+
   if @is_cold(temperature) { return :cold }
   if @is_hot(temperature) { return :hot }
   if @is_fine(temperature) { :fine } else { none }
@@ -61,6 +67,11 @@ pub fn from_history(history: [Observation]) -> Comfort {
     invariant every other: Observation {
       comfort.contradicts(other)
         == any j in 0..i { stands(history, j) and disagree(history[j], other) }
+    }
+
+    invariant every t: Temperature {
+      (comfort.fine_from is some(low) and low <= t) == was_fine_at_or_below(history, i, t)
+        and (comfort.fine_up_to is some(high) and high >= t) == was_fine_at_or_above(history, i, t)
     }
 
     invariant is_consistent(comfort)
@@ -127,6 +138,13 @@ spec fn disagree(a: Observation, b: Observation) -> Bool {
   a.feeling != b.feeling and (applies_at(a, b.reading) or applies_at(b, a.reading))
 }
 
+// `disagree` only tries two temperatures, and NOTES.md speaks of them all.
+pub proof fn disagreeing_is_differing_somewhere(a: Observation, b: Observation) {
+  claim disagree(a, b) == any t: Temperature {
+    a.feeling != b.feeling and applies_at(a, t) and applies_at(b, t)
+  }
+}
+
 spec fn stands(history: [Observation], i: Int) -> Bool {
   every later in i + 1..history.size { not disagree(history[i], history[later]) }
 }
@@ -138,10 +156,24 @@ spec fn is_known(history: [Observation], count: Int, feeling: Feeling, t: Temper
   }
 }
 
+spec fn was_fine_at_or_below(history: [Observation], count: Int, t: Temperature) -> Bool {
+  any i in 0..count {
+    stands(history, i) and history[i].feeling is :fine and history[i].reading <= t
+  }
+}
+
+spec fn was_fine_at_or_above(history: [Observation], count: Int, t: Temperature) -> Bool {
+  any i in 0..count {
+    stands(history, i) and history[i].feeling is :fine and history[i].reading >= t
+  }
+}
+
 spec fn is_summary(comfort: Comfort, history: [Observation], count: Int) -> Bool {
   every t: Temperature {
     comfort.is_cold(t) == is_known(history, count, :cold, t)
       and comfort.is_hot(t) == is_known(history, count, :hot, t)
+      and comfort.is_fine(t)
+        == (was_fine_at_or_below(history, count, t) and was_fine_at_or_above(history, count, t))
   }
 }
 
