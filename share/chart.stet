@@ -21,18 +21,36 @@ pub fn Chart.needs_adjusting(self) -> Bool { @best.bothered() < @current.bothere
 
 pub fn of(people: [Comfort], scale: Scale, current: Setting) -> Chart {
   claim result.people == people.size
-  claim every setting in scale.settings() {
-    any it in result.tallies { it.setting == setting }
+
+  // There's one column for each whole degree and for the current setting, from the coolest.
+  spec columns = result.tallies.map(it => it.setting)
+  claim every setting: Setting {
+    columns.has(setting) == (setting == current or scale.is_whole_degree(setting))
   }
 
+  claim temperature.is_rising(columns)
+
   claim every it in result.tallies { is_true_of(it, people) }
-  claim result.current.setting == current and is_true_of(result.current, people)
+  claim result.current.setting == current and result.tallies.has(result.current)
+
+  // No column counts more people than there are.
+  claim if every person in people { comfort.is_consistent(person) } {
+    every it in result.tallies { it.cold + it.fine + it.hot <= people.size }
+  }
 
   claim result.tallies.has(result.best)
   claim every other in result.tallies {
     result.best.cold + result.best.hot <= other.cold + other.hot
   }
 
+  claim every other in result.tallies {
+    if other != result.best and other.cold + other.hot == result.best.cold + result.best.hot {
+      wins_tie(result.best, other, current)
+    }
+  }
+
+  claim result.needs_adjusting()
+    == any it in result.tallies { it.cold + it.hot < result.current.cold + result.current.hot }
   claim result.is_split() == every it in result.tallies { it.cold > 0 or it.hot > 0 }
 
   // Following the chart's advice never leaves more people bothered than there were.
@@ -56,5 +74,15 @@ fn tally(people: [Comfort], setting: Setting) -> Tally {
 
 spec fn is_true_of(counts: Tally, people: [Comfort]) -> Bool {
   counts.cold == people.count(person => person.is_cold(counts.setting))
+    and counts.fine == people.count(person => person.is_fine(counts.setting))
     and counts.hot == people.count(person => person.is_hot(counts.setting))
+}
+
+// A tie goes to where most are known to be fine, then to the smaller change, and then to the
+// cooler.
+spec fn wins_tie(winner: Tally, loser: Tally, current: Setting) -> Bool {
+  if winner.fine != loser.fine { return winner.fine > loser.fine }
+  (to_winner, to_loser) = ((winner.setting - current).abs(), (loser.setting - current).abs())
+  if to_winner != to_loser { return to_winner < to_loser }
+  winner.setting < loser.setting
 }

@@ -177,7 +177,7 @@ spec fn is_summary(comfort: Comfort, history: [Observation], count: Int) -> Bool
   }
 }
 
-spec fn is_consistent(comfort: Comfort) -> Bool {
+pub spec fn is_consistent(comfort: Comfort) -> Bool {
   every t: Temperature {
     not (comfort.is_cold(t) and comfort.is_hot(t))
       and not (comfort.is_fine(t) and (comfort.is_cold(t) or comfort.is_hot(t)))
