@@ -1,6 +1,7 @@
 // Who may see and do what. Queries and mutations get their rows from these functions, and don't
 // test the user themselves.
 import calls
+import unicode
 import server/backend { User }
 import server/private_rows { Private }
 import ../share/chart { Chart }
@@ -10,13 +11,30 @@ import ./state { Report, Room, State }
 // ## Rooms
 // Everyone who is signed in may see every room, and how many sit there, but not who.
 
-pub fn rooms(db: State) -> List<(Text, Room)> { db.rooms.all_by(it => it.name).to_list() }
+pub fn rooms(db: State) -> List<(Text, Room)> {
+  claim every (id, saved) in result { db.rooms.row(id) == saved }
+  claim every id: Text {
+    if db.rooms.row(id) is some(saved) { result.has((id, saved)) }
+  }
+
+  claim every j in 0..result.size {
+    every i in 0..j {
+      unicode.name_key(result[i].1.name) <= unicode.name_key(result[j].1.name)
+    }
+  }
+
+  db.rooms.all_by(it => it.name).to_list()
+}
 
 pub fn room(db: State, id: Str) -> Room {
   db.rooms.get(id) else fail calls.not_found("That room is no longer listed.")
 }
 
-pub fn occupant_count(db: State, room_id: Str) -> Int { db.seats.count_by(it => it.room, room_id) }
+pub fn occupant_count(db: State, room_id: Str) -> Int {
+  claim result == min(occupants(db, room_id).size, 1 << 50)
+
+  db.seats.count_by(it => it.room, room_id)
+}
 
 pub fn own_room_id(db: State, user: User) -> Text? { db.seats.get(user.id) }
 
@@ -49,15 +67,37 @@ pub fn own_comfort(db: State, user: User) -> Comfort {
 // This is the only way to other people's comforts, and it gives out nothing but a group's totals.
 // It returns none until enough of the room's occupants have reported.
 pub fn room_chart(db: State, room_id: Str) -> Chart? {
+  spec people = reporters(db, room_id)
   claim if result is some(shown) { shown.people >= 3 }
+  claim (result is not none) == (db.rooms.row(room_id) is not none and people.size >= 3)
+  claim if result is some(shown) and db.rooms.row(room_id) is some(saved) {
+    shown == chart.of(people, db.scale, saved.setting)
+  }
 
   setting = try db.rooms.get(room_id)?.setting
-  occupants = db.seats.all_with_key(it => it.room, room_id).keys()
-  comforts = occupants.filter_map(user_id => {
+  comforts = occupants(db, room_id).filter_map(user_id => {
     stored = try db.comforts.get(user_id)
     some(copy try stored.read(private_rows.read_as(user_id)))
   })
 
   if comforts.size < chart.fewest_people { return none }
   chart.of(comforts, db.scale, setting)
+}
+
+// The ids of those who sit in the room, each once. They mustn't leave this file.
+fn occupants(db: State, room_id: Str) -> List<Text> {
+  claim every user_id: Text { result.has(user_id) == (db.seats.row(user_id) == room_id) }
+  claim result.all_distinct(it => it)
+
+  db.seats.all_with_key(it => it.room, room_id).keys()
+}
+
+// What's saved for each of the room's occupants who has reported.
+spec fn reporters(db: State, room_id: Str) -> [Comfort] {
+  occupants(db, room_id).filter_map(user_id => comfort_of(db, user_id))
+}
+
+spec fn comfort_of(db: State, user_id: Str) -> Comfort? {
+  stored = try db.comforts.row(user_id)
+  stored.read(private_rows.read_as(user_id))
 }

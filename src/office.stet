@@ -18,10 +18,20 @@ export query scale(_: User, db: State) -> Scale { db.scale }
 
 // The rooms are in order of their names.
 export query rooms(user: User, db: State) -> List<Room> {
+  claim succeeds and every it in result { is_true_of(it, db, user) }
+  claim succeeds and every id: Text {
+    if db.rooms.row(id) is not none {
+      any it in result { it.id == id }
+    }
+  }
+
   access.rooms(db).map(((id, saved)) => shown(db, user, id, saved))
 }
 
 export query room(user: User, db: State, id: Text) -> Room {
+  claim succeeds == (db.rooms.row(id) is not none)
+  claim if succeeds { result.id == id and is_true_of(result, db, user) }
+
   shown(db, user, id, access.room(db, id))
 }
 
@@ -33,4 +43,13 @@ fn shown(db: State, user: User, id: Str, saved: state.Room) -> Room {
     is_mine: access.own_room_id(db, user) == id,
     chart: access.room_chart(db, id),
   }
+}
+
+spec fn is_true_of(sent: Room, db: State, user: User) -> Bool {
+  db.rooms.row(sent.id) is some(saved)
+    and sent.details.name == saved.name
+    and sent.details.setting == saved.setting
+    and sent.occupants == access.occupant_count(db, sent.id)
+    and sent.is_mine == (db.seats.row(user.id) == sent.id)
+    and sent.chart == access.room_chart(db, sent.id)
 }
