@@ -58,6 +58,8 @@ pub fn own_reports(db: State, user: User) -> List<(Int, Report)> {
 }
 
 pub fn own_comfort(db: State, user: User) -> Comfort {
+  claim result == (comfort_of(db, user.id) else Comfort {})
+
   stored = db.comforts.get(user.id) else return Comfort {}
   own(user, stored) else panic("a comfort is filed under its owner")
 }
@@ -97,7 +99,7 @@ spec fn reporters(db: State, room_id: Str) -> [Comfort] {
   occupants(db, room_id).filter_map(user_id => comfort_of(db, user_id))
 }
 
-spec fn comfort_of(db: State, user_id: Str) -> Comfort? {
+pub spec fn comfort_of(db: State, user_id: Str) -> Comfort? {
   stored = try db.comforts.row(user_id)
   stored.read(private_rows.read_as(user_id))
 }
