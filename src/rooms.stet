@@ -21,11 +21,31 @@ export mutation update(_: Staff, edit db: State, id: Text, change: Edit<Details>
 export mutation remove(_: Staff, edit db: State, id: Text, seen: Seen<Details>) {
   if not db.rooms.has(id) { return }
   seen.check_unchanged(Details(access.room(db, id)))
-  for user_id in db.seats.all_with_key(it => it.room, id).keys() { db.seats.remove(user_id) }
+  vacate(edit db, id)
   db.rooms.remove(id)
 }
 
 export mutation set_scale(_: Staff, edit db: State, scale: Scale) { db.scale = scale }
+
+// Leaves the room's occupants without a room, and everyone else where they were.
+fn vacate(edit db: State, id: Str) {
+  claim every user_id: Text {
+    db.seats.row(user_id)
+      == if (old db).seats.row(user_id) == id { none } else { (old db).seats.row(user_id) }
+  }
+
+  claim db.seats.count_by(it => it.room, id) == 0
+
+  occupants = db.seats.all_with_key(it => it.room, id).keys()
+  for done, user_id in occupants {
+    invariant every other: Text {
+      db.seats.row(other)
+        == if occupants[..done].has(other) { none } else { (old db).seats.row(other) }
+    }
+
+    db.seats.remove(user_id)
+  }
+}
 
 // Returns the details as they were saved.
 fn save(edit db: State, id: Str, details: Details) -> Details {

@@ -4,6 +4,9 @@ import ./access
 import ./state { State }
 
 export mutation move_to(_: User, edit db: State, edit tx: Tx, room_id: Text) {
+  claim succeeds == ((old db).rooms.row(room_id) is not none)
+  claim if succeeds { db.seats.row(tx.user_id) == room_id }
+
   _ = access.room(db, room_id)
   db.seats.put(tx.user_id, room_id)
 }

@@ -129,7 +129,8 @@ pub State is saved_state.Stored {
       before.rooms,
       (id, _, _) => rooms.has(id) or seats.count_by(it => it.room, id) == 0,
     )
-    checks.guard_rule("nobody is left in a room that's removed", nobody_left)
+    kept_nobody_left = checks.keeps_rule("nobody is left in a room that's removed", nobody_left)
+    proved require kept_nobody_left
   }
 }
 
