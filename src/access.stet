@@ -52,6 +52,15 @@ pub fn own<T>(user: User, stored: Private<T>) -> read T? {
 
 // Gives each report with its number, from the oldest.
 pub fn own_reports(db: State, user: User) -> List<(Int, Report)> {
+  claim every (number, saved) in result { report_of(db, user.id, number) == saved }
+  claim every number: Int {
+    if report_of(db, user.id, number) is some(saved) { result.has((number, saved)) }
+  }
+
+  claim every j in 0..result.size {
+    every i in 0..j { result[i].0 < result[j].0 }
+  }
+
   db.reports.all().under(user.id).to_list().map(((key, stored)) => {
     (key.1, own(user, stored) else panic("a report is filed under its author"))
   })
@@ -94,6 +103,9 @@ fn occupants(db: State, room_id: Str) -> List<Text> {
   db.seats.all_with_key(it => it.room, room_id).keys()
 }
 
+// ## What the claims mean by a person's rows
+// Only proofs can call these.
+
 // What's saved for each of the room's occupants who has reported.
 spec fn reporters(db: State, room_id: Str) -> [Comfort] {
   occupants(db, room_id).filter_map(user_id => comfort_of(db, user_id))
@@ -101,5 +113,10 @@ spec fn reporters(db: State, room_id: Str) -> [Comfort] {
 
 pub spec fn comfort_of(db: State, user_id: Str) -> Comfort? {
   stored = try db.comforts.row(user_id)
+  stored.read(private_rows.read_as(user_id))
+}
+
+pub spec fn report_of(db: State, user_id: Text, number: Int) -> Report? {
+  stored = try db.reports.row((user_id, number))
   stored.read(private_rows.read_as(user_id))
 }

@@ -1,4 +1,5 @@
 // A person's own reports. No export here takes a user's id, so none can be aimed at someone else.
+// In a mutation, `user.id` and `tx.user_id` are the same, but the claims have to suppose that.
 import calls { Seen }
 import server/backend { Tx, User }
 import server/private_rows { Private }
@@ -36,6 +37,23 @@ export mutation add(
   room_id: Text,
   observation: Observation,
 ) -> Receipt {
+  // It's refused only if the room has gone, or its author already has 50 from the last 24 hours.
+  claim succeeds
+    == ((old db).rooms.row(room_id) is not none
+      and access.own_reports(old db, user).count(it => tx.now - it.1.made_at < 24h) < 50)
+
+  // The report is saved as its author's newest, and their others are kept.
+  claim if succeeds and user.id == tx.user_id {
+    access.report_of(db, user.id, result.report.number)?.observation == observation
+      and every number: Int {
+        if access.report_of(old db, user.id, number) is some(older) {
+          number < result.report.number and access.report_of(db, user.id, number) == older
+        }
+      }
+  }
+
+  claim if succeeds and user.id == tx.user_id { is_up_to_date(db, user) }
+
   room_name = access.room(db, room_id).name
   earlier = history_of(db, user)
   if earlier.count(it => tx.now - it.made_at < 24h) >= daily_limit {
@@ -57,6 +75,17 @@ export mutation add(
 
 // The newest report's number is used again once it's deleted, so this compares the whole report.
 export mutation delete(user: User, edit db: State, edit tx: Tx, seen: Seen<Report>) {
+  claim if succeeds and user.id == tx.user_id and is_up_to_date(old db, user) {
+    is_up_to_date(db, user)
+  }
+
+  claim if succeeds and user.id == tx.user_id {
+    every number: Int {
+      was = access.report_of(old db, user.id, number)
+      access.report_of(db, user.id, number) == if number == seen.value.number { none } else { was }
+    }
+  }
+
   report = history_of(db, user).first_where(it => it.number == seen.value.number) else return
   seen.check_unchanged(report, message: "That report has already been deleted.")
   db.reports.remove((tx.user_id, report.number))
@@ -64,6 +93,14 @@ export mutation delete(user: User, edit db: State, edit tx: Tx, seen: Seen<Repor
 }
 
 export mutation delete_all(user: User, edit db: State, edit tx: Tx, newest_seen: Seen<Report>) {
+  claim if succeeds and user.id == tx.user_id and is_up_to_date(old db, user) {
+    is_up_to_date(db, user)
+  }
+
+  claim if succeeds and user.id == tx.user_id {
+    every number: Int { access.report_of(db, user.id, number) is none }
+  }
+
   history = history_of(db, user)
   newest_seen.check_unchanged(history.last() else return)
   for report in history { db.reports.remove((tx.user_id, report.number)) }
@@ -79,6 +116,8 @@ fn update_comfort(edit db: State, tx: Tx, history: [Report]) {
 }
 
 fn history_of(db: State, user: User) -> List<Report> {
+  claim observations(result) == access.own_reports(db, user).map(it => it.1.observation)
+
   access.own_reports(db, user).map(((number, saved)) => shown(number, saved))
 }
 
@@ -95,4 +134,11 @@ fn observations(history: [Report]) -> List<Observation> { history.map(it => it.o
 
 fn count_standing(history: [Report]) -> Int {
   comfort.which_stand(observations(history)).count(stands => stands)
+}
+
+// Whether what's charted for the user is what their saved reports add up to.
+spec fn is_up_to_date(db: State, user: User) -> Bool {
+  history = access.own_reports(db, user).map(it => it.1.observation)
+  access.comfort_of(db, user.id)
+    == if history.is_empty() { none } else { some(comfort.from_history(history)) }
 }
