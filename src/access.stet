@@ -107,7 +107,7 @@ fn occupants(db: State, room_id: Str) -> List<Text> {
 // Only proofs can call these.
 
 // What's saved for each of the room's occupants who has reported.
-spec fn reporters(db: State, room_id: Str) -> [Comfort] {
+pub spec fn reporters(db: State, room_id: Str) -> [Comfort] {
   occupants(db, room_id).filter_map(user_id => comfort_of(db, user_id))
 }
 

@@ -1,0 +1,136 @@
+// Proves that a person's reports make no difference to what anyone else is sent, apart from the
+// chart of the room where they sit. Nothing calls this code, which is only here for `stet prove`.
+import server/backend { User }
+import server/private_rows { Private }
+import ../share/comfort { Comfort }
+import ../share/temperature { Scale }
+import ./access
+import ./account
+import ./office
+import ./reports
+import ./state { State }
+import ./suggestions
+
+// Any change to one of a person's reports, and to what they add up to. None removes the row.
+pub data Secret { author: Text, number: Int, report: state.Report?, comfort: Comfort? }
+
+// Every query that takes the State. Add a case for each new one.
+pub type Query = my_name | scale | rooms | room(id: Text) | my_comfort | my_reports | better_rooms
+
+// Anyone but its author gets the same reply, or the same refusal, before the secret is saved and
+// after. The exception is a reply that has a room whose chart `may_show` it.
+pub fn is_hidden(edit db: State, viewer: User, query: Query, secret: Secret) -> ProofOnly<Bool>
+    fails nothing {
+  claim result
+
+  if viewer.id == secret.author { return proof_only(true) }
+  before = outcome(() => reply_to(query, viewer, db))
+  secret.save(edit db)
+  after = outcome(() => reply_to(query, viewer, db))
+
+  proof own_reports_agree(old db, db, viewer)
+  prove every id: Text {
+    if not may_show(old db, db, id, secret.author) {
+      access.room_chart(old db, id) == access.room_chart(db, id)
+    }
+  } by {
+    charts_agree(old db, db, id, secret.author)
+  }
+
+  proof_only(
+    identical(before, after) or match query {
+      :room(id) => may_show(old db, db, id, secret.author)
+      :rooms => any id: Text { may_show(old db, db, id, secret.author) }
+      else => false
+    }
+  )
+}
+
+// The author sits in the room, what their reports add up to has changed, and three there have
+// reported.
+spec fn may_show(a: State, b: State, room_id: Text, author: Text) -> Bool {
+  a.seats.row(author) == room_id
+    and access.comfort_of(a, author) != access.comfort_of(b, author)
+    and (access.reporters(a, room_id).size >= 3 or access.reporters(b, room_id).size >= 3)
+}
+
+// ## Saving and asking
+
+fn Secret.save(self, edit db: State) {
+  match @report {
+    some(report) => db.reports.put((@author, @number), Private(@author, report))
+    none => db.reports.remove((@author, @number))
+  }
+
+  match @comfort {
+    some(comfort) => db.comforts.put(@author, Private(@author, comfort))
+    none => db.comforts.remove(@author)
+  }
+}
+
+type Reply =
+  | name(Text)
+  | scale(Scale)
+  | rooms(List<office.Room>)
+  | room(office.Room)
+  | comfort(Comfort)
+  | reports(List<reports.ListedReport>)
+  | suggestions(List<suggestions.Suggestion>)
+
+fn reply_to(query: Query, viewer: User, db: State) -> Reply {
+  match query {
+    :my_name => :name(account.my_name(viewer, db))
+    :scale => :scale(office.scale(viewer, db))
+    :rooms => :rooms(office.rooms(viewer, db))
+    :room(id) => :room(office.room(viewer, db, id))
+    :my_comfort => :comfort(reports.my_comfort(viewer, db))
+    :my_reports => :reports(reports.mine(viewer, db))
+    :better_rooms => :suggestions(suggestions.better_rooms(viewer, db))
+  }
+}
+
+type Outcome<T, E> = replied(T) | refused(E)
+
+fn outcome<T, E>(ask: fn() -> T fails E) -> Outcome<T, E> {
+  :replied(ask() catch refusal { return :refused(refusal) })
+}
+
+// ## Lemmas
+
+proof fn own_reports_agree(a: State, b: State, user: User) {
+  require every number: Int {
+    access.report_of(a, user.id, number) == access.report_of(b, user.id, number)
+  }
+
+  claim if access.own_reports(a, user) returns first
+      and access.own_reports(b, user) returns second {
+    identical(first, second)
+  }
+
+  if access.own_reports(a, user) returns first and access.own_reports(b, user) returns second {
+    prove every (number, saved) in first {
+      access.report_of(b, user.id, number) == saved and second.has((number, saved))
+    }
+
+    prove every (number, saved) in second {
+      access.report_of(a, user.id, number) == saved and first.has((number, saved))
+    }
+
+    same_members_sorted(first, second, (x, y) => x.0 < y.0)
+  }
+}
+
+proof fn charts_agree(a: State, b: State, room_id: Text, author: Text) {
+  require identical(a.rooms, b.rooms) and identical(a.seats, b.seats) and a.scale == b.scale
+  require every other: Text {
+    other == author or access.comfort_of(a, other) == access.comfort_of(b, other)
+  }
+
+  require not may_show(a, b, room_id, author)
+  claim access.room_chart(a, room_id) == access.room_chart(b, room_id)
+
+  if a.seats.row(author) != room_id
+      or access.comfort_of(a, author) == access.comfort_of(b, author) {
+    prove identical(access.reporters(a, room_id), access.reporters(b, room_id))
+  }
+}
