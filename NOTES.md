@@ -16,6 +16,10 @@ The brief leaves these open. Each says what the app does today.
 5. **Who is a coworker?** Anyone who can reach the server and confirms an email address. A person
    with two addresses could count twice, or fill a small room to open its chart. Managers can disable
    accounts, and share/joining.stet can make joining by invitation only.
+6. **May a room's count give away who sits there?** Disabling an account takes it out of its room at
+   once, so a manager who does that sees which room's count falls. So does anyone who is watching
+   then, or when a coworker is known to move. Hiding it would take late counts, or go on counting
+   people who have left, so the app does neither.
 
 ## Rules that must always hold
 

@@ -1,5 +1,5 @@
 import server/access_test { Customer }
-import server/scenarios { anonymous }
+import server/scenarios { Reply, TestClient, anonymous }
 import server/two_worlds
 import ../share/comfort { felt }
 import ./account { joined, signed_in }
@@ -66,6 +66,41 @@ test "in a room that has a chart, nobody can tell of a report that leaves its to
       () => workers[0].post_call(Server.reports.add(loft, felt(:cold, 18))),
     )
   })
+}
+
+// With charts, Ann and Bo feel alike, since a chart would rightly show the difference. A manager
+// can tell by disabling one of them, and seeing which room's count falls (NOTES.md, question 6).
+test "nobody can tell which of two people sits in which room" with scenarios {
+  set_time_limit(5m)
+  has_charts = each(false, true)
+  two_worlds.run(
+    play,
+    worlds => {
+      (admin, ann, bo) = (signed_in("admin"), invited("ann").0, joined("bo"))
+      (den, loft) = (add_room(admin, "Den", 19), add_room(admin, "Loft", 21))
+      (cy, _) = (occupant("cy", den, 18, 25), occupant("di", loft, 19, 24))
+      if has_charts {
+        _ = (occupant("ed", den, 17, 23), occupant("flo", loft, 21, 27))
+      }
+
+      report(ann, den, :cold, 20)
+      report(bo, loft, if has_charts { :cold } else { :hot }, 20)
+      _ = worlds.secretly_either(
+        owner: ann,
+        outsiders: [cy, admin, anonymous()],
+        () => seat_both(ann, den, bo, loft),
+        () => seat_both(ann, loft, bo, den),
+      )
+
+      expect cy.send(Server.office.rooms()).all(room => (room.chart is not none) == has_charts)
+    },
+    except: ["POST /_calls/people/set_disabled"],
+  )
+}
+
+fn seat_both(first: TestClient, first_room: Str, second: TestClient, second_room: Str) -> Reply {
+  second.send(Server.seats.move_to(second_room))
+  first.post_call(Server.seats.move_to(first_room))
 }
 
 // List what a lower role may use after `except`, so that a route that's added later is refused too.
