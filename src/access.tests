@@ -109,6 +109,11 @@ const only_for_admins = """
   /_calls/people/set_disabled
   """
 
+const only_for_users = """
+  /_calls/* except /_calls/account/join /_calls/account/sign_in /_calls/reset/* /_calls/session
+  /_calls/sign_out
+  """
+
 // This is called for each of two users, on one server. If the test can't make an export work, it
 // prints a line to add here, and a release waits for that.
 fn set_up_users(name: Str) -> Customer {
@@ -116,13 +121,26 @@ fn set_up_users(name: Str) -> Customer {
   expect signed_out.post("/_calls/sign_out", "").status() == 204
   ((clerk, _), (leaver, leaver_id)) =
     (invited("clerk-{name}", :manager), invited("left-{name}", :manager))
-  room_id = add_room(admin, "Room of {name}", 21)
-  for author in [copy user, copy leaver] { report(author, room_id, :cold, 19) }
+
+  // Each user is only suited by their own spare room, so being offered the other's would be a leak.
+  degrees = if name == access_test.names[0] { 17 } else { 25 }
+  room_id = add_room(admin, "Room of {name}", degrees)
+  _ = add_room(leaver, "Spare room of {name}", degrees + 1)
+  for author in [copy user, copy leaver] {
+    author.send(Server.seats.move_to(room_id))
+    report(author, room_id, :cold, degrees)
+    report(author, room_id, :hot, degrees + 2)
+  }
+
   Customer {
     people: [user],
-    staff: [copy admin, copy clerk],  // They may see every user's data.
+    staff: [copy admin, copy clerk, copy leaver],  // They may see every user's data.
     staff_only: ["/_calls/people/*", "/_calls/rooms/*"],
-    refused: [(signed_out, "/_calls/account/my_name"), (clerk, only_for_admins)],
+    refused: [
+      (signed_out, only_for_users),
+      (anonymous(), only_for_users),
+      (clerk, only_for_admins),
+    ],
     leavers: [(leaver, admin.new_call(Server.people.set_disabled(leaver_id, true)))],
   }
 }
