@@ -71,3 +71,36 @@ test "a room can be removed while one person sits in it and another is moving in
     })
   })
 }
+
+test "someone who moves just as they're disabled isn't left counting in a room" {
+  set_time_limit(2m)
+  play(() => {
+    (admin, (ann, ann_id)) = (signed_in("admin"), invited("ann"))
+    den = add_room(admin, "Den", 19)
+    replies = simulate(only: [], () => tasks.map_index(2, i => match i {
+      0 => admin.post_call(Server.people.set_disabled(ann_id, true))
+      else => ann.post_call(Server.seats.move_to(den))
+    }))
+
+    expect replies[0].status() == 200 and replies[1].status() is 200 | 401
+    expect headcounts(admin) == [0]
+  })
+}
+
+test "a move that was still arriving when its sender was disabled is refused" {
+  play(() => {
+    (admin, (ann, ann_id)) = (signed_in("admin"), invited("ann"))
+    den = add_room(admin, "Den", 19)
+    replies = tasks.map_index(2, i => {
+      if i == 0 {
+        return ann.with_slow_body(2s).post_call(Server.seats.move_to(den))
+      }
+
+      _ = tasks.sleep(1s)
+      admin.post_call(Server.people.set_disabled(ann_id, true))
+    })
+
+    expect replies.map(it => it.status()) == [401, 200]
+    expect headcounts(admin) == [0]
+  })
+}
