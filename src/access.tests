@@ -1,11 +1,12 @@
 import server/access_test { Customer }
+import server/request_search
 import server/scenarios { Reply, TestClient, anonymous }
 import server/two_worlds
 import ../share/comfort { felt }
 import ./account { joined, signed_in }
 import ./main { play }
 import ./office { occupant }
-import ./people { invited }
+import ./people { id_of, invited }
 import ./reports { report }
 import ./rooms { add_room }
 import ./seats
@@ -22,7 +23,20 @@ test "each route keeps users apart" with scenarios {
   ])
 }
 
-// The test above lets a `:shared` route send anything. This one plays a scene twice, changing only
+test "no request breaks a rule or gets a 500" (seed: request_search.Seed) with scenarios {
+  set_time_limit(5m)
+
+  // The search tries set_password, but can't make it succeed, since that takes a mailed code.
+  request_search.run(
+    play,
+    seed,
+    set_up_users,
+    except: ["POST /_calls/reset/set_password"],
+    requests: 150,
+  )
+}
+
+// The first test lets a `:shared` route send anything. This one plays a scene twice, changing only
 // a secret, and fails if any route then sends an outsider something different.
 test "only a manager can tell what a worker's email address is" with scenarios {
   set_time_limit(5m)
@@ -121,6 +135,8 @@ fn set_up_users(name: Str) -> Customer {
   expect signed_out.post("/_calls/sign_out", "").status() == 204
   ((clerk, _), (leaver, leaver_id)) =
     (invited("clerk-{name}", :manager), invited("left-{name}", :manager))
+  admin.send(Server.people.invite("Guest of {name}", "guest-{name}@example.com", :worker))
+  admin.send(Server.people.set_role(id_of(admin, "guest-{name}"), :manager))
 
   // Each user is only suited by their own spare room, so being offered the other's would be a leak.
   degrees = if name == access_test.names[0] { 17 } else { 25 }
