@@ -166,6 +166,8 @@ test "a room that bothers nobody says so, even if its best setting is another" w
     tab = workers[1].open_tab("/")
     expect tab.is_visible("Bothers nobody")
     expect tab.is_visible("20°C bothers nobody, though more are known to be fine at 22°C.")
+    tab.click("Rooms")
+    expect tab.texts(css(".stats dd")) == ["1 of 1", "0", "0", "0"]
   })
 }
 
@@ -178,5 +180,31 @@ test "in Fahrenheit, the chart has a column for each of that scale's degrees" wi
 
     // Two people are cold up to 22°C, which is 71.6°F.
     expect tab.attribute(css(".bars .best"), "aria-label") == "72°F: 0 cold, 0 fine, 1 hot"
+  })
+}
+
+test "a room is flagged whether it's the cold or the hot who are outvoted" with test_tabs {
+  play(() => {
+    (degrees, cold_at, hot_at) = each((19, 17, 21), (24, 23, 27))
+    loft = add_room(signed_in("admin"), "Loft", degrees)
+    _ = (occupant("ann", loft, 17, 21), occupant("bo", loft, 23, 27))
+    tab = occupant("cy", loft, cold_at, hot_at).open_tab(each("/", "/rooms", "/rooms/{loft}"))
+    expect tab.is_visible("No setting suits everyone")
+    expect tab.is_visible("{degrees}°C bothers 1 person, and no setting bothers fewer.")
+  })
+}
+
+test "a setting between two degrees has its own label under each chart" with test_tabs {
+  play(() => {
+    admin = signed_in("admin")
+    loft = add_room(admin, "Loft", 16)
+    workers = ["ann", "bo", "cy"].map(name => occupant(name, loft, 17, 26))
+    admin.send(Server.rooms.set_scale(:fahrenheit))
+    tab = workers[0].open_tab(each("/", "/rooms", "/rooms/{loft}"))
+
+    // A narrow chart hides some of its labels, but never the current setting's.
+    expect tab.texts(css("figure .axis .current:nth-child(3)")) == ["60.8"]
+    expect tab.attribute(css(".bars li:nth-child(3)"), "aria-label")
+      == "60.8°F: 3 cold, 0 fine, 0 hot"
   })
 }

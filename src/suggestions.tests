@@ -62,5 +62,7 @@ test "a worker who doesn't know about their room is shown one that's fine"
     report_by_form(tab, :fine, 21)
     expect tab.is_visible("Your reports don't say how your room's 24°C feels. You'd be fine in:")
     expect tab.texts(css(".better-rooms a")) == ["Den"]
+    tab.click(css(".better-rooms a"))
+    expect tab.texts(css("h1")) == ["Den"]
   })
 }
