@@ -55,6 +55,26 @@ test "a manager can't give a role, or change their equals or an admin" with scen
   })
 }
 
+test "a manager invites, withdraws and disables workers, but can't promote one" with scenarios {
+  play(() => {
+    ((meg, _), (ann, ann_id)) = (invited("meg", :manager), invited("ann"))
+    for role in Role.all {
+      expect meg.send(Server.people.set_role(ann_id, role)) fails e and e.kind is :forbidden
+    }
+
+    meg.send(Server.people.set_disabled(ann_id, true))
+    expect ann.send(Server.account.my_name()) fails e and e.kind is :signed_out
+
+    since = checkpoint()
+    meg.send(Server.people.invite("bo", "bo@example.com", :worker))
+    code = mailed_code("bo", since)
+    meg.send(Server.people.withdraw(id_of(meg, "bo")))
+    expect anonymous().send(Server.reset.set_password(code, "a-password")) fails e
+      and e.kind is :invalid
+    expect meg.send(Server.people.list()).map(it => it.name).sorted() == ["Admin", "ann", "meg"]
+  })
+}
+
 test "an admin can disable another, even the first, but not themselves" with scenarios {
   play(() => {
     ((ann, ann_id), first) = (invited("ann", :admin), signed_in("admin"))

@@ -54,6 +54,15 @@ test "someone whose account is disabled no longer sits anywhere" {
   })
 }
 
+test "enabling someone again, from an old screen, leaves them in their room" {
+  play(() => {
+    (admin, (ann, ann_id)) = (signed_in("admin"), invited("ann"))
+    ann.send(Server.seats.move_to(add_room(admin, "Den", 19)))
+    admin.send(Server.people.set_disabled(ann_id, false))
+    expect headcounts(admin) == [1]
+  })
+}
+
 test "a room can be removed while one person sits in it and another is moving in" {
   play(() => {
     simulate(only: [], () => {
