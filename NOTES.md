@@ -20,6 +20,9 @@ The brief leaves these open. Each says what the app does today.
    once, so a manager who does that sees which room's count falls. So does anyone who is watching
    then, or when a coworker is known to move. Hiding it would take late counts, or go on counting
    people who have left, so the app does neither.
+7. **May a page know when something is saved?** Open pages refresh after every save, without being
+   told what it was or whose. Someone who watches their browser's requests in a quiet office could
+   guess that a coworker has just reported, though not what they said.
 
 ## Rules that must always hold
 
