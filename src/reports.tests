@@ -222,3 +222,14 @@ test "if the chosen room is removed, the form goes back to one that's listed" wi
     expect newest(ann).room_name == "Den"
   })
 }
+
+test "a reading that's typed before choosing a seat is the one that's reported" with test_tabs {
+  with_worker((ann, _) => {
+    _ = add_room(signed_in("admin"), "Den", 18)
+    tab = ann.open_tab("/")
+    tab.type("The wall thermometer reads", "27")
+    tab.click("I sit in Loft")
+    tab.click("I'm hot")
+    expect newest(ann).room_name == "Loft" and newest(ann).observation == felt(:hot, 27)
+  })
+}

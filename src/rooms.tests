@@ -133,3 +133,16 @@ test "someone who is looking at a room is told when it's removed" with test_tabs
     expect tab.is_visible("That room is no longer listed.")
   })
 }
+
+test "a chosen setting is kept if another manager changes the scale" with test_tabs {
+  play(() => {
+    tab = invited("meg", :manager).0.open_tab("/rooms")
+    tab.click("Add a room")
+    tab.type("Name", "Loft")
+    tab.type("Thermostat is set to", "21°C")
+    signed_in("admin").send(Server.rooms.set_scale(:fahrenheit))
+    wait(10s)
+    tab.click("Save")
+    expect tab.texts(css(".room-facts")) == ["Set to 69.8°F · Nobody sits here"]
+  })
+}
