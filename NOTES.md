@@ -71,5 +71,8 @@ The brief leaves these open. Each says what the app does today.
   15 to 30 °C (59 to 86 °F).
 - Switching the office's scale changes how temperatures are shown, and which degrees are charted.
   Nothing that's saved is rounded, so 21 °C becomes 69.8 °F, and such a setting gets its own column.
+- The report form starts at my room, or else the first, and at that room's setting. Taking a seat
+  fills in only what I haven't entered. Other people's changes leave the form alone, except that a
+  removed room is replaced, and a change of scale converts the reading to the nearest degree.
 - A person can keep 50 reports from any 24 hours.
 - Removing a room leaves its occupants without one. Disabling an account takes it out of its room.

@@ -168,7 +168,7 @@ test "the form follows a change of scale, and earlier reports keep their meaning
     report_by_form(tab, :cold, 19)
     signed_in("admin").send(Server.rooms.set_scale(:fahrenheit))
     wait(10s)
-    expect tab.value("The wall thermometer reads") == "70"
+    expect tab.value("The wall thermometer reads") == "66"
     report_by_form(tab, :hot, 76)
     expect limits(tab) == ["66.2°F and below", "Not known", "76°F and above"]
   })

@@ -3,17 +3,53 @@ import calls { Seen }
 import icons { Icon }
 import widgets/toasts
 import ../../share/comfort { Feeling, Observation }
-import ../../share/temperature { Scale }
+import ../../share/temperature { Scale, Temperature }
 import ../../src/office { Room }
 import ../../src/reports { Receipt }
 import ./feelings { FeelingIcon }
 
-// The form starts at `likely_room`, and at its setting, which the reading is usually close to.
+// The form starts at `likely_room`, and at its setting, which the reading is usually close to. One
+// press sends a report, so other people's changes mustn't swap what the worker means to send.
 pub view ReportForm(rooms: List<Room>, likely_room: Room, scale: Scale) {
-  var chosen_id = likely_room.id
-  live room_id = if rooms.any(it => it.id == @chosen_id) { @chosen_id } else { likely_room.id }
+  var room_id = likely_room.id
+  var is_room_chosen = false
   var degrees: Int? = scale.nearest_degree(likely_room.details.setting)
+  var is_reading_entered = false
   live reading = if @degrees is some(typed) { scale.reading(typed) } else { none }
+  live own_room_id = rooms.first_where(it => it.is_mine)?.id
+
+  // What `degrees` was rounded from, so that changing the scale and changing it back loses nothing.
+  var unrounded: Temperature? = likely_room.details.setting
+
+  task follow_scale {
+    restart on scale
+
+    @degrees = @unrounded.map(it => scale.nearest_degree(it))
+  }
+
+  // Taking a seat fills in whatever the worker hasn't.
+  task follow_seat {
+    restart on @own_room_id
+
+    own_room = rooms.first_where(it => it.is_mine) else return
+    if not @is_room_chosen { @room_id = own_room.id }
+    if @room_id == own_room.id and not @is_reading_entered {
+      @unrounded = own_room.details.setting
+      @degrees = scale.nearest_degree(own_room.details.setting)
+    }
+  }
+
+  task leave_removed_room {
+    run while not rooms.any(it => it.id == @room_id)
+
+    @room_id = likely_room.id
+    @is_room_chosen = false
+  }
+
+  fn keep_entry() {
+    @unrounded = @reading
+    @is_reading_entered = true
+  }
 
   fn send(feeling: Feeling) {
     observation = Observation { feeling, reading: @reading else return }
@@ -23,13 +59,14 @@ pub view ReportForm(rooms: List<Room>, likely_room: Room, scale: Scale) {
   fn step(by: Int) {
     from = @degrees else scale.nearest_degree(likely_room.details.setting)
     @degrees = (from.clamp(scale.lowest, scale.highest) + by).clamp(scale.lowest, scale.highest)
+    keep_entry()
   }
 
   <div class="card stack report-form">
     <h2>"How does it feel?"</h2>
     <label>
       "I'm in"
-      <select value={@room_id} on.change={@chosen_id = value} data-never-store="">
+      <select value={edit @room_id} on.change={@is_room_chosen = true} data-never-store="">
         for room in rooms { <option value={room.id}>{room.details.name}</option> }
       </select>
     </label>
@@ -46,6 +83,7 @@ pub view ReportForm(rooms: List<Room>, likely_room: Room, scale: Scale) {
             autocomplete="off"
             data-never-store=""
             value={edit @degrees}
+            on.input={keep_entry()}
           />
           {scale.symbol}
         </div>

@@ -48,11 +48,14 @@ pub view EditRoomDialog(room: Room, scale: Scale, on.close) {
 }
 
 view RoomFields(edit details: Draft<Details>, scale: Scale, saved: Setting, on.cancel) {
+  // After a change of scale, the saved setting and the chosen one may both lie between degrees.
+  live choices = with_setting(scale.settings_with(saved), @details.setting.value() else saved)
+
   <Field label="Name" value={edit @details.name} required autofocus autocomplete="off"/>
   <label>
     "Thermostat is set to"
     <select value={edit @details.setting}>
-      for setting in scale.settings_with(saved) {
+      for setting in @choices {
         <option value="{setting}">{scale.show(setting)}</option>
       }
     </select>
@@ -61,4 +64,9 @@ view RoomFields(edit details: Draft<Details>, scale: Scale, saved: Setting, on.c
     <button type="button" on.click={on.cancel()}>"Cancel"</button>
     <button class="primary">"Save"</button>
   </footer>
+}
+
+fn with_setting(take settings: List<Setting>, setting: Setting) -> List<Setting> {
+  if not settings.has(setting) { settings.push(setting) }
+  settings.sorted()
 }

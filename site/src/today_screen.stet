@@ -28,12 +28,8 @@ view TodayScreen() at "/" in Shell {
     likely_room = @my_room else first_room
     <div class="today">
       <div class="stack">
-        <ReportForm
-          key="{likely_room.id} {@scale.name}"
-          rooms={@rooms}
-          likely_room={likely_room}
-          scale={@scale}
-        />
+        // The key is constant, since the form has to keep its entries when `likely_room` changes.
+        <ReportForm key={1} rooms={@rooms} likely_room={likely_room} scale={@scale}/>
         <ComfortSummary mine={@mine} scale={@scale}/>
       </div>
       <div class="stack">
