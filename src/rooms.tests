@@ -146,3 +146,12 @@ test "a chosen setting is kept if another manager changes the scale" with test_t
     expect tab.texts(css(".room-facts")) == ["Set to 69.8°F · Nobody sits here"]
   })
 }
+
+test "a slip of the space bar doesn't list a room twice" with test_tabs {
+  play(() => {
+    tab = signed_in("admin").open_tab("/rooms")
+    add_by_form(tab, "Board room", "21°C")
+    add_by_form(tab, "Board  room", "21°C")
+    expect tab.is_visible("There's already a room called Board room.")
+  })
+}
