@@ -155,3 +155,55 @@ test "a slip of the space bar doesn't list a room twice" with test_tabs {
     expect tab.is_visible("There's already a room called Board room.")
   })
 }
+
+// ## Names that look the same
+// Text that's pasted from a document or a chat often has one of these in it.
+
+table Gap  | text: Str {
+  space    | " "
+  tab      | "\t"
+  new_line | "\n"
+  no_break | "\u{a0}"
+  wide     | "\u{3000}"
+}
+
+table Unseen  | text: Str {
+  zero_width  | "\u{200b}"
+  soft_hyphen | "\u{ad}"
+  direction   | "\u{200e}"
+  word_joiner | "\u{2060}"
+  order_mark  | "\u{feff}"
+  control     | "\u{1}"
+}
+
+type Few<T> = List<T> where it.size <= 3
+
+fn spaces(gaps: [Gap]) -> Text { gaps.map(it => it.text).join("") }
+fn marks(unseen: [Unseen]) -> Text { unseen.map(it => it.text).join("") }
+
+test "a name is taken if only its spacing or what can't be seen is new" (
+  gap: Gap,
+  more: Few<Gap>,
+  unseen: Few<Unseen>,
+) {
+  (hidden, padding) = (marks(unseen), spaces(more))
+  disguised = "{hidden}{padding}Bo{hidden}ard{gap.text}{hidden}{padding}ROOM{hidden}"
+  var db = State {}
+  _ = save(edit db, "board", details_of("Board room", 21))
+  _ = save(edit db, "den", details_of("Den", 21))
+  for id in ["den", "new"] {
+    expect save(edit db, id, details_of(disguised, 21)) fails e
+      and e.message == "There's already a room called Board room."
+  }
+
+  // A room may respell its own name, and one more letter makes another name.
+  _ = save(edit db, "board", details_of(disguised, 21))
+  _ = save(edit db, "new", details_of("{disguised}s", 21))
+  expect save(edit db, "den", details_of("Board room", 21)) fails e and e.kind is :invalid
+}
+
+test "a name has to have something in it that can be seen" (first: Unseen, gaps: Few<Gap>) {
+  var db = State {}
+  name = "{first.text}{spaces(gaps)}\u{200b}"
+  expect save(edit db, "new", details_of(name, 21)) fails e and e.message == "Enter a name."
+}
