@@ -75,4 +75,6 @@ The brief leaves these open. Each says what the app does today.
   fills in only what I haven't entered. Other people's changes leave the form alone, except that a
   removed room is replaced, and a change of scale converts the reading to the nearest degree.
 - A person can keep 50 reports from any 24 hours.
+- Two room names are the same if they differ only in case, in the kind or number of spaces between
+  their words, or in invisible characters. A name has to have something visible in it.
 - Removing a room leaves its occupants without one. Disabling an account takes it out of its room.

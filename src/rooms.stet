@@ -50,11 +50,32 @@ fn vacate(edit db: State, id: Str) {
 // Returns the details as they were saved.
 fn save(edit db: State, id: Str, details: Details) -> Details {
   name = RoomName.of(unicode.trim(details.name)) else panic("a name isn't all spaces")
-  if db.rooms.find(it => it.name, unicode.name_key(name)) is some((other_id, other))
-      and other_id != id {
-    fail calls.invalid("There's already a room called {other.name}.", field: "name")
-  }
 
+  // An earlier release may have saved a name that's now refused, and its room can still be
+  // adjusted.
+  if db.rooms.get(id)?.name != name { check_new_name(db, id, name) }
   db.rooms.put(id, state.Room { name, setting: details.setting })
   Details { name, setting: details.setting }
+}
+
+// People tell rooms apart by how their names look, which is stricter than the table's index.
+fn check_new_name(db: State, id: Str, name: Str) {
+  wanted = as_seen(name)
+  if wanted.is_empty() { fail calls.invalid("Enter a name.", field: "name") }
+  for (other_id, other) in access.rooms(db) {
+    if other_id != id and as_seen(other.name) == wanted {
+      fail calls.invalid("There's already a room called {other.name}.", field: "name")
+    }
+  }
+}
+
+// Leaves out case, the kind and number of spaces, and characters that aren't drawn.
+fn as_seen(name: Str) -> Text {
+  var visible = ""
+  for c in name.chars {
+    is_drawn = unicode.is_printable(c) and not unicode.is_default_ignorable(c)
+    if is_drawn or c.is_space() { visible.push_char(c) }
+  }
+
+  unicode.name_key(unicode.words(visible).join(" "))
 }

@@ -207,3 +207,11 @@ test "a name has to have something in it that can be seen" (first: Unseen, gaps:
   name = "{first.text}{spaces(gaps)}\u{200b}"
   expect save(edit db, "new", details_of(name, 21)) fails e and e.message == "Enter a name."
 }
+
+test "rooms that were saved with look-alike names can still be adjusted and renamed" {
+  var db = State {}
+  db.rooms.insert("first", state.Room { name: "Board room", setting: celsius(21) })
+  db.rooms.insert("second", state.Room { name: "Board  room", setting: celsius(21) })
+  wanted = details_of(each("Board  room", "Boardroom", "会議室", "❄️"), 23)
+  expect save(edit db, "second", wanted) == wanted
+}
