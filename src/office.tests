@@ -1,7 +1,7 @@
 import calls { Seen }
 import tasks
-import test_tabs { css, open_tab }
-import server/scenarios { TestClient, anonymous, becomes_true, kill, start }
+import test_tabs { css, open_tab, role }
+import server/scenarios { TestClient, anonymous, becomes_true, kill, start, wait }
 import ../share/comfort { felt }
 import ./account { join_by_form, joined, signed_in }
 import ./main { play }
@@ -206,5 +206,25 @@ test "a setting between two degrees has its own label under each chart" with tes
     expect tab.texts(css("figure .axis .current:nth-child(3)")) == ["60.8"]
     expect tab.attribute(css(".bars li:nth-child(3)"), "aria-label")
       == "60.8°F: 3 cold, 0 fine, 0 hot"
+  })
+}
+
+test "a keyboard can read every column of a chart, which is one stop for Tab" with test_tabs {
+  play(() => {
+    tab = busy_office().open_tab("/")
+    tab.press_in(css("h2 a"), "tab")
+    for (key, tip) in [
+      ("right", "21°C: 2 cold, 0 fine, 1 hot"),
+      ("home", "15°C: 4 cold, 0 fine, 0 hot"),
+      ("end", "30°C: 0 cold, 0 fine, 4 hot"),
+      ("left", "29°C: 0 cold, 0 fine, 4 hot"),
+    ] {
+      tab.press(key)
+      wait(1s)
+      expect tab.texts(role(:tooltip)) == [tip]
+    }
+
+    tab.press("tab")
+    expect tab.is_focused("Booth")
   })
 }
