@@ -228,3 +228,24 @@ test "a keyboard can read every column of a chart, which is one stop for Tab" wi
     expect tab.is_focused("Booth")
   })
 }
+
+// A strip's tips only repeat its icons and its axis, and a small chart links to the full one.
+const only_under_a_mouse =
+  ":is([data-tip], [title]):not(a, button, [tabindex], .strip *, .compact *)"
+
+test "no screen has a tip that a keyboard can't reach" with test_tabs {
+  play(() => {
+    (_, admin) = (busy_office(), signed_in("admin"))
+    den = copy admin.send(Server.office.rooms())[1].id
+    report(admin, den, :cold, 19)
+    tab = admin.open_tab("/")
+    var unreachable = List<(Text, Int)>()
+    for address in ["/", "/rooms", "/rooms/{den}", "/reports", "/people", "/account"] {
+      tab.visit(address)
+      count = tab.count(css(only_under_a_mouse))
+      if count > 0 { unreachable.push((tab.title(), count)) }
+    }
+
+    expect unreachable == []
+  })
+}
