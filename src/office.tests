@@ -229,9 +229,10 @@ test "a keyboard can read every column of a chart, which is one stop for Tab" wi
   })
 }
 
-// A strip's tips only repeat its icons and its axis, and a small chart links to the full one.
+// A strip's tips only repeat its icons and its axis, a small chart links to the full one, and a
+// time's title may be written out under it.
 const only_under_a_mouse =
-  ":is([data-tip], [title]):not(a, button, [tabindex], .strip *, .compact *)"
+  ":is([data-tip], [title]):not(a, button, [tabindex], .strip *, .compact *, time:has(~ small))"
 
 test "no screen has a tip that a keyboard can't reach" with test_tabs {
   play(() => {

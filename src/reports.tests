@@ -198,7 +198,7 @@ test "a worker reviews their reports, deletes one, and starts over" with test_ta
     expect column(tab, 1) == ["Fine", "Cold", "Hot"]
     expect column(tab, 2) == ["20°C", "22°C", "27°C"]
     expect column(tab, 3) == ["Den", "Loft", "Loft"]
-    expect column(tab, 4)[1] == "3 hours ago"
+    expect column(tab, 4)[1] == "3 hours ago Mar 1, 2027, 9:00 AM"
     expect column(tab, 5) == ["Counts", "Overridden", "Counts"]
 
     tab.click("Delete fine at 20°C")

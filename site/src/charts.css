@@ -19,7 +19,7 @@ figcaption {
 .compact .bars { height: 4rem }
 .bars li { position: relative; display: flex; flex-direction: column; justify-content: end; min-height: 0 }
 .bars li:hover { background: var(--secondary) }
-.bars li.best { outline: 1.5px dashed var(--success); outline-offset: -1px }
+.bars li.best:not(:focus-visible) { outline: 1.5px dashed var(--success); outline-offset: -1px }
 
 /* The counts go above the bars, since in a large room one person's bar is too thin to hold one. */
 .full .bars li { padding-top: 2.25rem }

@@ -1,7 +1,9 @@
 // Draws how many of a room's occupants would be cold or hot at each setting.
+import page
+import widgets/list_keys
 import ../../share/chart { Chart, Tally }
 import ../../share/comfort { Comfort, Feeling }
-import ../../share/temperature { Scale }
+import ../../share/temperature { Scale, Setting }
 import ./feelings { Axis, ComfortStrip }
 
 // The user's own feelings are drawn under the room's, degree by degree.
@@ -17,7 +19,7 @@ pub view FullChart(shown: Chart, mine: Comfort, scale: Scale) {
         <span class="now">"Current setting"</span>
       </span>
     </figcaption>
-    <Bars shown={shown} scale={scale}/>
+    <Bars shown={shown} scale={scale} takes_focus={true}/>
     <Axis settings={@settings} scale={scale} current={shown.current.setting}/>
     if not mine.is_unknown() {
       <ComfortStrip mine={mine} settings={@settings} scale={scale}/>
@@ -37,14 +39,33 @@ pub view SmallChart(shown: Chart, scale: Scale) {
   </figure>
 }
 
-view Bars(shown: Chart, scale: Scale) {
+// If it takes the focus, it's one stop for Tab, and the arrows show each column's tip in turn.
+view Bars(shown: Chart, scale: Scale, takes_focus: Bool = false) {
+  var id = page.uuid()
+  var last_focused: Setting? = none
+  live tab_stop = shown.tallies.first_where(it => it.setting == @last_focused) else shown.current
+
+  fn move_focus(move: list_keys.Move, from: Size) {
+    to = list_keys.item_after(move, from, shown.tallies.size, :stop, _ => true) else return
+    Window.focus("column-{@id}-{shown.tallies[to].setting}")
+  }
+
   <ol class="degrees bars" aria-label="People bothered at each setting">
-    for tally in shown.tallies {
+    for position, tally in shown.tallies {
       is_best = tally.setting == shown.best.setting
       <li
+        id="column-{@id}-{tally.setting}"
         class.best={is_best}
         data-tip={describe(tally, scale)}
         aria-label={describe(tally, scale)}
+        tabindex={if takes_focus { if tally == @tab_stop { "0" } else { "-1" } }}
+        on.focus={@last_focused = tally.setting}
+        on.keydown={
+          if event.alt or event.ctrl or event.meta { return }
+          move = list_keys.move_for(event.key, :row) else return
+          event.prevent_default()
+          move_focus(move, position)
+        }
       >
         if is_best { <strong>"Best"</strong> }
         if tally.hot > 0 { <span class="count hot">"{tally.hot}"</span> }

@@ -2,6 +2,7 @@
 import calls
 import fields
 import icons { Icon }
+import locale
 import extra/data_table
 import widgets/dialog
 import widgets/relative_time { RelativeTime }
@@ -99,7 +100,11 @@ view ReportTable(listed: List<ListedReport>, scale: Scale) {
         </span>
         "reading" => "{scale.show(row.reading)}"
         "room" => "{row.room}"
-        "made_at" => <RelativeTime at={row.made_at} is_past={true}/>
+        "made_at" => <div>
+          <RelativeTime at={row.made_at} is_past={true}/>
+          <br/>
+          <small class="muted">{locale.date_time(row.made_at)}</small>
+        </div>
         "is_overridden" => if row.is_overridden {
           <span class="status muted">"Overridden"</span>
         } else {
