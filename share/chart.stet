@@ -20,7 +20,13 @@ pub fn Chart.is_split(self) -> Bool { @best.bothered() > 0 }
 pub fn Chart.needs_adjusting(self) -> Bool { @best.bothered() < @current.bothered() }
 
 pub fn of(people: [Comfort], scale: Scale, current: Setting) -> Chart {
-  claim result.people == people.size
+  // Everyone is sent a chart, so it holds just these totals, and nothing about any one person.
+  claim result == Chart {
+    people: people.size,
+    tallies: result.tallies,
+    best: result.best,
+    current: result.current,
+  }
 
   // There's one column for each whole degree and for the current setting, from the coolest.
   spec columns = result.tallies.map(it => it.setting)
@@ -73,9 +79,12 @@ fn tally(people: [Comfort], setting: Setting) -> Tally {
 }
 
 spec fn is_true_of(counts: Tally, people: [Comfort]) -> Bool {
-  counts.cold == people.count(person => person.is_cold(counts.setting))
-    and counts.fine == people.count(person => person.is_fine(counts.setting))
-    and counts.hot == people.count(person => person.is_hot(counts.setting))
+  counts == Tally {
+    setting: counts.setting,
+    cold: people.count(person => person.is_cold(counts.setting)),
+    fine: people.count(person => person.is_fine(counts.setting)),
+    hot: people.count(person => person.is_hot(counts.setting)),
+  }
 }
 
 // A tie goes to where most are known to be fine, then to the smaller change, and then to the

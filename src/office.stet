@@ -45,11 +45,15 @@ fn shown(db: State, user: User, id: Str, saved: state.Room) -> Room {
   }
 }
 
+// This compares the whole record, since privacy.stet lets a reply that has a chart differ in any
+// way.
 spec fn is_true_of(sent: Room, db: State, user: User) -> Bool {
   db.rooms.row(sent.id) is some(saved)
-    and sent.details.name == saved.name
-    and sent.details.setting == saved.setting
-    and sent.occupants == access.occupant_count(db, sent.id)
-    and sent.is_mine == (db.seats.row(user.id) == sent.id)
-    and sent.chart == access.room_chart(db, sent.id)
+    and sent == Room {
+      id: sent.id,
+      details: Details { name: saved.name, setting: saved.setting },
+      occupants: access.occupant_count(db, sent.id),
+      is_mine: db.seats.row(user.id) == sent.id,
+      chart: access.room_chart(db, sent.id),
+    }
 }

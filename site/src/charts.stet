@@ -58,7 +58,11 @@ view Bars(shown: Chart, scale: Scale, takes_focus: Bool = false) {
         class.best={is_best}
         data-tip={describe(tally, scale)}
         aria-label={describe(tally, scale)}
-        tabindex={if takes_focus { if tally == @tab_stop { "0" } else { "-1" } }}
+        tabindex={
+          if takes_focus {
+            if tally == @tab_stop { "0" } else { "-1" }
+          }
+        }
         on.focus={@last_focused = tally.setting}
         on.keydown={
           if event.alt or event.ctrl or event.meta { return }
