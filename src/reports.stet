@@ -20,6 +20,14 @@ export query my_comfort(user: User, db: State) -> Comfort { access.own_comfort(d
 
 // Gives the newest first.
 export query mine(user: User, db: State) -> List<ListedReport> {
+  spec saved = access.own_reports(db, user)
+  spec stands = comfort.which_stand(saved.map(it => it.1.observation))
+  claim succeeds and result.size == saved.size
+  claim succeeds and every i in 0..saved.size {
+    listed = result[saved.size - 1 - i]
+    is_saved_as(listed.report, saved[i].0, saved[i].1) and listed.is_overridden != stands[i]
+  }
+
   history = history_of(db, user)
   standing = comfort.which_stand(observations(history))
   List
@@ -41,6 +49,18 @@ export mutation add(
   claim succeeds
     == ((old db).rooms.row(room_id) is not none
       and access.own_reports(old db, user).count(it => tx.now - it.1.made_at < 24h) < 50)
+
+  // It's saved with the time, which the daily limit goes by, and no other report is added.
+  claim if succeeds and user.id == tx.user_id {
+    access.report_of(db, user.id, result.report.number) is some(made)
+      and is_saved_as(result.report, result.report.number, made)
+      and made.made_at == tx.now
+      and made.room_name == (old db).rooms.row(room_id)?.name
+      and every other: Int {
+        other == result.report.number
+          or access.report_of(db, user.id, other) == access.report_of(old db, user.id, other)
+      }
+  }
 
   // The report is saved as its author's newest, and their others are kept.
   claim if succeeds and user.id == tx.user_id {
@@ -75,6 +95,11 @@ export mutation add(
 
 // The newest report's number is used again once it's deleted, so this compares the whole report.
 export mutation delete(user: User, edit db: State, edit tx: Tx, seen: Seen<Report>) {
+  // It's refused only if another report now has that number.
+  claim fails
+    == (access.report_of(old db, user.id, seen.value.number) is some(saved)
+      and not is_saved_as(seen.value, seen.value.number, saved))
+
   claim if succeeds and user.id == tx.user_id and is_up_to_date(old db, user) {
     is_up_to_date(db, user)
   }
@@ -93,6 +118,11 @@ export mutation delete(user: User, edit db: State, edit tx: Tx, seen: Seen<Repor
 }
 
 export mutation delete_all(user: User, edit db: State, edit tx: Tx, newest_seen: Seen<Report>) {
+  // It's refused only if the newest report isn't the one that was on the screen.
+  claim fails
+    == (access.own_reports(old db, user).last() is some((number, saved))
+      and not is_saved_as(newest_seen.value, number, saved))
+
   claim if succeeds and user.id == tx.user_id and is_up_to_date(old db, user) {
     is_up_to_date(db, user)
   }
@@ -141,4 +171,11 @@ spec fn is_up_to_date(db: State, user: User) -> Bool {
   history = access.own_reports(db, user).map(it => it.1.observation)
   access.comfort_of(db, user.id)
     == if history.is_empty() { none } else { some(comfort.from_history(history)) }
+}
+
+spec fn is_saved_as(sent: Report, number: Int, saved: state.Report) -> Bool {
+  sent.number == number
+    and sent.observation == saved.observation
+    and sent.room_name == saved.room_name
+    and sent.made_at == saved.made_at
 }

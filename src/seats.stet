@@ -6,6 +6,7 @@ import ./state { State }
 export mutation move_to(_: User, edit db: State, edit tx: Tx, room_id: Text) {
   claim succeeds == ((old db).rooms.row(room_id) is not none)
   claim if succeeds { db.seats.row(tx.user_id) == room_id }
+  claim keeps_others(old db, db, tx.user_id)
 
   _ = access.room(db, room_id)
   db.seats.put(tx.user_id, room_id)
@@ -13,5 +14,16 @@ export mutation move_to(_: User, edit db: State, edit tx: Tx, room_id: Text) {
 
 // This names the room, so that an old screen can't take someone out of one that they've moved to.
 export mutation leave(_: User, edit db: State, edit tx: Tx, room_id: Text) {
+  spec was = (old db).seats.row((old tx).user_id)
+  claim db.seats.row(tx.user_id) == if was == room_id { none } else { was }
+  claim keeps_others(old db, db, tx.user_id)
+
   if db.seats.get(tx.user_id) == room_id { db.seats.remove(tx.user_id) }
+}
+
+// `State.rules` doesn't cover this for a manager, who may take people out of rooms.
+spec fn keeps_others(before: State, after: State, user_id: Str) -> Bool {
+  every other: Text {
+    other == user_id or after.seats.row(other) == before.seats.row(other)
+  }
 }
