@@ -1,6 +1,7 @@
+import test_tabs
 import server/access_test { Customer }
 import server/request_search
-import server/scenarios { Reply, TestClient, anonymous }
+import server/scenarios { Reply, TestClient, anonymous, wait }
 import server/two_worlds
 import ../share/comfort { felt }
 import ./account { joined, signed_in }
@@ -64,6 +65,22 @@ test "in a room that has no chart, nobody can tell that someone has reported" wi
       outsiders: [bo, admin, anonymous()],
       () => ann.post_call(Server.reports.add(loft, felt(:cold, 22))),
     )
+  })
+}
+
+test "an open page is sent nothing for a report that it can't show" with scenarios, test_tabs {
+  play(() => {
+    loft = add_room(signed_in("admin"), "Loft", 21)
+    (ann, tab) = (occupant("ann", loft, 18, 25), occupant("bo", loft, 19, 24).open_tab("/"))
+    wait(2s)
+    before = tab.received_text()
+    report(ann, loft, :cold, 22)
+    wait(2s)
+    expect tab.received_text() == before
+
+    ann.send(Server.seats.leave(loft))
+    wait(2s)
+    expect tab.received_text() != before
   })
 }
 
