@@ -1,28 +1,31 @@
 # Notes
 
 ## Open questions
-The brief leaves these open. Each says what the app does today.
+The brief leaves these open. Each says what the app does today. **Settle 2 and 5 before a release,**
+since both let someone work out what a coworker has reported.
 
 1. **Should a room of one or two people have a chart?** Its chart would be as good as their
    reports, so privacy wins: a chart appears once three of a room's occupants have reported.
-2. **How much may a chart give away?** Its counts are exact and current. So someone who watches it
-   while a coworker reports, moves or is disabled can work out how each degree feels to that coworker,
-   and so guess at a report. A degree that bothers everyone plainly bothers each of them. Hiding that
-   would take blurred or late counts, so the app says it under My reports instead.
+   Until then it has no best setting, and isn't flagged even if no setting suits both occupants.
+2. **How much may a chart give away?** The brief wants both private reports and exact counts, and
+   the counts are current. So someone who watches a chart while a coworker reports or moves can work
+   out how each degree feels to them. A manager needn't wait: disabling a worker and comparing the
+   two charts gives that worker's exact limits, if three others there have reported. A degree that
+   bothers everyone plainly bothers each of them. Hiding all that would take blurred counts, and late
+   ones would only slow it down. The app warns under My reports instead, once you've made one.
 3. **Is a contradicted report overridden whole, or only where the two disagree?** Whole. After "cold
    at 22" and then "fine at 20", nothing is known about 19.
 4. **Is "another room's setting" its thermostat's, or its best one?** Its thermostat's, which a
    manager records, since that's what you'd feel if you moved there.
-5. **Who is a coworker?** Anyone who can reach the server and confirms an email address. A person
-   with two addresses could count twice, or fill a small room to open its chart. Managers can disable
-   accounts, and share/joining.stet can make joining by invitation only.
+5. **Who is a coworker, and who is an occupant?** Anyone who can reach the server and confirms an
+   email address, in whichever room they choose. So one outsider can open the chart of a room of two
+   by moving in, and with a second address, such as eve+2@, can read a lone occupant's exact limits.
+   Either raises the room's count while it lasts. share/joining.stet can make joining by invitation
+   only, though managers could still invite themselves. Having seats approved would be a new feature.
 6. **May a room's count give away who sits there?** Disabling an account takes it out of its room at
    once, so a manager who does that sees which room's count falls. So does anyone who is watching
    then, or when a coworker is known to move. Hiding it would take late counts, or go on counting
    people who have left, so the app does neither.
-7. **May a page know when something is saved?** Open pages refresh after every save, without being
-   told what it was or whose. Someone who watches their browser's requests in a quiet office could
-   guess that a coworker has just reported, though not what they said.
 
 ## Rules that must always hold
 
@@ -51,7 +54,8 @@ The brief leaves these open. Each says what the app does today.
 - I sit in one room at most, that room exists, and nobody else can put me in one.
 - I count once at each degree, however often I report, and only in the room where I sit.
 - No setting on a chart bothers fewer people than the one that's marked best.
-- A room is flagged "No setting suits everyone" exactly when every setting bothers someone in it.
+- A room that has a chart is flagged "No setting suits everyone" exactly when every setting on it
+  bothers someone.
 - I'm never pointed to a room whose setting is known to bother me.
 - No two rooms have the same name.
 
@@ -71,6 +75,7 @@ The brief leaves these open. Each says what the app does today.
   15 to 30 °C (59 to 86 °F).
 - Switching the office's scale changes how temperatures are shown, and which degrees are charted.
   Nothing that's saved is rounded, so 21 °C becomes 69.8 °F, and such a setting gets its own column.
+  A room that's flagged in Celsius may not be in Fahrenheit, whose degrees are closer together.
 - The report form starts at my room, or else the first, and at that room's setting. Taking a seat
   fills in only what I haven't entered. Other people's changes leave the form alone, except that a
   removed room is replaced, and a change of scale converts the reading to the nearest degree.

@@ -12,25 +12,25 @@ NOTES.md has the rules, and the open questions, such as what a chart's totals ca
 
 | Proved, by `stet prove` | Where that stops, and tests take over |
 |-|-|
-| **Feelings.** A report stands unless a newer one gives a different feeling for some temperature. A person is cold exactly at and below their standing "cold" readings, hot exactly at and above their "hot" ones, and fine exactly at and between their "fine" ones. They never have two feelings at once, and their latest report is always believed. | Which reports are marked as overridden in a person's list, and how many a new one is said to override. |
-| **Reports.** One is accepted exactly when its room exists and its author has fewer than 50 from the last 24 hours. It's saved as their newest, and a history is read whole and in order. Deleting one takes just that one, and starting over takes them all. Each of those keeps what's charted for the person equal to what their reports add up to. | That a deletion is accepted, or refused from an old screen. That a change is saved once, through races, lost replies and restarts. |
-| **Charts.** Every room is sent, with how many sit there. It has a chart exactly when three of its occupants have reported. That has one column for each whole degree from 15 to 30 °C (59 to 86 °F) and for the current setting, and each counts which of those occupants are cold, fine and hot, once each. | That no room is listed twice, and how a temperature is written out. |
+| **Feelings.** A report stands unless a newer one gives a different feeling for some temperature. A person is cold exactly at and below their standing "cold" readings, hot exactly at and above their "hot" ones, and fine exactly at and between their "fine" ones. They never have two feelings at once, and their latest report is always believed. Their list has each of their reports, from the newest, and marks exactly those that don't stand. | How many reports a new one is said to override. |
+| **Reports.** One is accepted exactly when its room exists and its author has fewer than 50 from the last 24 hours. It's saved as their newest, with its time and its room's name, and a history is read whole and in order. Deleting one takes just that one, and starting over takes them all. Deleting is refused only if another report has taken that one's number, and starting over only if the newest isn't the one that was shown. Each of those changes keeps what's charted for the person equal to what their reports add up to. | That a change is saved once, through races, lost replies and restarts. |
+| **Charts.** Every room is sent, with how many sit there. It has a chart exactly when three of its occupants have reported. That has one column for each whole degree from 15 to 30 °C (59 to 86 °F) and for the current setting, and each counts which of those occupants are cold, fine and hot, once each. A chart holds nothing but such totals. | That no room is listed twice, and how a temperature is written out. |
 | **The best setting.** No column bothers fewer. A tie goes to where most are fine, then to the smallest change, and then to the cooler. A chart is split exactly when each of its columns bothers someone. | That the page marks that column, and flags that room. |
 | **Suggestions.** A worker is offered exactly the rooms that suit them better than their own, as NOTES.md defines that, with those where they're fine first. None is known to bother them. | That none is offered twice, and the rest of the order. |
-| **Changes, by any route.** Only its author can make, change or delete a report. Only a manager or an admin can change the rooms or the scale. Nobody can put someone else in a room, move into one that doesn't exist, or be left in one that's removed. A move to a listed room is accepted. | That a manager's changes are accepted, and all that's done to accounts. That visitors and disabled people are refused. |
+| **Changes, by any route.** Only its author can make, change or delete a report. Only a manager or an admin can change the rooms or the scale. Nobody can put someone else in a room, move into one that doesn't exist, or be left in one that's removed. A move to a listed room is accepted, leaving takes you out of just the room that you named, and neither affects anyone else's seat. | That a manager's changes are accepted, that a name which looks like another room's is refused, and what's done to accounts. That visitors and disabled people are refused. |
 | **Privacy.** Adding, changing or deleting a report makes no difference to any reply or refusal that someone else gets from the seven queries in src/privacy.stet. The exception is a reply that has the author's own room in it, if what their reports add up to has changed and that room has a chart before or after. Only `access.own`, `access.room_chart` and `State.rules` can look inside a private row, and the first opens it just for its owner. | The same for writes and other queries, and that no reply says who sits where. Scenes are played both ways, with a report and without it, or with two people's rooms exchanged, and all the replies that others get are compared. |
 
 The proofs take Stet's store and sign-in on trust, including that a mutation's user is its transaction's, and they say nothing of a call that panics. Nothing about the page is proved, and its tests read back the figures, lists and charts. src/routes.tests compares the whole server with a plain model on generated steps, and src/access.tests searches for a request that breaks a rule.
 
 Three rules are checked on every change, and not proved for every route: room names are unique, only a manager can set someone else's name, and what's charted for a person matches their reports. What's charted is saved, so a release that changes how reports add up has to work it out again.
 
-Some things aren't hidden, and no proof or test says that they are. Totals can give a person away to someone who watches them change, and a manager can find out where someone sits by disabling them (NOTES.md, questions 2 and 6). An open page is told whenever anything is saved, though not what or by whom. Nothing checks how long a reply takes. Whoever runs the server can read its files, which aren't encrypted.
+Some things aren't hidden, and no proof or test says that they are. Totals can give a person away to someone who watches them change, to a manager who disables them, or to someone who moves into their small room (NOTES.md, questions 2, 5 and 6). Nothing checks how long a reply takes. Whoever runs the server can read its files, which aren't encrypted, and can hold a deleted report for a day or two. Its log says who reported when, though not what.
 
 ## The code
 
 - share/ has the arithmetic, which both sides use. Start at comfort.stet, and then chart.stet.
 - src/ is the server. state.stet has the saved data and its rules, access.stet says who may see what, and privacy.stet proves that the queries keep reports hidden.
-- site/ is the page, which starts in site/src/app.stet. It uses Stet's look, data table, dialogs, menus, toasts, tooltips and icons. The charts are drawn by hand, since Stet has no part for them. A report's room is a plain select and not a combobox, since it starts at your own room, and shouldn't open a phone's keyboard.
+- site/ is the page, which starts in site/src/app.stet. It uses Stet's look, data table, dialogs, menus, toasts, tooltips, list keys and icons. The charts are drawn by hand, since Stet has no part for them. A report's room is a plain select and not a combobox, since it starts at your own room, and shouldn't open a phone's keyboard.
 
 ## Putting it online
 Stet's pages are experimental, and `stet doc KNOWN.pages` lists their known bugs.
