@@ -271,7 +271,7 @@ fn FormModel.enter(edit self, degrees: Int) {
 }
 
 fn FormModel.apply(edit self, step: FormStep, tab: BrowserTab, ann: TestClient, admin: TestClient) {
-  listed = admin.send(Server.office.rooms())
+  listed = ann.send(Server.office.rooms())
   match step {
     :type_reading(degrees) => {
       @enter(@scale.nearest_degree(celsius(degrees)))
