@@ -3,7 +3,7 @@ import tasks
 import test_tabs { css, open_tab, role }
 import server/scenarios { TestClient, anonymous, becomes_true, kill, start, wait }
 import ../share/comfort { felt }
-import ./account { join_by_form, joined, signed_in }
+import ./account { joined, sign_in_by_form, signed_in }
 import ./main { play }
 import ./reports { report }
 import ./rooms { add_room }
@@ -29,8 +29,8 @@ fn counted_and_cold(viewer: TestClient, room_id: Str) -> (Int, Int)? {
 test "a new office has no rooms, and only shows that to someone who is signed in" with test_tabs {
   play(() => {
     expect anonymous().send(Server.office.rooms()) fails e and e.kind is :signed_out
-    tab = open_tab("/")
-    join_by_form(tab, "ann")
+    (_, tab) = (joined("ann"), open_tab("/"))
+    sign_in_by_form(tab, "ann", "a-password")
     expect tab.is_visible("No rooms have been listed yet.")
     open_tab("/").click("Sign out")
     expect tab.is_visible("Sign in") and not tab.is_visible("No rooms have been listed yet.")

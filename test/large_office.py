@@ -49,12 +49,13 @@ def keep_trying(attempt, expected_error):
     return attempt()
 
 
-def join(name):
+def invite(admin, name):
     worker, email = Client(), f"{name}@example.com"
-    worker.call("account/join", name=name, email=email, password=PASSWORD, code=None)
-    mailed_code = rf'to "{email}".*\n.*mail: +(\S+)\n'
+    admin.call("people/invite", name=name, email=email, role="worker")
+    mailed_code = rf'to "{email}".*\n.*mail: +"\S+#(\w+)"\n'
     code = keep_trying(lambda: re.findall(mailed_code, LOG.read_text())[0], IndexError)
-    worker.call("account/join", name=name, email=email, password=PASSWORD, code=code)
+    worker.call("reset/set_password", code=code, password=PASSWORD)
+    worker.call("account/sign_in", email=email, password=PASSWORD)
     return worker
 
 
@@ -93,7 +94,7 @@ def check_large_office():
 
     people = []
     for number in range(40):
-        worker = join(f"worker{number}")
+        worker = invite(admin, f"worker{number}")
         worker.call("seats/move_to", room_id=room_id)
         people.append(report_all_day(worker, room_id))
 
