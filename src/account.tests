@@ -1,10 +1,11 @@
 // Scenes get their users from `joined` and `signed_in`, and from people.tests.
-import test_tabs { BrowserTab, open_tab }
+import test_tabs { BrowserTab, css, open_tab }
 import server/scenarios {
-  Checkpoint, Reply, TestClient, anonymous, as_user, becomes_true, checkpoint, last_as_reply,
+  Checkpoint, Reply, TestClient, anonymous, as_user, becomes_true, checkpoint, last_as_reply, wait,
 }
 import ./main { play }
 import ./people { invited }
+import ./reset
 
 // `Server.FILE.NAME(…)` makes the call that the page would. A client's `send` sends it and returns
 // the result, or fails as it would on the page. `post_call` returns the whole reply.
@@ -57,5 +58,43 @@ test "nobody joins without the code that was mailed to their address" with scena
     refusal = if anyone_may_join { "That code is wrong" } else { "You need an invitation" }
     expect post_join("bo", code).contains(refusal)
     expect anonymous().send(Server.account.sign_in("bo@example.com", "a-password")) fails _
+  })
+}
+
+test "a stranger can't make an account, even with whatever is mailed to them" with scenarios {
+  play(() => {
+    since = checkpoint()
+    _ = post_join("eve", none)
+    anonymous().send(Server.reset.send_link("eve@example.com"))
+    wait(1m)
+    if not since.outgoing_calls("MAIL").is_empty() {
+      _ = post_join("eve", mailed_code("eve", since))
+    }
+
+    expect signed_in("admin").send(Server.people.list()).map(it => it.email)
+      == ["admin@example.com"]
+    expect anonymous().send(Server.account.sign_in("eve@example.com", "a-password")) fails e
+      and e.message == "Those details don't match an account."
+    expect since.outgoing_calls("MAIL").is_empty()
+  })
+}
+
+test "joining gets the same refusal whoever has the address, and mails nothing" with scenarios {
+  code: Text? = each(none, some("k7qm-2x9d-ht4b"))
+  play(() => {
+    since = checkpoint()
+    (as_stranger, as_admin) = (post_join("eve", code), post_join("admin", code))
+    expect as_stranger.status() == 403 and as_stranger.contains("You need an invitation to join.")
+    expect as_admin.status() == 403 and as_admin.body == as_stranger.body
+    wait(1m)
+    expect since.outgoing_calls("MAIL").is_empty()
+  })
+}
+
+test "a visitor can only sign in, and is told to ask for an invitation" with scenarios, test_tabs {
+  play(() => {
+    tab = open_tab("/")
+    expect tab.texts(css("a, button")) == ["Sign in", "Forgot your password?"]
+    expect tab.is_visible("New here? Ask your office manager for an invitation.")
   })
 }
