@@ -4,12 +4,15 @@
 import cores
 import settings
 import system
+import server/account as passwords
 import server/backend
 import server/built_page
 import server/compression
 import server/config
 import server/earlier_pages
 import server/http
+import server/members
+import server/password_reset
 import server/private_rows
 import server/saved_state
 import ./access
@@ -20,6 +23,16 @@ import ./state { database }
 
 // Only these can look inside a saved report, or at what one person's reports add up to.
 claim never uses private_rows.read_as except [access.own, access.room_chart, state.State.rules]
+
+// Nobody signs themselves up: with a password, through another site, or as a guest.
+claim never uses passwords.sign_up_with_rules
+claim never uses members.sign_up_with_identity
+claim never uses members.sign_up_as_guest
+
+// So an account comes from an invitation, which takes a `Staff`, or from the settings at start.
+claim never uses password_reset.invite except [people.Invitation.save]
+claim never uses password_reset.invite_by_hand
+claim never uses members.add_account
 
 fn main() {
   system.private_file_modes()  // so that this machine's other users can't read what it saves
