@@ -1,8 +1,8 @@
 # Notes
 
 ## Open questions
-The brief leaves these open. Each says what the app does today. **Settle 2 and 5 before a release,**
-since both let someone work out what a coworker has reported.
+The brief leaves these open. Each says what the app does today. **Settle 2 before a release,**
+since it lets someone work out what a coworker has reported.
 
 1. **Should a room of one or two people have a chart?** Its chart would be as good as their
    reports, so privacy wins: a chart appears once three of a room's occupants have reported.
@@ -17,11 +17,6 @@ since both let someone work out what a coworker has reported.
    at 22" and then "fine at 20", nothing is known about 19.
 4. **Is "another room's setting" its thermostat's, or its best one?** Its thermostat's, which a
    manager records, since that's what you'd feel if you moved there.
-5. **Who is a coworker, and who is an occupant?** Anyone who can reach the server and confirms an
-   email address, in whichever room they choose. So one outsider can open the chart of a room of two
-   by moving in, and with a second address, such as eve+2@, can read a lone occupant's exact limits.
-   Either raises the room's count while it lasts. share/joining.stet can make joining by invitation
-   only, though managers could still invite themselves. Having seats approved would be a new feature.
 6. **May a room's count give away who sits there?** Disabling an account takes it out of its room at
    once, so a manager who does that sees which room's count falls. So does anyone who is watching
    then, or when a coworker is known to move. Hiding it would take late counts, or go on counting
@@ -30,9 +25,12 @@ since both let someone work out what a coworker has reported.
 ## Rules that must always hold
 
 ### Who may see and do what
-- A **visitor** can sign in or join, and sees nothing else.
-- A **worker** sees every room and its chart, chooses their own room, and makes, sees and deletes
-  their own reports.
+- Nobody gets a new account unless a manager or an admin invited them, or whoever runs the server
+  added them as an admin.
+- A **visitor** can sign in, or choose a password by a mailed link. Someone without an account
+  learns nothing about any room or person.
+- A **worker** sees every room and its chart, chooses their own room with no approval, and makes,
+  sees and deletes their own reports.
 - A **manager** is a worker who also adds, edits and removes rooms, records their settings, chooses
   Celsius or Fahrenheit, and invites and disables workers.
 - An **admin** is a manager who also gives out roles.
@@ -60,6 +58,9 @@ since both let someone work out what a coworker has reported.
 - No two rooms have the same name.
 
 ## Other rules
+- The sign-in screen tells a newcomer to ask their office manager for an invitation. A call to join
+  mails nothing, and gets the same refusal whatever its address or code.
+- People who joined by themselves, under an earlier release, keep their accounts, seats and reports.
 - Two reports contradict each other if they give different feelings for some temperature.
 - An overridden report stays overridden, even if the report that overrode it is overridden in turn.
 - A deleted report is as if it had never been made, so what only it overrode counts again.

@@ -4,7 +4,7 @@ Coworkers say what the wall thermometer reads, and whether they're cold, fine or
 
     ADMIN_EMAIL=you@example.com ADMIN_PASSWORD=a-long-password stet run --watch
 
-Open http://127.0.0.1:8081, sign in as that admin, and list the rooms. Others join with a code that's mailed to them, which `stet run` prints instead. Admins appoint office managers under People, and can demote or disable each other. Running it this way, and `stet test --scripts`, need Node 22.15 or later, and one script needs Python 3.9.
+Open http://127.0.0.1:8081, sign in as that admin, list the rooms, and invite your coworkers under People. Nobody can create their own account. An invitation mails a link for choosing a password, which `stet run` prints instead. Admins also appoint office managers there, and can demote or disable each other. Running it this way, and `stet test --scripts`, need Node 22.15 or later, and one script needs Python 3.9.
 
 NOTES.md has the rules, and the open questions, such as what a chart's totals can give away.
 
@@ -41,3 +41,5 @@ For a hosting service, run `stet release --verify --target x86_64-linux-gnu` and
 - DATA is the folder that it saves in, which has to be on a disk that lasts. After the first start, set DATA_THERE=1, so that it won't start empty if that disk is missing. Back it up with `out/backup --from FOLDER --to NEW_FOLDER`, and never with cp.
 - ADMIN_EMAIL and ADMIN_PASSWORD add an admin. Use an address that's yours, since its mail can reset the password. If no admin can sign in, a new address adds another.
 - SMTP is the mail relay's HOST:PORT, and SMTP_LOGIN is user:password@HOST if it needs a login. MAIL_FROM is the sender's address, and SITE_URL is where a mail's links lead.
+
+**If you're upgrading from a release that let anyone join,** look through People, and disable anyone you don't know. Those who have already joined keep their accounts, seats and reports. A code to join that hasn't been used no longer works, so its owner needs an invitation.

@@ -27,12 +27,13 @@ test "each route keeps users apart" with scenarios {
 test "no request breaks a rule or gets a 500" (seed: request_search.Seed) with scenarios {
   set_time_limit(5m)
 
-  // The search tries set_password, but can't make it succeed, since that takes a mailed code.
+  // The search tries these, but can't make them succeed. One takes a mailed code, and the other
+  // always refuses.
   request_search.run(
     play,
     seed,
     set_up_users,
-    except: ["POST /_calls/reset/set_password"],
+    except: ["POST /_calls/reset/set_password", "POST /_calls/account/join"],
     requests: 150,
   )
 }
