@@ -11,7 +11,7 @@ import ./reset
 // the result, or fails as it would on the page. `post_call` returns the whole reply.
 pub fn joined(name: Str) -> TestClient { invited(name).0 }
 
-fn post_join(name: Str, code: Text?) -> Reply {
+pub fn post_join(name: Str, code: Text?) -> Reply {
   anonymous().post_call(Server.account.join(name, "{name}@example.com", "a-password", code))
 }
 

@@ -1,6 +1,7 @@
 // Scenes run the real main on a simulated network, disk and clock.
 import server/scenarios
 import ./account { joined }  // so that stet eval has it
+import ./upgrade { earlier_release }
 
 // Starts the server and runs a scene. Put any settings that the server needs here, as in "LIMIT=5".
 pub fn play(scene: fn()) {
@@ -13,4 +14,16 @@ pub fn play(scene: fn()) {
   ]
 
   scenarios.run(main, settings: settings, scene)
+}
+
+// The scene starts on the earlier release, and `start(["RELEASE=this"])` upgrades it.
+pub fn play_upgrade(scene: fn()) {
+  settings: [Str] = ["RELEASE=earlier", "ADMIN_EMAIL=admin@example.com", "ADMIN_PASSWORD=a-password"]
+  scenarios.run(either_release, settings: settings, scene)
+}
+
+fn either_release() -> u8 {
+  if Env.get("RELEASE") == "this" { return main() }
+  earlier_release() catch e { panic("the earlier release failed: {e}") }
+  0
 }

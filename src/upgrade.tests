@@ -1,0 +1,84 @@
+// Runs this release on the data of one that let anyone join. That one saved the same types, so it's
+// played by today's routes, with two more for joining.
+import server/account as passwords
+import server/backend
+import server/email_codes
+import server/http { Anyone, NoLimit, Request, Response }
+import server/members
+import server/saved_state
+import server/scenarios { anonymous, checkpoint, start, wait }
+import server/verbs { Verbs }
+import ../share/comfort { felt }
+import ./account { post_join, signed_in }
+import ./main { play_upgrade }
+import ./office
+import ./people
+import ./reports { report }
+import ./reset
+import ./rooms { add_room }
+import ./routes
+import ./seats
+import ./state { database }
+
+fn ask_for_code(_: Anyone<NoLimit>, request: Request) -> Response {
+  email_codes.request(request, passwords.text_in(request, "email"), database)
+  http.empty(204)
+}
+
+fn join_with_code(_: Anyone<NoLimit>, request: Request) -> Response {
+  (name, code) = (passwords.text_in(request, "name"), passwords.text_in(request, "code"))
+  members.sign_up(request, members.login_in(request, "email"), database, (draft, member) => {
+    email_codes.confirm(edit draft.tx, member.owner(), code, database)
+    draft.state.names.insert(member.id, name)
+    http.empty(204)
+  })
+}
+
+pub fn earlier_release() {
+  with saved_state.Store = database.open(state.store_options) {
+    people.add_first_admin()
+    http.serve(
+      "127.0.0.1",
+      scenarios.port,
+      routes.config(),
+      routes.identify,
+      backend.error_response,
+      store: database.upkeep(),
+      router => {
+        routes.add(edit router)
+        router.write("POST /code", ask_for_code)
+        router.with(members.slow, group => group.write("POST /join", join_with_code))
+        router.background(() => email_codes.send_codes(database, (_, code) => Console.print(code)))
+      },
+    )
+  }
+}
+
+fn code_for(name: Str) -> Text {
+  since = checkpoint()
+  expect anonymous().post("/code", "email={name}@example.com", :form).status() == 204
+  wait(5s)
+  Text(since.output().trim())
+}
+
+test "someone who joined earlier keeps what they had, but an unused code is refused"
+    with scenarios {
+  play_upgrade(() => {
+    joining = "name=Cal&email=cal@example.com&password=a-password&code={code_for("cal")}"
+    expect anonymous().post("/join", joining, :form).status() == 204
+    nook = add_room(signed_in("admin"), "Nook", 21)
+    signed_in("cal").send(Server.seats.move_to(nook))
+    report(signed_in("cal"), nook, :cold, 19)
+    unused = code_for("dee")
+
+    start(["RELEASE=this"])
+    cal = signed_in("cal")
+    expect cal.send(Server.office.room(nook)).is_mine
+    expect cal.send(Server.reports.mine()).map(it => it.report.observation) == [felt(:cold, 19)]
+
+    expect post_join("dee", unused).contains("You need an invitation to join.")
+    expect anonymous().send(Server.reset.set_password(unused, "a-password")) fails e
+      and e.kind is :invalid
+    expect signed_in("admin").send(Server.people.list()).map(it => it.name) == ["Admin", "Cal"]
+  })
+}
