@@ -54,6 +54,19 @@ test "only a manager can tell what a worker's email address is" with scenarios {
   })
 }
 
+test "a visitor can't tell that there's a room, or that someone has been invited" with scenarios {
+  set_time_limit(5m)
+  two_worlds.run(play, worlds => {
+    (admin, _) = (signed_in("admin"), invited("bo"))
+    _ = worlds.secretly(owner: admin, outsiders: [anonymous()], () => {
+      nook = add_room(admin, "Nook", 21)
+      admin.send(Server.seats.move_to(nook))
+      report(admin, nook, :cold, 19)
+      admin.post_call(Server.people.invite("Ann", "ann@example.com", :worker))
+    })
+  })
+}
+
 test "in a room that has no chart, nobody can tell that someone has reported" with scenarios {
   set_time_limit(5m)
   two_worlds.run(play, worlds => {

@@ -1,5 +1,5 @@
 import test_tabs { css, open_tab }
-import server/scenarios { TestClient, anonymous, checkpoint }
+import server/scenarios { TestClient, anonymous, checkpoint, wait }
 import ./account { mailed_code, signed_in }
 import ./main { play }
 import ./people
@@ -72,6 +72,26 @@ test "a manager invites, withdraws and disables workers, but can't promote one" 
     expect anonymous().send(Server.reset.set_password(code, "a-password")) fails e
       and e.kind is :invalid
     expect meg.send(Server.people.list()).map(it => it.name).sorted() == ["Admin", "ann", "meg"]
+  })
+}
+
+test "someone whose invitation is withdrawn can't get in as if they'd forgotten their password"
+    with scenarios {
+  play(() => {
+    (admin, since) = (signed_in("admin"), checkpoint())
+    admin.send(Server.people.invite("Ben", "ben@example.com", :worker))
+    code = mailed_code("ben", since)
+    admin.send(Server.people.withdraw(id_of(admin, "ben")))
+    expect anonymous().send(Server.reset.set_password(code, "a-password")) fails e
+      and e.message == "This link has been used or has expired."
+
+    wait(11m)  // Nobody is sent a second link within ten minutes.
+    later = checkpoint()
+    anonymous().send(Server.reset.send_link("ben@example.com"))
+    wait(1m)
+    expect later.outgoing_calls("MAIL").is_empty()
+    expect anonymous().send(Server.account.sign_in("ben@example.com", "a-password")) fails e
+      and e.message == "Those details don't match an account."
   })
 }
 
