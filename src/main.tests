@@ -16,13 +16,8 @@ pub fn play(scene: fn()) {
   scenarios.run(main, settings: settings, scene)
 }
 
-// The scene starts on the earlier release, and `start(["RELEASE=this"])` upgrades it.
-pub fn play_upgrade(scene: fn()) {
-  settings: [Str] = ["RELEASE=earlier", "ADMIN_EMAIL=admin@example.com", "ADMIN_PASSWORD=a-password"]
-  scenarios.run(either_release, settings: settings, scene)
-}
-
-fn either_release() -> u8 {
+// This is the main of upgrade.tests.
+pub fn either_release() -> u8 {
   if Env.get("RELEASE") == "this" { return main() }
   earlier_release() catch e { panic("the earlier release failed: {e}") }
   0

@@ -10,7 +10,7 @@ import server/scenarios { anonymous, checkpoint, start, wait }
 import server/verbs { Verbs }
 import ../share/comfort { felt }
 import ./account { post_join, signed_in }
-import ./main { play_upgrade }
+import ./main { either_release }
 import ./office
 import ./people
 import ./reports { report }
@@ -63,7 +63,10 @@ fn code_for(name: Str) -> Text {
 
 test "someone who joined earlier keeps what they had, but an unused code is refused"
     with scenarios {
-  play_upgrade(() => {
+  settings: [Str] = [
+    "RELEASE=earlier", "ADMIN_EMAIL=admin@example.com", "ADMIN_PASSWORD=a-password",
+  ]
+  scenarios.run(either_release, settings: settings, () => {
     joining = "name=Cal&email=cal@example.com&password=a-password&code={code_for("cal")}"
     expect anonymous().post("/join", joining, :form).status() == 204
     nook = add_room(signed_in("admin"), "Nook", 21)
