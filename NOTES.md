@@ -61,6 +61,9 @@ since it lets someone work out what a coworker has reported.
 - The sign-in screen tells a newcomer to ask their office manager for an invitation. A call to join
   mails nothing, and gets the same refusal whatever its address or code.
 - People who joined by themselves, under an earlier release, keep their accounts, seats and reports.
+- While a manager or an admin has the only account, Today points them to inviting their coworkers.
+  An open invitation and a disabled account both count as accounts. A withdrawn invitation doesn't,
+  so withdrawing the only one brings the pointer back.
 - Two reports contradict each other if they give different feelings for some temperature.
 - An overridden report stays overridden, even if the report that overrode it is overridden in turn.
 - A deleted report is as if it had never been made, so what only it overrode counts again.

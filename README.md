@@ -18,7 +18,7 @@ NOTES.md has the rules, and the open questions, such as what a chart's totals ca
 | **The best setting.** No column bothers fewer. A tie goes to where most are fine, then to the smallest change, and then to the cooler. A chart is split exactly when each of its columns bothers someone. | That the page marks that column, and flags that room. |
 | **Suggestions.** A worker is offered exactly the rooms that suit them better than their own, as NOTES.md defines that, with those where they're fine first. None is known to bother them. | That none is offered twice, and the rest of the order. |
 | **Changes, by any route.** Only its author can make, change or delete a report. Only a manager or an admin can change the rooms or the scale. Nobody can put someone else in a room, move into one that doesn't exist, or be left in one that's removed. A move to a listed room is accepted, leaving takes you out of just the room that you named, and neither affects anyone else's seat. | That a manager's changes are accepted, that a name which looks like another room's is refused, and what's done to accounts. That visitors and disabled people are refused. |
-| **Privacy.** Adding, changing or deleting a report makes no difference to any reply or refusal that someone else gets from the seven queries in src/privacy.stet. The exception is a reply that has the author's own room in it, if what their reports add up to has changed and that room has a chart before or after. Only `access.own`, `access.room_chart` and `State.rules` can look inside a private row, and the first opens it just for its owner. | The same for writes and other queries, and that no reply says who sits where. Scenes are played both ways, with a report and without it, or with two people's rooms exchanged, and all the replies that others get are compared. |
+| **Privacy.** Adding, changing or deleting a report makes no difference to any reply or refusal that someone else gets from the eight queries in src/privacy.stet. The exception is a reply that has the author's own room in it, if what their reports add up to has changed and that room has a chart before or after. Only `access.own`, `access.room_chart` and `State.rules` can look inside a private row, and the first opens it just for its owner. | The same for writes and other queries, and that no reply says who sits where. Scenes are played both ways, with a report and without it, or with two people's rooms exchanged, and all the replies that others get are compared. |
 
 The proofs take Stet's store and sign-in on trust, including that a mutation's user is its transaction's, and they say nothing of a call that panics. Nothing about the page is proved, and its tests read back the figures, lists and charts. src/routes.tests compares the whole server with a plain model on generated steps, and src/access.tests searches for a request that breaks a rule.
 

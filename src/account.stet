@@ -13,6 +13,11 @@ export query my_name(user: User, db: State) -> Text { name_of(db, user.id) }
 export query is_manager(user: User) -> Bool { user.role >= Role.manager.rank() }
 export query is_admin(user: User) -> Bool { user.role >= Role.admin.rank() }
 
+// Everyone has a name from the moment that they're invited, so the only name is the user's own.
+export query is_lone_manager(user: User, db: State) -> Bool {
+  is_manager(user) and db.names.size() == 1
+}
+
 // Joining is by invitation, which is in people.stet. An earlier release's page may still be open
 // and call this, perhaps with a code that was mailed then.
 export mutation join(name: UserName, email: Text, password: Password, code: Text?) by anyone {

@@ -1,10 +1,11 @@
 import test_tabs { css, open_tab }
 import server/scenarios { TestClient, anonymous, checkpoint, wait }
-import ./account { mailed_code, signed_in }
+import ./account { mailed_code, sign_in_by_form, signed_in }
 import ./main { play }
 import ./people
 import ./reset
 import ./roles { Role }
+import ./rooms { add_room }
 
 // Returns someone whom the admin has invited, and their account's id.
 pub fn invited(name: Str, role: Role = :worker) -> (TestClient, Text) {
@@ -101,5 +102,55 @@ test "an admin can disable another, even the first, but not themselves" with sce
     ann.send(Server.people.set_disabled(id_of(ann, "admin"), true))
     expect first.send(Server.people.list()) fails e and e.kind is :signed_out
     expect ann.send(Server.people.set_disabled(ann_id, true)) fails e and e.kind is :forbidden
+  })
+}
+
+// ## A new office
+
+const pointer = "Invite your coworkers"
+
+test "the first admin is pointed to inviting coworkers, until they've invited one"
+    with scenarios, test_tabs {
+  play(() => {
+    (admin, since) = (signed_in("admin"), checkpoint())
+    office = admin.open_tab("/")
+    expect office.is_visible(pointer) and office.is_visible("List the rooms")
+    _ = add_room(admin, "Nook", 21)
+    wait(2s)
+    expect office.is_visible("I sit in Nook")
+
+    office.click(pointer)
+    office.click("Invite someone")
+    office.type("Their name", "Ann")
+    office.type("Their email", "ann@example.com")
+    office.click("Invite")
+    office.click("Today")
+    expect office.is_visible("Hello, Admin") and not office.is_visible(pointer)
+
+    tab = open_tab("/reset#{mailed_code("ann", since)}", browser: "ann's")
+    tab.type("Password", "a-password")
+    tab.click("Set password")
+    tab.click("Sign in with it")
+    sign_in_by_form(tab, "ann", "a-password")
+    expect tab.is_visible("I sit in Nook") and not tab.is_visible(pointer)
+    expect signed_in("ann").send(Server.people.invite("Ann", "ann+2@example.com", :worker)) fails e
+      and e.kind is :forbidden
+  })
+}
+
+test "the pointer comes back if the only invitation is withdrawn, but not if a coworker is disabled"
+    with scenarios, test_tabs {
+  play(() => {
+    admin = signed_in("admin")
+    admin.send(Server.people.invite("Ben", "ben@example.com", :worker))
+    office = admin.open_tab("/")
+    expect not office.is_visible(pointer)
+    admin.send(Server.people.withdraw(id_of(admin, "ben")))
+    wait(2s)
+    expect office.is_visible(pointer)
+
+    admin.send(Server.people.set_disabled(invited("ann").1, true))
+    wait(2s)
+    expect not office.is_visible(pointer)
   })
 }

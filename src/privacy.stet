@@ -15,7 +15,15 @@ import ./suggestions
 pub data Secret { author: Text, number: Int, report: state.Report?, comfort: Comfort? }
 
 // Every query that takes the State. Add a case for each new one.
-pub type Query = my_name | scale | rooms | room(id: Text) | my_comfort | my_reports | better_rooms
+pub type Query =
+  | my_name
+  | is_lone_manager
+  | scale
+  | rooms
+  | room(id: Text)
+  | my_comfort
+  | my_reports
+  | better_rooms
 
 // Anyone but its author gets the same reply, or the same refusal, before the secret is saved and
 // after. The exception is a reply that has a room whose chart `may_show` it.
@@ -70,6 +78,7 @@ fn Secret.save(self, edit db: State) {
 
 type Reply =
   | name(Text)
+  | is_lone_manager(Bool)
   | scale(Scale)
   | rooms(List<office.Room>)
   | room(office.Room)
@@ -80,6 +89,7 @@ type Reply =
 fn reply_to(query: Query, viewer: User, db: State) -> Reply {
   match query {
     :my_name => :name(account.my_name(viewer, db))
+    :is_lone_manager => :is_lone_manager(account.is_lone_manager(viewer, db))
     :scale => :scale(office.scale(viewer, db))
     :rooms => :rooms(office.rooms(viewer, db))
     :room(id) => :room(office.room(viewer, db, id))

@@ -21,9 +21,19 @@ view TodayScreen() at "/" in Shell {
   live mine = await Server.reports.my_comfort()
   live better = await Server.suggestions.better_rooms()
   live is_manager = await Server.account.is_manager()
+  live is_lone_manager = await Server.account.is_lone_manager()
   live my_room = @rooms.first_where(room => room.is_mine)
 
   <h1>"Hello, {@name}"</h1>
+  if @is_lone_manager {
+    <p class="alert">
+      <Icon name={icons.user_plus}/>
+      <span>
+        "You're the only one here so far, and people join by invitation. "
+        <a href="/people">"Invite your coworkers"</a>
+      </span>
+    </p>
+  }
   if @rooms.first() is some(first_room) {
     likely_room = @my_room else first_room
     <div class="today">
