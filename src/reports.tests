@@ -334,3 +334,39 @@ test "the form keeps its room and reading until the worker changes them, and rep
     expect newest(ann).room_name == admin.send(Server.office.room(model.room_id)).details.name
   })
 }
+
+// ## What totals can give away
+
+const warning = "Someone who compares a room's totals before and after you report or move "
+  + "can work out exactly which temperatures bother you. That's easiest in a small room, "
+  + "and a manager can bring it about by disabling or adding accounts."
+
+const link_to_warning = "What totals can give away"
+
+fn is_warned_ahead_of_buttons(tab: BrowserTab) -> Bool {
+  shown = tab.texts(css("p, button"))
+  shown.find(warning) is some(at) and Feeling.all.all(it => shown[at..].has("I'm {it.name}"))
+}
+
+test "a worker is told what totals can give away, before their first report" with test_tabs {
+  with_worker((ann, _) => {
+    tab = ann.open_tab("/")
+    expect is_warned_ahead_of_buttons(tab)
+    tab.click("My reports")
+    expect tab.is_visible("You haven't made any reports.") and tab.is_visible(warning)
+
+    tab.click("Today")
+    tab.click("I'm cold")
+    expect newest(ann).observation == felt(:cold, 21)
+    expect not tab.is_visible(warning)
+    expect tab.texts(css(".report-form .note"))
+      == ["Only you can see your reports. Others see totals. {link_to_warning}"]
+    tab.click(link_to_warning)
+    expect tab.is_visible(warning) and not tab.has_text(css("main"), "guess")
+
+    tab.click("Start over")
+    tab.click("Delete them all")
+    tab.click("Today")
+    expect is_warned_ahead_of_buttons(tab)
+  })
+}
