@@ -3,7 +3,7 @@ import tasks
 import test_tabs { BrowserTab, css }
 import server/scenarios { TestClient, anonymous, kill, start, wait }
 import ../share/comfort { Feeling, felt }
-import ../share/temperature { Scale, celsius }
+import ../share/temperature { Scale, Temperature, celsius }
 import ./account { joined, signed_in }
 import ./main { play }
 import ./rooms { add_room, details_of }
@@ -368,5 +368,55 @@ test "a worker is told what totals can give away, before their first report" wit
     tab.click("Delete them all")
     tab.click("Today")
     expect is_warned_ahead_of_buttons(tab)
+  })
+}
+
+// The steps that don't use the tab stand for the worker's other devices.
+type WarningStep =
+  | press(Feeling)
+  | report_elsewhere(Feeling, Temperature)
+  | delete_newest
+  | start_over
+  | take_seat
+  | visit(Screen)
+
+type Screen = today | rooms | room | reports | account
+type WarningSteps = List<WarningStep> where it.size <= 8
+
+fn WarningStep.apply(self, tab: BrowserTab, ann: TestClient, room_id: Str) {
+  seen = ann.send(Server.reports.mine()).first().map(it => Seen.of(it.report))
+  match self {
+    :press(feeling) => {
+      tab.click("Today")
+      tab.click("I'm {feeling.name}")
+    }
+    :report_elsewhere(feeling, reading) =>
+      _ = ann.send(Server.reports.add(room_id, Observation { feeling, reading }))
+    :delete_newest => ann.send(Server.reports.delete(seen else return))
+    :start_over => ann.send(Server.reports.delete_all(seen else return))
+    :take_seat => ann.send(Server.seats.move_to(room_id))
+    :visit(:today) => tab.visit("/")
+    :visit(:room) => tab.visit("/rooms/{room_id}")
+    :visit(screen) => tab.visit("/{screen.name}")
+  }
+}
+
+test "any screen that offers a first report warns ahead of it, and My reports always warns" (
+  steps: WarningSteps,
+) with test_tabs {
+  set_time_limit(5m)
+  with_worker((ann, loft) => {
+    tab = ann.open_tab("/")
+    for step in steps {
+      step.apply(tab, ann, loft)
+      wait(2s)
+      if tab.is_visible("I'm cold") {
+        has_reports = not ann.send(Server.reports.mine()).is_empty()
+        expect is_warned_ahead_of_buttons(tab) != has_reports
+        expect tab.is_visible(link_to_warning) == has_reports
+      }
+
+      if tab.address() == "/reports" { expect tab.is_visible(warning) }
+    }
   })
 }

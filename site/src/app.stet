@@ -2,15 +2,20 @@
 // import that file here.
 import calls { CallError }
 import site
+import ../../src/reports
 import ./layout { Layout }
 import ./account_screen
 import ./people_screen
+import ./report_form
 import ./reports_screen
 import ./reset_screens
 import ./room_screen
 import ./rooms_screen
 import ./today_screen
 import ./welcome { Welcome }
+
+// Every report is sent by the form, which warns of what totals can give away.
+claim never uses reports.add except [report_form.ReportForm]
 
 // The page's settings, which an ordinary app leaves as they are.
 const config = site.Config {}
