@@ -1,18 +1,11 @@
 # Notes
 
 ## Open questions
-The brief leaves these open. Each says what the app does today. **Settle 2 before a release,**
-since it lets someone work out what a coworker has reported.
+The brief leaves these open. Each says what the app does today.
 
 1. **Should a room of one or two people have a chart?** Its chart would be as good as their
    reports, so privacy wins: a chart appears once three of a room's occupants have reported.
    Until then it has no best setting, and isn't flagged even if no setting suits both occupants.
-2. **How much may a chart give away?** The brief wants both private reports and exact counts, and
-   the counts are current. So someone who watches a chart while a coworker reports or moves can work
-   out how each degree feels to them. A manager needn't wait: disabling a worker and comparing the
-   two charts gives that worker's exact limits, if three others there have reported. A degree that
-   bothers everyone plainly bothers each of them. Hiding all that would take blurred counts, and late
-   ones would only slow it down. The app warns under My reports instead, once you've made one.
 3. **Is a contradicted report overridden whole, or only where the two disagree?** Whole. After "cold
    at 22" and then "fine at 20", nothing is known about 19.
 4. **Is "another room's setting" its thermostat's, or its best one?** Its thermostat's, which a
@@ -40,6 +33,8 @@ since it lets someone work out what a coworker has reported.
 - Nobody else can make, change or delete a report of mine.
 - Until three of a room's occupants have reported, the app shows nothing about their comfort, not
   even whether they've reported.
+- Counts aren't blurred or delayed, so totals can give a person away, as README.md describes. I'm
+  told what they can give away before I make my first report.
 - The app says how many people sit in a room, and never who.
 
 ### What bothers me
@@ -83,6 +78,9 @@ since it lets someone work out what a coworker has reported.
 - The report form starts at my room, or else the first, and at that room's setting. Taking a seat
   fills in only what I haven't entered. Other people's changes leave the form alone, except that a
   removed room is replaced, and a change of scale converts the reading to the nearest degree.
+- Whenever I have no reports, the form has the whole warning about totals just above its three
+  buttons, and reporting still takes one press. Otherwise it has only its short line, with a link to
+  My reports, which always has the same warning.
 - A person can keep 50 reports from any 24 hours.
 - Two room names are the same if they differ only in case, in the kind or number of spaces between
   their words, or in invisible characters. A name has to have something visible in it.

@@ -60,6 +60,9 @@ pub fn from_history(history: [Observation]) -> Comfort {
   // Whatever someone said before, their latest report is believed.
   claim if history.last() is some(latest) { result.feeling_at(latest.reading) == latest.feeling }
 
+  // The report form goes by this to tell who has no reports, and has to be warned.
+  claim result.is_unknown() == history.is_empty()
+
   standing = which_stand(history)
   var comfort = Comfort {}
   for i, observation in history {

@@ -371,6 +371,24 @@ test "a worker is told what totals can give away, before their first report" wit
   })
 }
 
+test "the warning fits a phone, right above the buttons, and its link opens with it in sight"
+    with test_tabs {
+  with_worker((ann, _) => {
+    tab = ann.open_tab("/")
+    tab.resize(320, 568)
+    (words, button) = (tab.bounding_box(css("p", text: warning)), tab.bounding_box("I'm cold"))
+    expect 0.0 <= button.y - (words.y + words.height) <= 32.0
+    expect not tab.overflows_horizontally(css("html"))
+
+    tab.click("I'm cold")
+    wait(1m)  // for the toast to go
+    tab.click(link_to_warning)
+    linked = tab.bounding_box(css("p", text: warning))
+    expect linked.y >= 0.0
+      and linked.y + linked.height <= tab.bounding_box(css(".shell > header nav")).y
+  })
+}
+
 // The steps that don't use the tab stand for the worker's other devices.
 type WarningStep =
   | press(Feeling)

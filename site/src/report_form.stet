@@ -7,10 +7,11 @@ import ../../share/temperature { Scale, Temperature }
 import ../../src/office { Room }
 import ../../src/reports { Receipt }
 import ./feelings { FeelingIcon }
+import ./totals_warning { TotalsWarning }
 
 // The form starts at `likely_room`, and at its setting, which the reading is usually close to. One
 // press sends a report, so other people's changes mustn't swap what the worker means to send.
-pub view ReportForm(rooms: List<Room>, likely_room: Room, scale: Scale) {
+pub view ReportForm(rooms: List<Room>, likely_room: Room, scale: Scale, has_reports: Bool) {
   var room_id = likely_room.id
   var is_room_chosen = false
   var degrees: Int? = scale.nearest_degree(likely_room.details.setting)
@@ -97,7 +98,13 @@ pub view ReportForm(rooms: List<Room>, likely_room: Room, scale: Scale) {
         </p>
       }
     </div>
-    <div class="feelings" role="group" aria-label="I feel">
+    if not has_reports { <TotalsWarning/> }
+    <div
+      class="feelings"
+      role="group"
+      aria-label="I feel"
+      aria-describedby={if not has_reports { "totals-warning" }}
+    >
       for feeling in Feeling.all {
         <button class={feeling.name} disabled={@reading is none} on.click={await send(feeling)}>
           <FeelingIcon feeling={feeling}/>"I'm {feeling.name}"
@@ -105,7 +112,11 @@ pub view ReportForm(rooms: List<Room>, likely_room: Room, scale: Scale) {
       }
     </div>
     <small class="note">
-      <Icon name={icons.lock}/>"Only you can see your reports. Others see totals."
+      <Icon name={icons.lock}/>
+      <span>
+        "Only you can see your reports. Others see totals. "
+        if has_reports { <a href="/reports">"What totals can give away"</a> }
+      </span>
     </small>
   </div>
 }

@@ -12,6 +12,7 @@ import ../../src/office
 import ../../src/reports { ListedReport, Report }
 import ./feelings { ComfortSummary, FeelingIcon }
 import ./layout { Shell }
+import ./totals_warning { TotalsWarning }
 
 view ReportsScreen() at "/reports" in Shell {
   live listed = await Server.reports.mine()
@@ -26,6 +27,7 @@ view ReportsScreen() at "/reports" in Shell {
     </hgroup>
     if @listed.first() is some(newest) { <StartOver newest={newest.report}/> }
   </header>
+  <TotalsWarning/>
   <ComfortSummary mine={@mine} scale={@scale}/>
   if @listed.is_empty() {
     <div class="empty">
@@ -34,10 +36,6 @@ view ReportsScreen() at "/reports" in Shell {
     </div>
   } else {
     <ReportTable listed={@listed} scale={@scale}/>
-    <small class="note">
-      <Icon name={icons.eye}/>
-      "A room's totals change when you report or move, so someone who watches them closely could guess how you feel."
-    </small>
   }
 }
 

@@ -39,7 +39,13 @@ view TodayScreen() at "/" in Shell {
     <div class="today">
       <div class="stack">
         // The key is constant, since the form has to keep its entries when `likely_room` changes.
-        <ReportForm key={1} rooms={@rooms} likely_room={likely_room} scale={@scale}/>
+        <ReportForm
+          key={1}
+          rooms={@rooms}
+          likely_room={likely_room}
+          scale={@scale}
+          has_reports={not @mine.is_unknown()}
+        />
         <ComfortSummary mine={@mine} scale={@scale}/>
       </div>
       <div class="stack">
