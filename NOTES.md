@@ -1,19 +1,7 @@
 # Notes
 
 ## Open questions
-The brief leaves these open. Each says what the app does today.
-
-1. **Should a room of one or two people have a chart?** Its chart would be as good as their
-   reports, so privacy wins: a chart appears once three of a room's occupants have reported.
-   Until then it has no best setting, and isn't flagged even if no setting suits both occupants.
-3. **Is a contradicted report overridden whole, or only where the two disagree?** Whole. After "cold
-   at 22" and then "fine at 20", nothing is known about 19.
-4. **Is "another room's setting" its thermostat's, or its best one?** Its thermostat's, which a
-   manager records, since that's what you'd feel if you moved there.
-6. **May a room's count give away who sits there?** Disabling an account takes it out of its room at
-   once, so a manager who does that sees which room's count falls. So does anyone who is watching
-   then, or when a coworker is known to move. Hiding it would take late counts, or go on counting
-   people who have left, so the app does neither.
+There are none.
 
 ## Rules that must always hold
 
@@ -32,10 +20,11 @@ The brief leaves these open. Each says what the app does today.
 - Only I can see my reports. Managers and admins can't.
 - Nobody else can make, change or delete a report of mine.
 - Until three of a room's occupants have reported, the app shows nothing about their comfort, not
-  even whether they've reported.
+  even whether they've reported. So that room has no chart, no best setting and no flag.
 - Counts aren't blurred or delayed, so totals can give a person away, as README.md describes. I'm
   told what they can give away before I make my first report.
-- The app says how many people sit in a room, and never who.
+- The app says how many people sit in a room, and never names its occupants. A count may show that
+  someone came or went, since seats are in plain sight in an office.
 
 ### What bothers me
 - If I was cold at some temperature, I'm cold at every lower one.
@@ -60,6 +49,8 @@ The brief leaves these open. Each says what the app does today.
   An open invitation and a disabled account both count as accounts. A withdrawn invitation doesn't,
   so withdrawing the only one brings the pointer back.
 - Two reports contradict each other if they give different feelings for some temperature.
+- A contradicted report is overridden whole. After "cold at 22" and then "fine at 20", nothing is
+  known about 19.
 - An overridden report stays overridden, even if the report that overrode it is overridden in turn.
 - A deleted report is as if it had never been made, so what only it overrode counts again.
 - Reports describe a person. They can be made from any room, follow the person who moves, outlast
@@ -69,7 +60,8 @@ The brief leaves these open. Each says what the app does today.
 - Among settings that bother equally few, the best is the one where most are known to be fine, then
   the nearest to the current setting, and then the cooler.
 - A room suits me better if I'm known to be fine there and not in mine, or if mine bothers me and
-  it isn't known to.
+  it isn't known to. That goes by its thermostat's setting, which a manager records, and not by its
+  best one.
 - Readings are typed in whole degrees, from 0 to 45 °C (32 to 113 °F). Settings and charts run from
   15 to 30 °C (59 to 86 °F).
 - Switching the office's scale changes how temperatures are shown, and which degrees are charted.

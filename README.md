@@ -4,9 +4,20 @@ Coworkers say what the wall thermometer reads, and whether they're cold, fine or
 
     ADMIN_EMAIL=you@example.com ADMIN_PASSWORD=a-long-password stet run --watch
 
-Open http://127.0.0.1:8081, sign in as that admin, list the rooms, and invite your coworkers under People. Nobody can create their own account. An invitation mails a link for choosing a password, which `stet run` prints instead. Admins also appoint office managers there, and can demote or disable each other. Running it this way, and `stet test --scripts`, need Node 22.15 or later, and one script needs Python 3.9.
+Open http://127.0.0.1:8081, sign in as that admin, list the rooms, and invite your coworkers under People. Nobody can create their own account. An invitation mails a link for choosing a password, which `stet run` prints instead. Admins also appoint office managers there, and can demote or disable each other. Running it this way, and `stet test --scripts`, need Node 22.15 or later, one script needs Python 3.9, and one test needs Chromium.
 
-NOTES.md has the rules, and the open questions, such as what a chart's totals can give away.
+NOTES.md has the rules.
+
+## What totals can give away
+
+Counts are exact and current, and that limits how private a report can be.
+- Someone who compares a room's totals before and after a coworker reports or moves can work out exactly which temperatures bother them. That's easiest in a small room. And a degree that bothers everyone plainly bothers each of them.
+- Coworkers choose their own room, with no approval. So one who moves into a room of two can open its chart, if all three have reported.
+- A manager can get someone's exact limits by disabling their account, and comparing the two charts.
+- Managers are trusted not to invite made-up people, whose accounts could open the chart of someone who sits alone.
+- A room's count may show that someone came or went, though the app never names its occupants.
+
+The report form warns anyone who has no reports, ahead of its buttons, and My reports always has that warning.
 
 ## What's proved, and what's only tested
 
@@ -18,13 +29,15 @@ NOTES.md has the rules, and the open questions, such as what a chart's totals ca
 | **The best setting.** No column bothers fewer. A tie goes to where most are fine, then to the smallest change, and then to the cooler. A chart is split exactly when each of its columns bothers someone. | That the page marks that column, and flags that room. |
 | **Suggestions.** A worker is offered exactly the rooms that suit them better than their own, as NOTES.md defines that, with those where they're fine first. None is known to bother them. | That none is offered twice, and the rest of the order. |
 | **Changes, by any route.** Only its author can make, change or delete a report. Only a manager or an admin can change the rooms or the scale. Nobody can put someone else in a room, move into one that doesn't exist, or be left in one that's removed. A move to a listed room is accepted, leaving takes you out of just the room that you named, and neither affects anyone else's seat. | That a manager's changes are accepted, that a name which looks like another room's is refused, and what's done to accounts. That visitors and disabled people are refused. |
+| **New accounts.** No code calls Stet's ways of signing up, or of adding an account directly. Only `people.Invitation.save` invites anyone. The compiler checks these claims, which are in src/main.stet. | That only a manager or an admin can invite, that a call to join is refused and mails nothing, that an old code or a withdrawn invitation lets nobody in, and that a visitor learns nothing. |
+| **The warning.** A history adds up to "nothing known" exactly when it has no reports, which is what the form goes by. The compiler checks that no other part of the page sends a report. | That the form and My reports show the warning, and where. |
 | **Privacy.** Adding, changing or deleting a report makes no difference to any reply or refusal that someone else gets from the eight queries in src/privacy.stet. The exception is a reply that has the author's own room in it, if what their reports add up to has changed and that room has a chart before or after. Only `access.own`, `access.room_chart` and `State.rules` can look inside a private row, and the first opens it just for its owner. | The same for writes and other queries, and that no reply says who sits where. Scenes are played both ways, with a report and without it, or with two people's rooms exchanged, and all the replies that others get are compared. |
 
-The proofs take Stet's store and sign-in on trust, including that a mutation's user is its transaction's, and they say nothing of a call that panics. Nothing about the page is proved, and its tests read back the figures, lists and charts. src/routes.tests compares the whole server with a plain model on generated steps, and src/access.tests searches for a request that breaks a rule.
+The proofs take Stet's store and sign-in on trust, including that a mutation's user is its transaction's, and they say nothing of a call that panics. Nothing that the page shows is proved, and its tests read back the figures, lists and charts. src/routes.tests compares the whole server with a plain model on generated steps, and src/access.tests searches for a request that breaks a rule. src/upgrade.tests opens the data of a stand-in for the release that let anyone join.
 
 Three rules are checked on every change, and not proved for every route: room names are unique, only a manager can set someone else's name, and what's charted for a person matches their reports. What's charted is saved, so a release that changes how reports add up has to work it out again.
 
-Some things aren't hidden, and no proof or test says that they are. Totals can give a person away to someone who watches them change, to a manager who disables them, or to someone who moves into their small room (NOTES.md, questions 2, 5 and 6). Nothing checks how long a reply takes. Whoever runs the server can read its files, which aren't encrypted, and can hold a deleted report for a day or two. Its log says who reported when, though not what.
+Some things aren't hidden, and no proof or test says that they are. Totals can give a person away, as described above. Nothing checks how long a reply takes. Whoever runs the server can read its files, which aren't encrypted, and can hold a deleted report for a day or two. Its log says who reported when, though not what.
 
 ## The code
 
@@ -40,6 +53,6 @@ For a hosting service, run `stet release --verify --target x86_64-linux-gnu` and
 - STET_BEHIND_PROXY=https says that a proxy in front of it handles TLS. With no proxy, as on a local network, set it to `none`. Passwords and cookies then travel unencrypted.
 - DATA is the folder that it saves in, which has to be on a disk that lasts. After the first start, set DATA_THERE=1, so that it won't start empty if that disk is missing. Back it up with `out/backup --from FOLDER --to NEW_FOLDER`, and never with cp.
 - ADMIN_EMAIL and ADMIN_PASSWORD add an admin. Use an address that's yours, since its mail can reset the password. If no admin can sign in, a new address adds another.
-- SMTP is the mail relay's HOST:PORT, and SMTP_LOGIN is user:password@HOST if it needs a login. MAIL_FROM is the sender's address, and SITE_URL is where a mail's links lead.
+- SMTP is the mail relay's HOST:PORT, and SMTP_LOGIN is user:password@HOST if it needs a login. MAIL_FROM is the sender's address, and SITE_URL is where a mail's links lead. Nobody can be invited without them.
 
 **If you're upgrading from a release that let anyone join,** look through People, and disable anyone you don't know. Those who have already joined keep their accounts, seats and reports. A code to join that hasn't been used no longer works, so its owner needs an invitation.

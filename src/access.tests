@@ -114,7 +114,7 @@ test "in a room that has a chart, nobody can tell of a report that leaves its to
 }
 
 // With charts, Ann and Bo feel alike, since a chart would rightly show the difference. A manager
-// can tell by disabling one of them, and seeing which room's count falls (NOTES.md, question 6).
+// can tell by disabling one of them, and seeing which room's count falls, as NOTES.md allows.
 test "nobody can tell which of two people sits in which room" with scenarios {
   set_time_limit(5m)
   has_charts = each(false, true)
