@@ -55,4 +55,4 @@ For a hosting service, run `stet release --verify --target x86_64-linux-gnu` and
 - ADMIN_EMAIL and ADMIN_PASSWORD add an admin. Use an address that's yours, since its mail can reset the password. If no admin can sign in, a new address adds another.
 - SMTP is the mail relay's HOST:PORT, and SMTP_LOGIN is user:password@HOST if it needs a login. MAIL_FROM is the sender's address, and SITE_URL is where a mail's links lead. Nobody can be invited without them.
 
-**If you're upgrading from a release that let anyone join,** look through People, and disable anyone you don't know. Those who have already joined keep their accounts, seats and reports. A code to join that hasn't been used no longer works, so its owner needs an invitation.
+**If you're upgrading from a release that let anyone join,** look through People, and disable anyone you don't know. Those who have already joined keep their accounts, seats and reports. A code to join that hasn't been used no longer works, so its owner needs an invitation. One that was still waiting to be mailed is never sent, and you can ignore the log's line about its queue, st_email_codes.
