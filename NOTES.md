@@ -10,10 +10,11 @@ There are none.
   added them as an admin.
 - A **visitor** can sign in, or choose a password by a mailed link. Someone without an account
   learns nothing about any room or person.
-- A **worker** sees every room and its chart, chooses their own room with no approval, and makes,
-  sees and deletes their own reports.
-- A **manager** is a worker who also adds, edits and removes rooms, records their settings, chooses
-  Celsius or Fahrenheit, and invites and disables workers.
+- A **worker** sees every room and its chart, chooses their own room with no approval, waits or
+  swaps for a full one, and makes, sees and deletes their own reports.
+- A **manager** is a worker who also adds, edits and removes rooms, records their settings and
+  desks, chooses Celsius or Fahrenheit, and invites and disables workers. They see no more of lines
+  and offers than a worker does, and can't reorder a line.
 - An **admin** is a manager who also gives out roles.
 
 ### Privacy
@@ -25,6 +26,10 @@ There are none.
   told what they can give away before I make my first report.
 - The app says how many people sit in a room, and never names its occupants. A count may show that
   someone came or went, since seats are in plain sight in an office.
+- Lines, offers and their mails never name anyone else, and what others see of them never depends on
+  my reports.
+- Before I wait for a room, I'm told that I'll be moved automatically, and that its occupants will
+  see which room I'm in, which may identify me.
 
 ### What bothers me
 - If I was cold at some temperature, I'm cold at every lower one.
@@ -33,13 +38,22 @@ There are none.
 - I'm never both cold and hot at one temperature.
 
 ### Rooms and charts
-- I sit in one room at most, that room exists, and nobody else can put me in one.
+- I sit in one room at most, and that room exists.
 - I count once at each degree, however often I report, and only in the room where I sit.
 - No setting on a chart bothers fewer people than the one that's marked best.
 - A room that has a chart is flagged "No setting suits everyone" exactly when every setting on it
   bothers someone.
-- I'm never pointed to a room whose setting is known to bother me.
+- I'm never pointed to a room whose setting is known to bother me, by a suggestion or an offer.
 - No two rooms have the same name.
+
+### Desks, lines and swaps
+- No room has more occupants than desks, and nobody waits for a room that has space.
+- I'm only ever put in a room that I chose or am waiting for, and a swap moves both people or
+  neither.
+- I wait for one room at most, which exists and isn't my own.
+- A desk that comes free goes at once to whoever has waited longest. A swap frees no desk, and
+  leaves everyone else in their order. Reports never affect a line.
+- A move goes ahead even if its mail can't be sent.
 
 ## Other rules
 - The sign-in screen tells a newcomer to ask their office manager for an invitation. A call to join
@@ -77,3 +91,28 @@ There are none.
 - Two room names are the same if they differ only in case, in the kind or number of spaces between
   their words, or in invisible characters. A name has to have something visible in it.
 - Removing a room leaves its occupants without one. Disabling an account takes it out of its room.
+- A room has 1 to 500 desks, or no limit. It can't be given fewer than it has occupants.
+- A room that has a limit shows how many of its desks are taken. A full one is marked, in
+  suggestions too, and shows how many are waiting.
+- Moving into a full room is refused, and I keep my seat and my wait. Choosing my own room again
+  changes nothing, even if it's full.
+- I need no seat or reports to wait. Asking for another room puts me last in its line, and asking
+  for the same keeps my place. If it has space, I move at once. Asking for my own is refused.
+- My wait ends when I withdraw, move into another room (by a swap too) or am disabled, or when the
+  room that I want is removed. Leaving my seat, my own room's removal and a change of setting all
+  keep my place.
+- Today shows the room that I'm waiting for and my place, and warns me if its setting is known to
+  bother me. I'm moved there all the same, unless I withdraw.
+- Today has one offer for each room where someone who's waiting for mine sits. Those where I'm fine
+  come first, and then they go by name.
+- Accepting an offer swaps me with whoever in that room has waited longest for mine. It's refused
+  only if nobody there is still waiting for my room, or I no longer sit where I got the offer.
+- Asking for a full room where someone is waiting for mine swaps us at once, even if that offer was
+  left out because it would bother me. There are no three-way swaps.
+- Whoever is moved by a line, or by someone else's swap, gets one mail, and a note on Today until
+  they dismiss it or their seat changes. Someone who moves at their own press gets neither.
+- That mail has the room's name as it was at the move. If it can't be sent, it's tried for three
+  days, and it's dropped if its reader has been disabled.
+- Withdrawing or dismissing from an old screen leaves alone a wait or a note for another room.
+- A room that's flagged "No setting suits everyone" also shows "Needs adjusting" when another
+  setting would bother fewer. If nobody is known to be fine at the best setting, the advice says so.
