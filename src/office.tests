@@ -133,9 +133,9 @@ test "the list of rooms flags the one where no setting suits everyone" with test
     expect tab.texts(css(".room-card .badge:first-child"))
       == ["Needs more reports", "Needs adjusting", "No setting suits everyone", "Bothers nobody"]
     expect tab.texts(css(".advice")) == [
-      "25°C bothers 2 people. 23°C would bother nobody.",
+      "25°C bothers 2 people. 23°C would bother nobody. Nobody is known to be fine at 23°C.",
       "20°C bothers 3 people. 24°C would bother 1 person.",
-      "23°C bothers nobody, so leave it there.",
+      "23°C bothers nobody, so leave it there. Nobody is known to be fine at 23°C.",
     ]
     expect tab.texts(css(".stats dd")) == ["3 of 4", "5", "1", "1"]
   })
@@ -154,7 +154,24 @@ test "a manager adopts the best setting, and a worker's open screen follows" wit
       10s,
       () => worker.is_visible("24°C bothers 1 person, and no setting bothers fewer."),
     )
-    expect worker.is_visible("No setting suits everyone")
+    expect worker.texts(css(".badge")) == ["No setting suits everyone"]
+  })
+}
+
+test "a split room can need adjusting too, and its advice says if nobody is fine at the best"
+    with test_tabs {
+  play(() => {
+    loft = add_room(signed_in("admin"), "Loft", 20)
+    ann = occupant("ann", loft, 22, 25)
+    _ = (occupant("bo", loft, 22, 27), occupant("cy", loft, 16, 20))
+    tab = ann.open_tab(each("/", "/rooms", "/rooms/{loft}"))
+    expect tab.texts(css(".badge:not(.fit)")) == ["No setting suits everyone", "Needs adjusting"]
+    figures = "20°C bothers 3 people. 23°C would bother 1 person."
+    expect tab.texts(css(".advice")) == ["{figures} Nobody is known to be fine at 23°C."]
+
+    report(ann, loft, :fine, 23)
+    wait(2s)
+    expect tab.texts(css(".advice")) == [figures]
   })
 }
 
@@ -190,7 +207,8 @@ test "a room is flagged whether it's the cold or the hot who are outvoted" with 
     _ = (occupant("ann", loft, 17, 21), occupant("bo", loft, 23, 27))
     tab = occupant("cy", loft, cold_at, hot_at).open_tab(each("/", "/rooms", "/rooms/{loft}"))
     expect tab.is_visible("No setting suits everyone")
-    expect tab.is_visible("{degrees}°C bothers 1 person, and no setting bothers fewer.")
+    remark = "Nobody is known to be fine at {degrees}°C."
+    expect tab.is_visible("{degrees}°C bothers 1 person, and no setting bothers fewer. {remark}")
   })
 }
 

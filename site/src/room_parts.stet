@@ -20,14 +20,21 @@ fn who_sits_in(room: Room) -> Text {
 pub view RoomBadge(shown: Chart?) {
   match shown {
     none => <span class="badge">"Needs more reports"</span>
-    some(it) if it.is_split() => <span class="badge danger">"No setting suits everyone"</span>
-    some(it) if it.needs_adjusting() => <span class="badge warning">"Needs adjusting"</span>
+    some(it) if it.is_split() or it.needs_adjusting() => {
+      if it.is_split() { <span class="badge danger">"No setting suits everyone"</span> }
+      if it.needs_adjusting() { <span class="badge warning">"Needs adjusting"</span> }
+    }
     some(_) => <span class="badge success">"Bothers nobody"</span>
   }
 }
 
-// Says in a sentence what to do about a room.
 pub fn advice(shown: Chart, scale: Scale) -> Text {
+  if shown.best.fine > 0 { return what_to_do(shown, scale) }
+  "{what_to_do(shown, scale)} Nobody is known to be fine at {scale.show(shown.best.setting)}."
+}
+
+// Says in a sentence what to do about a room.
+fn what_to_do(shown: Chart, scale: Scale) -> Text {
   (best, now) = (shown.best.bothered(), shown.current.bothered())
   at_present = "{scale.show(shown.current.setting)} bothers {headcount(now)}"
   if shown.needs_adjusting() {

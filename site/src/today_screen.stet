@@ -106,7 +106,7 @@ view MyRoom(room: Room, mine: Comfort, scale: Scale) {
         <h2>"Your room: "<a href="/rooms/{room.id}">{room.details.name}</a></h2>
         <RoomFacts room={room} scale={scale}/>
       </hgroup>
-      <RoomBadge shown={room.chart}/>
+      <div class="row"><RoomBadge shown={room.chart}/></div>
     </div>
     if room.chart is some(shown) {
       <p class="advice">{advice(shown, scale)}</p>
