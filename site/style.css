@@ -28,6 +28,8 @@
 h1, h2, .list { overflow-wrap: anywhere }
 .stats { padding-bottom: 0.75rem }
 .card-title { display: flex; flex-wrap: wrap; align-items: start; justify-content: space-between; gap: 0.5rem }
+.desk-facts { display: block }
+.desk-facts strong { color: var(--foreground) }
 .note { display: flex; align-items: center; gap: 0.375rem; color: var(--muted-foreground) }
 .note svg { flex: none }
 .account-link { display: flex; text-decoration: none }

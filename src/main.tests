@@ -1,7 +1,7 @@
 // Scenes run the real main on a simulated network, disk and clock.
 import server/scenarios
 import ./account { joined }  // so that stet eval has it
-import ./upgrade { earlier_release }
+import ./upgrade { earlier_release, save_office_without_desks }
 
 // Starts the server and runs a scene. Put any settings that the server needs here, as in "LIMIT=5".
 pub fn play(scene: fn()) {
@@ -19,6 +19,11 @@ pub fn play(scene: fn()) {
 // This is the main of upgrade.tests.
 pub fn either_release() -> u8 {
   if Env.get("RELEASE") == "this" { return main() }
+  if Env.get("RELEASE") == "without desks" {
+    save_office_without_desks() catch e { panic("the office wasn't saved: {e}") }
+    return 0
+  }
+
   earlier_release() catch e { panic("the earlier release failed: {e}") }
   0
 }

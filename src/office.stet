@@ -3,16 +3,23 @@ import server/backend { User }
 import ../share/chart { Chart }
 import ../share/temperature { Scale, Setting }
 import ./access
-import ./state { RoomName, State }
+import ./state { Desks, RoomName, State }
 
-pub data Details { name: RoomName, setting: Setting }
+pub data Details { name: RoomName, setting: Setting, desks: Desks? = none }
 
 pub fn Details.new(saved: state.Room) -> Details {
-  Details { name: saved.name, setting: saved.setting }
+  Details { name: saved.name, setting: saved.setting, desks: saved.desks }
 }
 
 // `is_mine` is true of the room that the user sits in. `chart` is none if too few have reported.
-pub data Room { key id: Text, details: Details, occupants: Int, is_mine: Bool, chart: Chart? }
+pub data Room {
+  key id: Text,
+  details: Details,
+  occupants: Int,
+  is_full: Bool,
+  is_mine: Bool,
+  chart: Chart?,
+}
 
 export query scale(_: User, db: State) -> Scale { db.scale }
 
@@ -40,6 +47,7 @@ fn shown(db: State, user: User, id: Str, saved: state.Room) -> Room {
     id,
     details: Details(saved),
     occupants: access.occupant_count(db, id),
+    is_full: db.is_full(id),
     is_mine: access.own_room_id(db, user) == id,
     chart: access.room_chart(db, id),
   }
@@ -51,8 +59,9 @@ spec fn is_true_of(sent: Room, db: State, user: User) -> Bool {
   db.rooms.row(sent.id) is some(saved)
     and sent == Room {
       id: sent.id,
-      details: Details { name: saved.name, setting: saved.setting },
+      details: Details { name: saved.name, setting: saved.setting, desks: saved.desks },
       occupants: access.occupant_count(db, sent.id),
+      is_full: saved.desks is some(desks) and access.occupant_count(db, sent.id) >= desks,
       is_mine: db.seats.row(user.id) == sent.id,
       chart: access.room_chart(db, sent.id),
     }

@@ -54,8 +54,14 @@ fn save(edit db: State, id: Str, details: Details) -> Details {
   // An earlier release may have saved a name that's now refused, and its room can still be
   // adjusted.
   if db.rooms.get(id)?.name != name { check_new_name(db, id, name) }
-  db.rooms.put(id, state.Room { name, setting: details.setting })
-  Details { name, setting: details.setting }
+
+  occupants = access.occupant_count(db, id)
+  if details.desks is some(desks) and desks < occupants {
+    fail calls.invalid("{occupants} people sit here, so that's too few desks.", field: "desks")
+  }
+
+  db.rooms.put(id, state.Room { name, setting: details.setting, desks: details.desks })
+  Details { ..details, name }
 }
 
 // People tell rooms apart by how their names look, which is stricter than the table's index.

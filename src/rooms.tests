@@ -5,6 +5,8 @@ import ../share/temperature { celsius }
 import ./account { joined, signed_in }
 import ./main { play }
 import ./people { invited }
+import ./seats
+import ./state { Desks }
 
 with scenarios
 
@@ -15,6 +17,11 @@ pub fn details_of(name: RoomName, degrees: Int) -> Details {
 // Returns the new room's id.
 pub fn add_room(manager: TestClient, name: RoomName, degrees: Int) -> Text {
   manager.send(Server.rooms.add(details_of(name, degrees)))
+}
+
+pub fn set_desks(manager: TestClient, room_id: Str, desks: Desks?) {
+  saved = manager.send(Server.office.room(room_id)).details
+  _ = manager.send(Server.rooms.update(room_id, Edit.of(saved, Details { ..saved, desks })))
 }
 
 fn add_by_form(tab: BrowserTab, name: Str, setting: Str) {
@@ -153,6 +160,55 @@ test "a slip of the space bar doesn't list a room twice" with test_tabs {
     add_by_form(tab, "Board room", "21°C")
     add_by_form(tab, "Board  room", "21°C")
     expect tab.is_visible("There's already a room called Board room.")
+  })
+}
+
+// ## Desks
+
+test "a manager gives a room 1 to 500 desks, and no fewer than sit there" with test_tabs {
+  play(() => {
+    admin = signed_in("admin")
+    attic = add_room(admin, "Attic", 21)
+    for name in ["ann", "bo", "cy"] { joined(name).send(Server.seats.move_to(attic)) }
+    expect set_desks(signed_in("ann"), attic, 3) fails e and e.kind is :forbidden
+
+    tab = admin.open_tab("/rooms/{attic}")
+    tab.click("Edit")
+    out_of_range = "Enter a whole number from 1 to 500, or leave it blank for no limit."
+    for (typed, reason) in [
+      ("0", out_of_range),
+      ("2", "3 people sit here, so that's too few desks."),
+      ("3.5", "Enter a whole number."),
+      ("501", out_of_range),
+    ] {
+      tab.type("Desks", typed)
+      tab.click("Save")
+      expect tab.is_visible(reason)
+      expect admin.send(Server.office.room(attic)).details.desks is none
+    }
+
+    for (typed, facts) in [
+      ("3", "Full · 3 of 3 desks taken"),
+      ("500", "3 of 500 desks taken"),
+      ("", ""),
+    ] {
+      tab.type("Desks", typed)
+      tab.click("Save")
+      expect tab.texts(css(".desk-facts")).join("") == facts
+      tab.click("Edit")
+    }
+  })
+}
+
+test "the server refuses a number of desks that the form wouldn't send" {
+  play(() => {
+    admin = signed_in("admin")
+    for desks in ["0", "-1", "3.5", "501", "1"] {
+      body = `{"details":{"name":"Attic","setting":680,"desks":N}}`.replace("N", desks)
+      expect admin.post("/_calls/rooms/add", body).status() == if desks == "1" { 200 } else { 400 }
+    }
+
+    expect admin.send(Server.office.rooms()).map(it => it.details.desks) == [some(1)]
   })
 }
 

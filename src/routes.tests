@@ -108,6 +108,7 @@ fn Office.compare(self, worker: Worker) {
     id: @rooms[Int(place)].id,
     details: @rooms[Int(place)].details,
     occupants: @workers.count(it => it.seat == place),
+    is_full: false,
     is_mine: worker.seat == place,
     chart: @chart_of(place),
   })

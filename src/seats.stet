@@ -1,14 +1,19 @@
 // Each person says which room they sit in.
+import calls
 import server/backend { Tx, User }
 import ./access
 import ./state { State }
 
 export mutation move_to(_: User, edit db: State, edit tx: Tx, room_id: Text) {
-  claim succeeds == ((old db).rooms.row(room_id) is not none)
+  spec is_own = (old db).seats.row((old tx).user_id) == room_id
+  claim succeeds
+    == ((old db).rooms.row(room_id) is not none and (is_own or not (old db).is_full(room_id)))
   claim if succeeds { db.seats.row(tx.user_id) == room_id }
   claim keeps_others(old db, db, tx.user_id)
 
-  _ = access.room(db, room_id)
+  room = access.room(db, room_id)
+  if db.seats.get(tx.user_id) == room_id { return }
+  if db.is_full(room_id) { fail calls.invalid("{room.name} is full.") }
   db.seats.put(tx.user_id, room_id)
 }
 

@@ -5,7 +5,7 @@ import server/scenarios { TestClient, becomes_true }
 import ./account { joined, signed_in }
 import ./main { play }
 import ./people { invited }
-import ./rooms { add_room, details_of }
+import ./rooms { add_room, details_of, set_desks }
 import ./office
 
 with scenarios
@@ -31,6 +31,28 @@ test "a worker sits in one room at a time" with test_tabs {
     tab.click("Rooms")
     expect tab.texts(css(".room-facts"))
       == ["Set to 19°C · 1 person", "Set to 21°C · Nobody sits here"]
+  })
+}
+
+test "a full room refuses a newcomer, and its last desk goes to just one of two" {
+  play(() => {
+    admin = signed_in("admin")
+    (attic, den) = (add_room(admin, "Attic", 21), add_room(admin, "Den", 19))
+    workers = ["ann", "bo", "cy", "di", "ed"].map(name => joined(name))
+    for i, worker in workers {
+      worker.send(Server.seats.move_to(if i < 3 { attic } else { den }))
+    }
+
+    set_desks(admin, attic, 3)
+    expect workers[3].send(Server.seats.move_to(attic)) fails e and e.message == "Attic is full."
+    workers[0].send(Server.seats.move_to(attic))
+    expect headcounts(admin) == [3, 2]
+
+    set_desks(admin, attic, 4)
+    replies = tasks.map_index(2, i => workers[3 + i].post_call(Server.seats.move_to(attic)))
+    expect replies.count(it => it.status() == 200) == 1
+    expect replies.count(it => it.contains("Attic is full.")) == 1
+    expect headcounts(admin) == [4, 1]
   })
 }
 

@@ -17,8 +17,11 @@ pub type RoomName = Text
   where not unicode.trim(it).is_empty() and it.char_count() <= 60,
     "Enter a name of up to 60 characters."
 
-// `setting` is what the room's thermostat is set to.
-pub data Room { name: RoomName, setting: Setting }
+pub type Desks = Int
+  where 1 <= it <= 500, "Enter a whole number from 1 to 500, or leave it blank for no limit."
+
+// `setting` is what the room's thermostat is set to. `desks` is none if there's no limit.
+pub data Room { name: RoomName, setting: Setting, desks: Desks? = none }
 
 pub data RoomIndexes { name: store.Index<Text> }
 
@@ -52,6 +55,16 @@ pub type State {
 }
 
 pub State is store.Tables
+
+// A room that isn't listed isn't full.
+pub fn State.is_full(self, room_id: Str) -> Bool {
+  @rooms.get(room_id)?.desks is some(desks) and @seats.count_by(it => it.room, room_id) >= desks
+}
+
+fn State.has_enough_desks(self, room_id: Str) -> Bool {
+  desks = @rooms.get(room_id)?.desks else return true
+  @seats.count_by(it => it.room, room_id) <= desks
+}
 
 pub const database = saved_state.Database<State>.new()
 
@@ -131,6 +144,10 @@ pub State is saved_state.Stored {
     )
     kept_nobody_left = checks.keeps_rule("nobody is left in a room that's removed", nobody_left)
     proved require kept_nobody_left
+
+    enough_desks = seats.all_new_values(before.seats, id => id, id => after.has_enough_desks(id))
+      and rooms.all_changes(before.rooms, (id, _, _) => after.has_enough_desks(id))
+    checks.guard_rule("no room has more occupants than desks", enough_desks)
   }
 }
 

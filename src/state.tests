@@ -52,6 +52,16 @@ test "nobody sits in a room that doesn't exist" {
   expect not is_allowed("meg", manager, current => current.rooms.remove("loft"))
 }
 
+test "no room has more occupants than desks" {
+  desks = each(1, 2)
+  is_seated = is_allowed("meg", manager, current => {
+    current.rooms.put("loft", Room { name: "Loft", setting: celsius(21), desks })
+    current.seats.put("meg", "loft")
+  })
+
+  expect is_seated == (desks == 2)
+}
+
 test "only a manager can remove a room, even once it's empty" {
   role = each(0, manager)
   is_removed = is_allowed("ann", role, current => {

@@ -1,12 +1,13 @@
-// Runs this release on the data of one that let anyone join. That one saved the same types, so it's
-// played by today's routes, with two more for joining.
+// Runs this release on the data of earlier ones.
 import server/account as passwords
 import server/backend
 import server/email_codes
 import server/http { Anyone, NoLimit, Request, Response }
 import server/members
+import server/rules
 import server/saved_state
-import server/scenarios { anonymous, checkpoint, start, wait }
+import server/scenarios { anonymous, checkpoint, run_command, start, wait }
+import server/store
 import server/verbs { Verbs }
 import ../share/comfort { felt }
 import ./account { post_join, signed_in }
@@ -15,10 +16,13 @@ import ./office
 import ./people
 import ./reports { report }
 import ./reset
-import ./rooms { add_room }
+import ./rooms { add_room, set_desks }
 import ./routes
 import ./seats
 import ./state { database }
+
+// ## The release that let anyone join
+// It's played by today's routes, with two more for joining.
 
 fn ask_for_code(_: Anyone<NoLimit>, request: Request) -> Response {
   email_codes.request(request, passwords.text_in(request, "email"), database)
@@ -83,5 +87,48 @@ test "someone who joined earlier keeps what they had, but an unused code is refu
     expect anonymous().send(Server.reset.set_password(unused, "a-password")) fails e
       and e.kind is :invalid
     expect signed_in("admin").send(Server.people.list()).map(it => it.name) == ["Admin", "Cal"]
+  })
+}
+
+// ## The release that had no desks
+
+data EarlierRoom { name: Text, setting: Int }
+
+type EarlierState {
+  rooms: store.Table<Text, EarlierRoom> = store.Table(),
+  seats: store.Table<Text, Text> = store.Table(),
+}
+
+EarlierState is store.Tables
+
+EarlierState is saved_state.Stored {
+  fn rules(_before: EarlierState, _after: EarlierState, edit _tx: saved_state.Tx) {}
+}
+
+const earlier_database = saved_state.Database<EarlierState>.new()
+
+pub fn save_office_without_desks() {
+  with saved_state.Store = earlier_database.open(saved_state.Options {}) {
+    earlier_database.change(rules.no_caller(), (db, _) => {
+      db.rooms.insert("attic", EarlierRoom { name: "Attic", setting: 680 })
+      db.rooms.insert("den", EarlierRoom { name: "Den", setting: 680 })
+      for user_id in ["ann", "bo", "cy"] { db.seats.insert(user_id, "attic") }
+      db.seats.insert("di", "den")
+    })
+  }
+}
+
+test "rooms that were saved without desks keep their occupants, and have no limit" with scenarios {
+  settings: [Str] = ["ADMIN_EMAIL=admin@example.com", "ADMIN_PASSWORD=a-password"]
+  scenarios.run(either_release, autostart: false, settings: settings, () => {
+    expect run_command("RELEASE='without desks'").exit_code == 0
+    start(["RELEASE=this"])
+    wait(1s)
+
+    admin = signed_in("admin")
+    expect admin.send(Server.office.rooms()).map(it => (it.occupants, it.details.desks, it.is_full))
+      == [(3, none, false), (1, none, false)]
+    set_desks(admin, "attic", 3)
+    expect admin.send(Server.office.room("attic")).is_full
   })
 }

@@ -1,10 +1,18 @@
 // Tells a worker how their own room's setting suits them, and which others would suit them better.
 import ../../share/comfort { Comfort }
 import ../../share/temperature { Scale, Setting }
+import ../../src/office { Room }
 import ../../src/suggestions { Suggestion }
 import ./feelings { FitBadge }
+import ./room_parts { DeskFacts }
 
-pub view BetterRooms(better: List<Suggestion>, current: Setting, mine: Comfort, scale: Scale) {
+pub view BetterRooms(
+  better: List<Suggestion>,
+  rooms: List<Room>,
+  current: Setting,
+  mine: Comfort,
+  scale: Scale,
+) {
   <div class="card stack better-rooms">
     <hgroup>
       <h2>"Would another room suit you better?"</h2>
@@ -12,13 +20,14 @@ pub view BetterRooms(better: List<Suggestion>, current: Setting, mine: Comfort, 
     </hgroup>
     if not better.is_empty() {
       <ul class="list">
-        for room in better {
+        for suggestion in better {
+          room = rooms.first_where(it => it.id == suggestion.room_id) else continue
           <li>
             <div>
-              <a href="/rooms/{room.room_id}">{room.name}</a>
-              <small>"Set to {scale.show(room.setting)}"</small>
+              <a href="/rooms/{room.id}">{suggestion.name}</a>
+              <small>"Set to {scale.show(suggestion.setting)}"<DeskFacts room={room}/></small>
             </div>
-            <FitBadge feeling={mine.feeling_at(room.setting)}/>
+            <FitBadge feeling={mine.feeling_at(suggestion.setting)}/>
           </li>
         }
       </ul>

@@ -60,6 +60,13 @@ view RoomFields(edit details: Draft<Details>, scale: Scale, saved: Setting, on.c
       }
     </select>
   </label>
+  <Field
+    label="Desks"
+    value={edit @details.desks}
+    inputmode="numeric"
+    placeholder="No limit"
+    autocomplete="off"
+  />
   <footer>
     <button type="button" on.click={on.cancel()}>"Cancel"</button>
     <button class="primary">"Save"</button>

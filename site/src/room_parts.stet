@@ -5,7 +5,19 @@ import ../../share/temperature { Scale }
 import ../../src/office { Room }
 
 pub view RoomFacts(room: Room, scale: Scale) {
-  <p class="room-facts muted">"Set to {scale.show(room.details.setting)} · {who_sits_in(room)}"</p>
+  <p class="room-facts muted">
+    "Set to {scale.show(room.details.setting)} · {who_sits_in(room)}"
+    <DeskFacts room={room}/>
+  </p>
+}
+
+pub view DeskFacts(room: Room) {
+  desks = room.details.desks else return
+
+  <span class="desk-facts">
+    if room.is_full { <strong>"Full"</strong>" · " }
+    "{room.occupants} of {desks.with_noun("desk", "desks")} taken"
+  </span>
 }
 
 fn who_sits_in(room: Room) -> Text {
@@ -21,7 +33,9 @@ pub view RoomBadge(shown: Chart?) {
   match shown {
     none => <span class="badge">"Needs more reports"</span>
     some(it) if it.is_split() or it.needs_adjusting() => {
-      if it.is_split() { <span class="badge danger">"No setting suits everyone"</span> }
+      if it.is_split() {
+        <span class="badge danger">"No setting suits everyone"</span>
+      }
       if it.needs_adjusting() { <span class="badge warning">"Needs adjusting"</span> }
     }
     some(_) => <span class="badge success">"Bothers nobody"</span>

@@ -51,7 +51,13 @@ view TodayScreen() at "/" in Shell {
       <div class="stack">
         if @my_room is some(room) {
           <MyRoom room={room} mine={@mine} scale={@scale}/>
-          <BetterRooms better={@better} current={room.details.setting} mine={@mine} scale={@scale}/>
+          <BetterRooms
+            better={@better}
+            rooms={@rooms}
+            current={room.details.setting}
+            mine={@mine}
+            scale={@scale}
+          />
         } else {
           <SeatPicker rooms={@rooms} scale={@scale}/>
         }
