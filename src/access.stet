@@ -38,6 +38,17 @@ pub fn occupant_count(db: State, room_id: Str) -> Int {
 
 pub fn own_room_id(db: State, user: User) -> Text? { db.seats.get(user.id) }
 
+// ## Lines
+// Everyone may see how many are waiting for a room, but not who, whatever their role is.
+
+pub fn waiting_count(db: State, room_id: Str) -> Int { db.waits.count_by(it => it.room, room_id) }
+
+// Counts from 1, and returns none if the user isn't waiting for that room.
+pub fn own_place(db: State, user: User, room_id: Str) -> Int? {
+  if db.waits.get(user.id)?.room_id != room_id { return none }
+  db.line(room_id).find_where(((user_id, _)) => user_id == user.id).map(ahead => ahead + 1)
+}
+
 // ## Reports
 // Only their author may see them, whatever anyone else's role is.
 

@@ -20,7 +20,7 @@ test "each route keeps users apart" with scenarios {
     :shared("/_calls/account/join"),
     :shared("/_calls/reset/*"),
     :shared("/_calls/office/*"),
-    :shared_input("/_calls/seats/* /_calls/reports/add", "room_id"),
+    :shared_input("/_calls/seats/* /_calls/lines/* /_calls/reports/add", "room_id"),
   ])
 }
 

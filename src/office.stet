@@ -12,12 +12,15 @@ pub fn Details.new(saved: state.Room) -> Details {
 }
 
 // `is_mine` is true of the room that the user sits in. `chart` is none if too few have reported.
+// `my_place` is the user's place in the room's line, from 1, if they're in it.
 pub data Room {
   key id: Text,
   details: Details,
   occupants: Int,
   is_full: Bool,
   is_mine: Bool,
+  waiting: Int,
+  my_place: Int?,
   chart: Chart?,
 }
 
@@ -49,6 +52,8 @@ fn shown(db: State, user: User, id: Str, saved: state.Room) -> Room {
     occupants: access.occupant_count(db, id),
     is_full: db.is_full(id),
     is_mine: access.own_room_id(db, user) == id,
+    waiting: access.waiting_count(db, id),
+    my_place: access.own_place(db, user, id),
     chart: access.room_chart(db, id),
   }
 }
@@ -63,6 +68,8 @@ spec fn is_true_of(sent: Room, db: State, user: User) -> Bool {
       occupants: access.occupant_count(db, sent.id),
       is_full: saved.desks is some(desks) and access.occupant_count(db, sent.id) >= desks,
       is_mine: db.seats.row(user.id) == sent.id,
+      waiting: access.waiting_count(db, sent.id),
+      my_place: access.own_place(db, user, sent.id),
       chart: access.room_chart(db, sent.id),
     }
 }

@@ -12,6 +12,7 @@ import ./account { UserName }
 import ./account_mail
 import ./roles
 import ./roles { Role }
+import ./seating
 import ./state { database, State }
 
 // If the role went to whoever joined first, a stranger could take over a new server. If no admin
@@ -81,7 +82,7 @@ export mutation set_role(staff: Staff, edit _db: State, edit tx: Tx, id: Text, r
   members.set_role(edit tx, id, role.rank(), members.as_staff(staff), database)
 }
 
-// For someone who has left. They're signed out and can't sign in, and no longer count in any room.
+// For someone who has left. They're signed out and can't sign in, and leave their room and line.
 export mutation set_disabled(
   staff: Staff,
   edit db: State,
@@ -91,7 +92,8 @@ export mutation set_disabled(
 ) {
   if is_disabled {
     members.disable(edit tx, id, members.as_staff(staff), database)
-    db.seats.remove(id)
+    db.waits.remove(id)
+    seating.unseat(edit db, id)
   } else {
     members.enable(edit tx, id, members.as_staff(staff), database)
   }

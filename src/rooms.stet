@@ -5,6 +5,7 @@ import server/backend { Staff, Tx }
 import ../share/temperature { Scale }
 import ./access
 import ./office { Details }
+import ./seating
 import ./state { RoomName, State }
 
 export mutation add(_: Staff, edit db: State, edit tx: Tx, details: Details) -> Text {
@@ -15,13 +16,16 @@ export mutation add(_: Staff, edit db: State, edit tx: Tx, details: Details) -> 
 
 export mutation update(_: Staff, edit db: State, id: Text, change: Edit<Details>) -> Details {
   details = change.over(Details(access.room(db, id)))
-  save(edit db, id, details)
+  saved = save(edit db, id, details)
+  seating.fill_desks(edit db, id)
+  saved
 }
 
 export mutation remove(_: Staff, edit db: State, id: Text, seen: Seen<Details>) {
   if not db.rooms.has(id) { return }
   seen.check_unchanged(Details(access.room(db, id)))
   vacate(edit db, id)
+  for user_id in db.waits.all_with_key(it => it.room, id).keys() { db.waits.remove(user_id) }
   db.rooms.remove(id)
 }
 

@@ -110,6 +110,8 @@ fn Office.compare(self, worker: Worker) {
     occupants: @workers.count(it => it.seat == place),
     is_full: false,
     is_mine: worker.seat == place,
+    waiting: 0,
+    my_place: none,
     chart: @chart_of(place),
   })
 

@@ -2,6 +2,7 @@
 import calls
 import server/backend { Tx, User }
 import ./access
+import ./seating
 import ./state { State }
 
 export mutation move_to(_: User, edit db: State, edit tx: Tx, room_id: Text) {
@@ -14,7 +15,7 @@ export mutation move_to(_: User, edit db: State, edit tx: Tx, room_id: Text) {
   room = access.room(db, room_id)
   if db.seats.get(tx.user_id) == room_id { return }
   if db.is_full(room_id) { fail calls.invalid("{room.name} is full.") }
-  db.seats.put(tx.user_id, room_id)
+  seating.move(edit db, tx.user_id, room_id)
 }
 
 // This names the room, so that an old screen can't take someone out of one that they've moved to.
@@ -23,12 +24,15 @@ export mutation leave(_: User, edit db: State, edit tx: Tx, room_id: Text) {
   claim db.seats.row(tx.user_id) == if was == room_id { none } else { was }
   claim keeps_others(old db, db, tx.user_id)
 
-  if db.seats.get(tx.user_id) == room_id { db.seats.remove(tx.user_id) }
+  if db.seats.get(tx.user_id) == room_id { seating.unseat(edit db, tx.user_id) }
 }
 
-// `State.rules` doesn't cover this for a manager, who may take people out of rooms.
+// Everyone else stays where they were, or is moved to the room that they waited for. `State.rules`
+// doesn't cover this for a manager, who may take people out of rooms.
 spec fn keeps_others(before: State, after: State, user_id: Str) -> Bool {
   every other: Text {
-    other == user_id or after.seats.row(other) == before.seats.row(other)
+    other == user_id
+      or after.seats.row(other) == before.seats.row(other)
+      or (before.waits.row(other) is some(wait) and after.seats.row(other) == wait.room_id)
   }
 }

@@ -35,6 +35,18 @@ pub SeatIndexes is store.Indexes<Text, Text> {
   fn add_keys(edit self, _user_id: Text, room_id: Text) { @room.add(room_id) }
 }
 
+// Someone's place in a room's line. Whoever has waited longest has the lowest turn.
+pub data Wait { room_id: Text, turn: Int }
+
+pub data WaitIndexes { room: store.Index<Text>, turn: store.Index<(Text, Int)> }
+
+pub WaitIndexes is store.Indexes<Text, Wait> {
+  fn add_keys(edit self, _user_id: Text, wait: Wait) {
+    @room.add(wait.room_id)
+    @turn.add((wait.room_id, wait.turn))
+  }
+}
+
 // A report keeps its room's name, so that it still makes sense once the room has been removed.
 pub data Report { observation: Observation, room_name: Text, made_at: Moment }
 
@@ -45,6 +57,9 @@ pub type State {
 
   // The id of the room that each user sits in. Their own id is the key, so nobody has two.
   pub seats: store.Table<Text, Text, store.InMemory, SeatIndexes> = store.Table(),
+
+  // By user id, so nobody waits for two rooms.
+  pub waits: store.Table<Text, Wait, store.InMemory, WaitIndexes> = store.Table(),
 
   // By author and number. Each author has their own numbers, since gaps in shared ones would show
   // when other people report.
@@ -64,6 +79,15 @@ pub fn State.is_full(self, room_id: Str) -> Bool {
 fn State.has_enough_desks(self, room_id: Str) -> Bool {
   desks = @rooms.get(room_id)?.desks else return true
   @seats.count_by(it => it.room, room_id) <= desks
+}
+
+fn State.is_full_if_awaited(self, room_id: Str) -> Bool {
+  @waits.count_by(it => it.room, room_id) == 0 or @is_full(room_id)
+}
+
+// Gives the user id and the wait of each person in the room's line, from the first.
+pub fn State.line(self, room_id: Str) -> List<(Text, Wait)> {
+  @waits.all_by(it => it.turn).under(room_id).to_list()
 }
 
 pub const database = saved_state.Database<State>.new()
@@ -87,7 +111,7 @@ pub State is saved_state.Stored {
   // This runs after every change, whichever mutation, job or sign-up made it. If a rule is broken,
   // nothing is saved. state.tests breaks each one on purpose.
   fn rules(before: State, after: State, edit tx: saved_state.Tx) {
-    State { scale, names, rooms, seats, reports, comforts } = after
+    State { scale, names, rooms, seats, waits, reports, comforts } = after
     is_manager = tx.role >= Role.manager.rank()
 
     only_own_name = names.all_changes(before.names, (user_id, _, _) => user_id == tx.user_id)
@@ -100,15 +124,39 @@ pub State is saved_state.Stored {
     )
     proved require kept_office
 
-    only_own_seat = seats.all_changes(before.seats, (user_id, _, room_id) => {
-      user_id == tx.user_id or (is_manager and room_id is none)
+    only_wanted_seats = seats.all_changes(before.seats, (user_id, _, seat) => {
+      user_id == tx.user_id or match seat {
+        some(room_id) => before.waits.get(user_id)?.room_id == room_id
+        none => is_manager
+      }
     })
 
     kept_seats = tx.keeps_rule(
-      "people choose their own rooms, though a manager can take them out",
-      only_own_seat,
+      "people are only put in a room that they chose or waited for, though a manager can take them out",
+      only_wanted_seats,
     )
     proved require kept_seats
+
+    // A manager ends a wait by disabling its owner, or by removing its room.
+    only_own_wait = waits.all_changes(before.waits, (user_id, was, wait) => {
+      user_id == tx.user_id or (wait is none and (is_manager or seats.get(user_id) == was?.room_id))
+    })
+
+    kept_waits = tx.keeps_rule(
+      "nobody else can change my wait, and only a manager or my move can end it",
+      only_own_wait,
+    )
+    proved require kept_waits
+
+    joins_last = waits.all_new_values(
+      before.waits,
+      wait => wait,
+      wait => {
+        before.line(wait.room_id).all(((_, ahead)) => ahead.turn < wait.turn)
+      },
+    )
+
+    tx.guard_rule("a line is joined at its end", joins_last)
 
     only_own_reports = reports.all_changes(
       before.reports,
@@ -132,7 +180,7 @@ pub State is saved_state.Stored {
 
   // These are also tested on the rows that a new release starts with.
   fn invariants(before: State, after: State, edit checks: saved_state.Checks) {
-    State { rooms, seats, .. } = after
+    State { rooms, seats, waits, .. } = after
 
     room_exists = seats.all_new_values(before.seats, room_id => room_id, id => rooms.has(id))
     kept_room_exists = checks.keeps_rule("people only sit in rooms that exist", room_exists)
@@ -148,6 +196,15 @@ pub State is saved_state.Stored {
     enough_desks = seats.all_new_values(before.seats, id => id, id => after.has_enough_desks(id))
       and rooms.all_changes(before.rooms, (id, _, _) => after.has_enough_desks(id))
     checks.guard_rule("no room has more occupants than desks", enough_desks)
+
+    only_full_awaited = waits.all_new_values(
+      before.waits,
+      it => it.room_id,
+      id => after.is_full(id),
+    )
+      and seats.all_old_rows(before.seats, id => after.is_full_if_awaited(id))
+      and rooms.all_changes(before.rooms, (id, _, _) => after.is_full_if_awaited(id))
+    checks.guard_rule("people only wait for rooms that are full", only_full_awaited)
   }
 }
 

@@ -12,10 +12,15 @@ fn is_allowed(user_id: Str, role: Int = 0, make_edit: fn(edit State)) -> Bool {
   before.rooms.insert("loft", Room { name: "Loft", setting: celsius(21) })
   before.seats.insert("ann", "loft")
   put_report(edit before, "ann", :cold)
+  broken_rule(before, user_id, role, make_edit) is none
+}
+
+// Returns the name of a rule that this edit breaks.
+fn broken_rule(before: State, user_id: Str, role: Int, make_edit: fn(edit State)) -> Text? {
   var after = copy before, tx = saved_state.fake_tx(user_id, Moment.epoch(), role)
   make_edit(edit after)
   saved_state.run_rules(before, after, edit tx)
-  tx.broken_rule is none  // It's an Error, whose text() is the rule's message, or else its name.
+  tx.broken_rule.map(it => Text(it.text()))
 }
 
 // Makes this the author's only report, and saves what it adds up to.
@@ -92,4 +97,54 @@ test "what's charted for a person is what their reports add up to" {
   expect not is_allowed("ann", current => current.reports.remove(("ann", 1)))
   expect not is_allowed("ann", current => current.comforts.remove("ann"))
   expect not is_allowed("ann", current => current.comforts.put("ann", Private("ann", Comfort {})))
+}
+
+// ## Lines
+
+// Ann has the Loft's only desk, and Bo and then Cy are waiting for it.
+fn office_with_line() -> State {
+  var office = State {}
+  office.rooms.insert("loft", Room { name: "Loft", setting: celsius(21), desks: 1 })
+  office.rooms.insert("den", Room { name: "Den", setting: celsius(21) })
+  office.seats.insert("ann", "loft")
+  office.waits.insert("bo", Wait { room_id: "loft", turn: 1 })
+  office.waits.insert("cy", Wait { room_id: "loft", turn: 2 })
+  office
+}
+
+fn breaks(rule: Str, user_id: Str, role: Int = 0, make_edit: fn(edit State)) -> Bool {
+  broken_rule(office_with_line(), user_id, role, make_edit) is some(name) and name.contains(rule)
+}
+
+test "someone else can only put me in the room that I'm waiting for, once it has a desk" {
+  expect broken_rule(office_with_line(), "ann", 0, current => {
+    current.seats.remove("ann")
+    current.seats.put("bo", "loft")
+    current.waits.remove("bo")
+  }) is none
+
+  expect breaks("chose or waited for", "meg", manager, current => current.seats.put("bo", "den"))
+  expect breaks("than desks", "meg", manager, current => current.seats.put("bo", "loft"))
+}
+
+test "nobody can reorder a line, or put someone else in one" {
+  first = Wait { room_id: "loft", turn: 0 }
+  user_id = each("cy", "di")
+  expect breaks("my wait", "meg", manager, current => current.waits.put(user_id, first))
+  expect breaks("at its end", user_id, current => current.waits.put(user_id, first))
+  expect breaks("my wait", user_id, current => current.waits.remove("bo"))
+}
+
+test "nobody waits for a room that has space, or is gone" {
+  rule = "rooms that are full"
+  expect breaks(rule, "di", current => current.waits.put("di", Wait { room_id: "den", turn: 1 }))
+  expect breaks(rule, "ann", current => current.seats.remove("ann"))
+  expect breaks(rule, "meg", manager, current => {
+    _ = current.rooms.update("loft", room => { room.desks = 2 })
+  })
+
+  expect breaks(rule, "meg", manager, current => {
+    current.seats.remove("ann")
+    current.rooms.remove("loft")
+  })
 }

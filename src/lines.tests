@@ -1,0 +1,190 @@
+import calls { Seen }
+import tasks
+import server/scenarios { TestClient, kill, start }
+import ./account { joined, signed_in }
+import ./main { play }
+import ./office { Details }
+import ./people { id_of }
+import ./rooms { details_of, set_desks }
+import ./seats
+
+with scenarios
+
+pub type Person = ann | bo | cy | di | ed | flo | gus | admin
+
+pub table Place | title: Str | degrees: Int | desks: Int? {
+  loft          | "Loft"     | 20           | some(2)
+  den           | "Den"      | 24           | some(2)
+  nook          | "Nook"     | 22           | some(1)
+  hall          | "Hall"     | 21           | none
+}
+
+// Every room but the Hall starts out full.
+table Person.first_seat(self) -> Place? {
+  :ann or :bo    => some(:loft)
+  :cy or :di     => some(:den)
+  :ed            => some(:nook)
+  :flo           => some(:hall)
+  :gus or :admin => none
+}
+
+pub type FullOffice { clients: List<TestClient>, room_ids: List<Text> }
+
+pub fn full_office() -> FullOffice {
+  admin = signed_in("admin")
+  scene = FullOffice {
+    clients: Person.all.map(it => if it is :admin { copy admin } else { joined(it.name) }),
+    room_ids: Place.all.map(it => {
+      admin.send(Server.rooms.add(Details { ..details_of(it.title, it.degrees), desks: it.desks }))
+    }),
+  }
+
+  for person in Person.all { scene.move(person, person.first_seat() else continue) }
+  scene
+}
+
+pub fn FullOffice.client(self, person: Person) -> TestClient { @clients[Int(person)] }
+pub fn FullOffice.id(self, place: Place) -> Text { @room_ids[Int(place)] }
+
+pub fn FullOffice.move(self, person: Person, place: Place) {
+  @client(person).send(Server.seats.move_to(@id(place)))
+}
+
+pub fn FullOffice.leave(self, person: Person, place: Place) {
+  @client(person).send(Server.seats.leave(@id(place)))
+}
+
+// They ask in this order.
+pub fn FullOffice.ask(self, askers: [Person], place: Place) {
+  for person in askers { _ = @client(person).send(Server.lines.ask_for(@id(place))) }
+}
+
+pub fn FullOffice.seen_by(self, person: Person, place: Place) -> office.Room {
+  @client(person).send(Server.office.room(@id(place)))
+}
+
+pub fn FullOffice.occupants(self, place: Place) -> List<Person> {
+  Person.all.filter(it => @seen_by(it, place).is_mine)
+}
+
+// Goes by the place that each person is told, and checks those against the room's count.
+pub fn FullOffice.line(self, place: Place) -> List<Person> {
+  told =
+    Person.all.filter_map(it => some((try @seen_by(it, place).my_place, it))).sorted_by(it => it.0)
+  expect told.map(it => it.0) == List.filled_by(@seen_by(:admin, place).waiting, i => i + 1)
+  told.map(it => it.1)
+}
+
+fn FullOffice.remove(self, place: Place) {
+  seen = Seen.of(@seen_by(:admin, place).details)
+  @client(:admin).send(Server.rooms.remove(@id(place), seen))
+}
+
+fn FullOffice.set_disabled(edit self, person: Person, is_disabled: Bool) {
+  admin = @client(:admin)
+  admin.send(Server.people.set_disabled(id_of(admin, person.name), is_disabled))
+  if not is_disabled { @clients[Int(person)] = signed_in(person.name) }
+}
+
+type Cause = moving | asking | leaving | disabling | adding_a_desk
+
+test "a desk that comes free goes to whoever has waited longest, and so does theirs" {
+  play(() => {
+    var scene = full_office()
+    scene.ask([:ann, :flo], :den)
+    scene.ask([:ed], :loft)
+    scene.ask([:gus], :nook)
+    kill()
+    start([])
+
+    cause = Cause.all[each(0..Cause.all.size)]
+    match cause {
+      :moving => scene.move(:cy, :hall)
+      :asking => scene.ask([:cy], :hall)
+      :leaving => scene.leave(:cy, :den)
+      :disabling => for is_disabled in [true, false] { scene.set_disabled(:cy, is_disabled) }
+      :adding_a_desk => set_desks(scene.client(:admin), scene.id(:den), 3)
+    }
+
+    expect scene.occupants(:den).filter(it => it != :cy) == [:ann, :di]
+    expect scene.occupants(:den).has(:cy) == (cause is :adding_a_desk)
+    expect scene.occupants(:loft) == [:bo, :ed] and scene.occupants(:nook) == [:gus]
+    expect scene.occupants(:hall).has(:flo) and scene.line(:den) == [:flo]
+    expect scene.line(:loft) == [] and scene.line(:nook) == []
+  })
+}
+
+test "asking again keeps a place, asking for another room loses it, and a line ends with its limit" {
+  play(() => {
+    scene = full_office()
+    scene.ask([:ann, :ed, :gus], :den)
+    expect scene.ask([:cy], :den) fails e and e.message == "You already sit in Den."
+    scene.ask([:ann], :den)
+    scene.leave(:ann, :loft)
+    expect scene.line(:den) == [:ann, :ed, :gus]
+
+    scene.ask([:ann], :nook)
+    scene.ask([:ann], :den)
+    expect scene.line(:den) == [:ed, :gus, :ann] and scene.line(:nook) == []
+    scene.ask([:ed], :hall)
+    expect scene.occupants(:hall) == [:ed, :flo] and scene.line(:den) == [:gus, :ann]
+
+    if each(false, true) {
+      set_desks(scene.client(:admin), scene.id(:den), none)
+      expect scene.occupants(:den) == [:ann, :cy, :di, :gus] and scene.line(:den) == []
+    } else {
+      scene.remove(:den)
+      for person in [Person.ann, Person.gus] {
+        listed = scene.client(person).send(Server.office.rooms())
+        expect listed.all(it => not it.is_mine and it.my_place is none)
+      }
+    }
+  })
+}
+
+test "a place outlasts choosing my own room, a refused move, an old screen and my room's removal" {
+  play(() => {
+    scene = full_office()
+    scene.ask([:ann, :gus], :den)
+    scene.move(:ann, :loft)
+    expect scene.move(:ann, each(:den, :nook)) fails e and e.kind is :invalid
+    scene.client(:ann).send(Server.lines.withdraw(scene.id(:nook)))
+    expect scene.occupants(:loft) == [:ann, :bo]
+    scene.remove(:loft)
+    expect scene.line(:den) == [:ann, :gus]
+  })
+}
+
+// Ann's desk goes to Ed, and his to Cy, which frees one in the room that she was waiting for.
+test "someone who moves away or is disabled isn't brought back by the moves that follow" {
+  play(() => {
+    var scene = full_office()
+    scene.ask([:ann], :den)
+    scene.ask([:cy], :nook)
+    scene.ask([:ed], :loft)
+    if each(false, true) {
+      scene.move(:ann, :hall)
+    } else {
+      for is_disabled in [true, false] { scene.set_disabled(:ann, is_disabled) }
+    }
+
+    expect scene.occupants(:loft) == [:bo, :ed] and scene.occupants(:nook) == [:cy]
+    expect scene.occupants(:den) == [:di] and scene.line(:den) == []
+  })
+}
+
+test "of two who ask just as a desk comes free, one moves in and the other is first" {
+  play(() => {
+    scene = full_office()
+    leaver = each(0..3)
+    _ = tasks.map_index(3, i => match (i + leaver) % 3 {
+      0 => scene.leave(:cy, :den)
+      1 => scene.ask([:flo], :den)
+      else => scene.ask([:gus], :den)
+    })
+
+    outcome = scene.occupants(:den) + scene.line(:den)
+    expect outcome == [:di, :flo, :gus] or outcome == [:di, :gus, :flo]
+    expect scene.line(:den).size == 1
+  })
+}
