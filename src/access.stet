@@ -49,6 +49,9 @@ pub fn own_place(db: State, user: User, room_id: Str) -> Int? {
   db.line(room_id).find_where(((user_id, _)) => user_id == user.id).map(ahead => ahead + 1)
 }
 
+// The id of the room that the user was moved to, until they dismiss the note.
+pub fn own_move_note(db: State, user: User) -> Text? { db.move_notes.get(user.id) }
+
 // ## Reports
 // Only their author may see them, whatever anyone else's role is.
 

@@ -1,6 +1,8 @@
 import calls { Seen }
 import tasks
-import server/scenarios { TestClient, kill, start }
+import server/scenarios {
+  Checkpoint, TestClient, checkpoint, kill, last_as_reply, set_peer, start, wait,
+}
 import ./account { joined, signed_in }
 import ./main { play }
 import ./office { Details }
@@ -28,7 +30,7 @@ table Person.first_seat(self) -> Place? {
   :gus or :admin => none
 }
 
-pub type FullOffice { clients: List<TestClient>, room_ids: List<Text> }
+pub type FullOffice { clients: List<TestClient>, room_ids: List<Text>, since: Checkpoint }
 
 pub fn full_office() -> FullOffice {
   admin = signed_in("admin")
@@ -37,6 +39,7 @@ pub fn full_office() -> FullOffice {
     room_ids: Place.all.map(it => {
       admin.send(Server.rooms.add(Details { ..details_of(it.title, it.degrees), desks: it.desks }))
     }),
+    since: checkpoint(),
   }
 
   for person in Person.all { scene.move(person, person.first_seat() else continue) }
@@ -75,6 +78,26 @@ pub fn FullOffice.line(self, place: Place) -> List<Person> {
   told.map(it => it.1)
 }
 
+pub fn FullOffice.notes(self) -> List<(Person, Text)> {
+  Person.all.filter_map(
+    it => some((it, Text(try @client(it).send(Server.lines.my_note())?.room_name)))
+  )
+}
+
+// Gives the room that each mail names, and checks that it says nothing else.
+pub fn FullOffice.mails(self) -> List<(Person, Text)> {
+  wait(10s)
+  Person.all.flat_map(
+    person => @since.outgoing_calls("MAIL {person.name}@example.com").map(sent => {
+      text = last_as_reply([sent]).body.lines().join(" ")
+      place = Place.all.first_where(it => text.contains(it.title)) else panic("it names no room")
+      expect text
+        == "You've been moved to {place.title}, which you were waiting for.  https://app.example"
+      (person, Text(place.title))
+    })
+  )
+}
+
 fn FullOffice.remove(self, place: Place) {
   seen = Seen.of(@seen_by(:admin, place).details)
   @client(:admin).send(Server.rooms.remove(@id(place), seen))
@@ -111,6 +134,8 @@ test "a desk that comes free goes to whoever has waited longest, and so does the
     expect scene.occupants(:loft) == [:bo, :ed] and scene.occupants(:nook) == [:gus]
     expect scene.occupants(:hall).has(:flo) and scene.line(:den) == [:flo]
     expect scene.line(:loft) == [] and scene.line(:nook) == []
+    expect scene.notes() == [(:ann, "Den"), (:ed, "Loft"), (:gus, "Nook")]
+    expect scene.mails() == scene.notes()
   })
 }
 
@@ -132,6 +157,7 @@ test "asking again keeps a place, asking for another room loses it, and a line e
     if each(false, true) {
       set_desks(scene.client(:admin), scene.id(:den), none)
       expect scene.occupants(:den) == [:ann, :cy, :di, :gus] and scene.line(:den) == []
+      expect scene.notes() == [(:ann, "Den"), (:gus, "Den")] and scene.mails() == scene.notes()
     } else {
       scene.remove(:den)
       for person in [Person.ann, Person.gus] {
@@ -186,5 +212,76 @@ test "of two who ask just as a desk comes free, one moves in and the other is fi
     outcome = scene.occupants(:den) + scene.line(:den)
     expect outcome == [:di, :flo, :gus] or outcome == [:di, :gus, :flo]
     expect scene.line(:den).size == 1
+  })
+}
+
+// ## Notes and mail
+
+test "a note lasts until it's dismissed, or its reader's seat changes" {
+  play(() => {
+    var scene = full_office()
+    scene.ask([:ann], :den)
+    scene.leave(:cy, :den)
+    scene.move(:ann, :den)
+    scene.ask([:ann], :nook)
+    scene.client(:ann).send(Server.lines.dismiss_note(scene.id(:loft)))
+    scene.client(:admin).send(Server.lines.dismiss_note(scene.id(:den)))
+    expect scene.mails() == [(:ann, "Den")]
+    kill()
+    start([])
+    expect scene.notes() == [(:ann, "Den")]
+
+    match each(0..5) {
+      0 => scene.client(:ann).send(Server.lines.dismiss_note(scene.id(:den)))
+      1 => scene.move(:ann, :hall)
+      2 => scene.leave(:ann, :den)
+      3 => scene.remove(:den)
+      else => for is_disabled in [true, false] { scene.set_disabled(:ann, is_disabled) }
+    }
+
+    expect scene.notes() == [] and scene.mails() == [(:ann, "Den")]
+  })
+}
+
+test "a move goes ahead while the relay is down, and its mail follows unless they've been disabled" {
+  play(() => {
+    var scene = full_office()
+    scene.ask([:ann], :den)
+    scene.ask([:gus], :loft)
+    set_peer("smtp", :down)
+    scene.leave(:cy, :den)
+    wait(1m)
+    expect scene.occupants(:den) == [:ann, :di]
+    expect scene.notes() == [(:ann, "Den"), (:gus, "Loft")]
+
+    scene.set_disabled(:gus, true)
+    kill()
+    set_peer("smtp", :ok)
+    start([])
+    wait(10m)
+    expect scene.mails() == [(:ann, "Den")]
+  })
+}
+
+test "a move goes ahead on a server whose settings for mail are wrong" {
+  play(() => {
+    scene = full_office()
+    scene.ask([:ann], :den)
+    start(["MAIL_FROM=nobody"])
+    scene.leave(:cy, :den)
+    expect scene.occupants(:den) == [:ann, :di]
+    expect scene.notes() == [(:ann, "Den")] and scene.mails() == []
+  })
+}
+
+test "the mail is sent whatever is in the room's name" {
+  play(() => {
+    (admin, ann, since) = (signed_in("admin"), joined("ann"), checkpoint())
+    name = each("会議室", "a\r\n.\r\nb", "a\rb", "a\u{0}b")
+    room_id = admin.send(Server.rooms.add(Details { ..details_of(name, 21), desks: 1 }))
+    for asker in [copy admin, ann] { _ = asker.send(Server.lines.ask_for(room_id)) }
+    admin.send(Server.seats.leave(room_id))
+    wait(10s)
+    expect since.outgoing_calls("MAIL ann@example.com").size == 1
   })
 }

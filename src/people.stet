@@ -93,7 +93,7 @@ export mutation set_disabled(
   if is_disabled {
     members.disable(edit tx, id, members.as_staff(staff), database)
     db.waits.remove(id)
-    seating.unseat(edit db, id)
+    seating.unseat(edit db, edit tx, id)
   } else {
     members.enable(edit tx, id, members.as_staff(staff), database)
   }

@@ -14,10 +14,16 @@ export mutation add(_: Staff, edit db: State, edit tx: Tx, details: Details) -> 
   id
 }
 
-export mutation update(_: Staff, edit db: State, id: Text, change: Edit<Details>) -> Details {
+export mutation update(
+  _: Staff,
+  edit db: State,
+  edit tx: Tx,
+  id: Text,
+  change: Edit<Details>,
+) -> Details {
   details = change.over(Details(access.room(db, id)))
   saved = save(edit db, id, details)
-  seating.fill_desks(edit db, id)
+  seating.fill_desks(edit db, edit tx, id)
   saved
 }
 
@@ -48,6 +54,7 @@ fn vacate(edit db: State, id: Str) {
     }
 
     db.seats.remove(user_id)
+    db.move_notes.remove(user_id)
   }
 }
 

@@ -4,6 +4,7 @@ import server/http
 import ./account
 import ./account_mail
 import ./lines
+import ./move_mail
 import ./office
 import ./people
 import ./reports
@@ -33,6 +34,7 @@ pub fn add(edit router: backend.Router) {
   suggestions.add_routes(edit router)
   backend.add_sign_out(edit router, database)
   router.background(() => account_mail.send_links(database))
+  router.background(() => move_mail.send_queued())
 }
 
 // Says who sent each request.

@@ -15,7 +15,7 @@ export mutation move_to(_: User, edit db: State, edit tx: Tx, room_id: Text) {
   room = access.room(db, room_id)
   if db.seats.get(tx.user_id) == room_id { return }
   if db.is_full(room_id) { fail calls.invalid("{room.name} is full.") }
-  seating.move(edit db, tx.user_id, room_id)
+  seating.move(edit db, edit tx, room_id)
 }
 
 // This names the room, so that an old screen can't take someone out of one that they've moved to.
@@ -24,7 +24,7 @@ export mutation leave(_: User, edit db: State, edit tx: Tx, room_id: Text) {
   claim db.seats.row(tx.user_id) == if was == room_id { none } else { was }
   claim keeps_others(old db, db, tx.user_id)
 
-  if db.seats.get(tx.user_id) == room_id { seating.unseat(edit db, tx.user_id) }
+  if db.seats.get(tx.user_id) == room_id { seating.unseat(edit db, edit tx, copy tx.user_id) }
 }
 
 // Everyone else stays where they were, or is moved to the room that they waited for. `State.rules`

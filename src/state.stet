@@ -61,6 +61,9 @@ pub type State {
   // By user id, so nobody waits for two rooms.
   pub waits: store.Table<Text, Wait, store.InMemory, WaitIndexes> = store.Table(),
 
+  // The id of the room that each user was moved to while waiting, until they dismiss the note.
+  pub move_notes: store.Table<Text, Text> = store.Table(),
+
   // By author and number. Each author has their own numbers, since gaps in shared ones would show
   // when other people report.
   pub reports: store.Table<(Text, Int), Private<Report>> = store.Table(),
@@ -83,6 +86,11 @@ fn State.has_enough_desks(self, room_id: Str) -> Bool {
 
 fn State.is_full_if_awaited(self, room_id: Str) -> Bool {
   @waits.count_by(it => it.room, room_id) == 0 or @is_full(room_id)
+}
+
+fn State.has_true_note(self, user_id: Str) -> Bool {
+  room_id = @move_notes.get(user_id) else return true
+  @seats.get(user_id) == room_id
 }
 
 // Gives the user id and the wait of each person in the room's line, from the first.
@@ -111,7 +119,7 @@ pub State is saved_state.Stored {
   // This runs after every change, whichever mutation, job or sign-up made it. If a rule is broken,
   // nothing is saved. state.tests breaks each one on purpose.
   fn rules(before: State, after: State, edit tx: saved_state.Tx) {
-    State { scale, names, rooms, seats, waits, reports, comforts } = after
+    State { scale, names, rooms, seats, waits, move_notes, reports, comforts } = after
     is_manager = tx.role >= Role.manager.rank()
 
     only_own_name = names.all_changes(before.names, (user_id, _, _) => user_id == tx.user_id)
@@ -157,6 +165,12 @@ pub State is saved_state.Stored {
     )
 
     tx.guard_rule("a line is joined at its end", joins_last)
+
+    notes_are_true = move_notes.all_changes(
+      before.move_notes,
+      (id, _, _) => after.has_true_note(id),
+    ) and seats.all_changes(before.seats, (id, _, _) => after.has_true_note(id))
+    tx.guard_rule("a note is about the room that its reader sits in", notes_are_true)
 
     only_own_reports = reports.all_changes(
       before.reports,

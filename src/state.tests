@@ -148,3 +148,12 @@ test "nobody waits for a room that has space, or is gone" {
     current.rooms.remove("loft")
   })
 }
+
+test "a note is about the room that its reader sits in" {
+  var noted = office_with_line()
+  noted.seats.put("di", "den")
+  expect broken_rule(noted, "ann", 0, current => current.move_notes.put("di", "den")) is none
+  expect broken_rule(noted, "ann", 0, current => current.move_notes.put("di", "loft")) is not none
+  noted.move_notes.put("di", "den")
+  expect broken_rule(noted, "di", 0, current => current.seats.remove("di")) is not none
+}
