@@ -25,14 +25,21 @@
 }
 
 .tall-chart { --chart-height: clamp(12rem, 25vw, 19rem) }
-h1, h2, .list { overflow-wrap: anywhere }
+h1, h2, .list, .move-note p { overflow-wrap: anywhere }
 .stats { padding-bottom: 0.75rem }
 .card-title { display: flex; flex-wrap: wrap; align-items: start; justify-content: space-between; gap: 0.5rem }
 .desk-facts { display: block }
 .desk-facts strong { color: var(--foreground) }
+.move-note { align-items: center }
 .note { display: flex; align-items: center; gap: 0.375rem; color: var(--muted-foreground) }
 .note svg { flex: none }
 .account-link { display: flex; text-decoration: none }
+
+/* On a phone, a room's badge and button go under its words. */
+.room-choices > li { flex-wrap: wrap }
+.room-choices > li > div { flex: 1 1 9rem }
+.room-choices > li > div:has(.desk-facts, + .badge + *) { flex-basis: 16rem }
+.room-choices small { white-space: normal }
 
 .sign-in { width: 100%; max-width: 24rem; margin-inline: auto }
 .signed-out { visibility: hidden }

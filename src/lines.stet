@@ -28,14 +28,6 @@ export mutation withdraw(_: User, edit db: State, edit tx: Tx, room_id: Text) {
   if db.waits.get(tx.user_id)?.room_id == room_id { db.waits.remove(tx.user_id) }
 }
 
-// Tells someone that they were moved while they were waiting.
-pub data Note { room_id: Text, room_name: Text }
-
-export query my_note(user: User, db: State) -> Note? {
-  room_id = try access.own_move_note(db, user)
-  Note { room_name: access.room(db, room_id).name, room_id }
-}
-
 // This names the room, so that an old screen can't dismiss the news of a later move.
 export mutation dismiss_note(_: User, edit db: State, edit tx: Tx, room_id: Text) {
   if db.move_notes.get(tx.user_id) == room_id { db.move_notes.remove(tx.user_id) }

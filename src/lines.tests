@@ -1,5 +1,6 @@
-import calls { Seen }
+import calls { Edit, Seen }
 import tasks
+import test_tabs { BrowserTab, css }
 import server/scenarios {
   Checkpoint, TestClient, checkpoint, kill, last_as_reply, set_peer, start, wait,
 }
@@ -7,6 +8,7 @@ import ./account { joined, signed_in }
 import ./main { play }
 import ./office { Details }
 import ./people { id_of }
+import ./reports { report }
 import ./rooms { details_of, set_desks }
 import ./seats
 
@@ -79,9 +81,10 @@ pub fn FullOffice.line(self, place: Place) -> List<Person> {
 }
 
 pub fn FullOffice.notes(self) -> List<(Person, Text)> {
-  Person.all.filter_map(
-    it => some((it, Text(try @client(it).send(Server.lines.my_note())?.room_name)))
-  )
+  Person.all.flat_map(person => {
+    noted = @client(person).send(Server.office.rooms()).filter(it => it.has_move_note)
+    noted.map(it => (person, Text(it.details.name)))
+  })
 }
 
 // Gives the room that each mail names, and checks that it says nothing else.
@@ -283,5 +286,107 @@ test "the mail is sent whatever is in the room's name" {
     admin.send(Server.seats.leave(room_id))
     wait(10s)
     expect since.outgoing_calls("MAIL ann@example.com").size == 1
+  })
+}
+
+// ## Through the page
+
+pub fn ask_by_button(tab: BrowserTab, place: Place) {
+  tab.click("Wait for a desk in {place.title}")
+  for words in [
+    "You'll be moved automatically",
+    "Its occupants will see which room you're in, which may identify you.",
+  ] {
+    expect tab.has_text(css("dialog"), words)
+  }
+
+  tab.click("Join the line")
+}
+
+test "a worker waits for a suggested room, is warned of its new setting, and is moved all the same"
+    with test_tabs {
+  set_time_limit(2m)
+  play(() => {
+    scene = full_office()
+    report(scene.client(:ann), scene.id(:loft), :cold, 21)
+    report(scene.client(:ann), scene.id(:loft), :fine, 24)
+    tab = scene.client(:ann).open_tab("/")
+    tab.resize(each(1280, 320), 700)
+    expect tab.texts(css(".better-rooms a")) == ["Den", "Nook"]
+    expect tab.texts(css(".better-rooms .desk-facts"))
+      == ["Full · 2 of 2 desks taken · 0 waiting", "Full · 1 of 1 desk taken · 0 waiting"]
+    expect tab.bounding_box(css(".better-rooms li:first-child small")).width >= 200.0
+    ask_by_button(tab, :den)
+    waiting: List<Text> = [
+      "Waiting for Den",
+      "You're number 1 in line, and will be moved automatically.",
+    ]
+    expect tab.texts(css(".my-wait :is(h2, p)")) == waiting
+
+    den = scene.seen_by(:admin, :den)
+    cooler = Details { ..details_of("Den", 19), desks: 2 }
+    _ = scene.client(:admin).send(Server.rooms.update(den.id, Edit.of(den.details, cooler)))
+    wait(2s)
+    expect tab.texts(css(".my-wait hgroup > *")) == waiting
+    expect tab.is_visible(
+      "You'd be cold there, at 19°C. You'll still be moved, unless you withdraw."
+    )
+    expect not tab.overflows_horizontally(css("html"))
+
+    scene.leave(:cy, :den)
+    wait(2s)
+    expect tab.is_visible("Your room: Den") and tab.count(css(".my-wait")) == 0
+    expect tab.is_visible("You've been moved to Den, which you were waiting for.")
+    tab.click("Dismiss")
+    expect tab.count(css(".move-note")) == 0
+    kill()
+    start([])
+    tab.reload()
+    expect tab.is_visible("Your room: Den") and tab.count(css(".move-note")) == 0
+  })
+}
+
+test "someone with no seat asks from Today or a room's screen, sees their place, and withdraws"
+    with test_tabs {
+  play(() => {
+    scene = full_office()
+    scene.ask([:ann], :den)
+    tab = scene.client(:gus).open_tab(each("/", "/rooms/{scene.id(:den)}"))
+    expect not tab.is_visible("I sit in Den") and not tab.is_visible("Make this my room")
+    tab.click("Wait for a desk in Den")
+    tab.click("Cancel")
+    expect scene.line(:den) == [:ann]
+
+    ask_by_button(tab, :den)
+    scene.ask([:flo], :den)
+    wait(2s)
+    expect tab.is_visible("You're number 2 in line")
+    tab.click("Rooms")
+    expect tab.texts(css(".desk-facts")) == [
+      "Full · 2 of 2 desks taken · 3 waiting",
+      "Full · 2 of 2 desks taken · 0 waiting",
+      "Full · 1 of 1 desk taken · 0 waiting",
+    ]
+
+    tab.click("Today")
+    expect tab.texts(css(".my-wait p"))
+      == ["You're number 2 in line, and will be moved automatically."]
+    tab.click("I'm hot")
+    expect tab.has_text(css(".my-wait"), "You'd be hot there, at 24°C.")
+    tab.click("Withdraw")
+    expect tab.count(css(".my-wait")) == 0 and scene.line(:den) == [:ann, :flo]
+  })
+}
+
+test "being moved by a line doesn't change the report that's about to be sent" with test_tabs {
+  play(() => {
+    scene = full_office()
+    scene.ask([:ann], :den)
+    tab = scene.client(:ann).open_tab("/")
+    scene.leave(:cy, :den)
+    wait(2s)
+    expect tab.is_visible("Your room: Den") and tab.value("I'm in") == scene.id(:loft)
+    tab.click("I'm cold")
+    expect tab.is_visible("Saved: cold at 20°C.")
   })
 }

@@ -12,7 +12,8 @@ pub fn Details.new(saved: state.Room) -> Details {
 }
 
 // `is_mine` is true of the room that the user sits in. `chart` is none if too few have reported.
-// `my_place` is the user's place in the room's line, from 1, if they're in it.
+// `my_place` is the user's place in the room's line, from 1, if they're in it. `has_move_note` is
+// true if they were moved here while waiting, until they dismiss that.
 pub data Room {
   key id: Text,
   details: Details,
@@ -21,6 +22,7 @@ pub data Room {
   is_mine: Bool,
   waiting: Int,
   my_place: Int?,
+  has_move_note: Bool,
   chart: Chart?,
 }
 
@@ -54,6 +56,7 @@ fn shown(db: State, user: User, id: Str, saved: state.Room) -> Room {
     is_mine: access.own_room_id(db, user) == id,
     waiting: access.waiting_count(db, id),
     my_place: access.own_place(db, user, id),
+    has_move_note: access.own_move_note(db, user) == id,
     chart: access.room_chart(db, id),
   }
 }
@@ -70,6 +73,7 @@ spec fn is_true_of(sent: Room, db: State, user: User) -> Bool {
       is_mine: db.seats.row(user.id) == sent.id,
       waiting: access.waiting_count(db, sent.id),
       my_place: access.own_place(db, user, sent.id),
+      has_move_note: db.move_notes.row(user.id) == sent.id,
       chart: access.room_chart(db, sent.id),
     }
 }

@@ -6,7 +6,6 @@ import ../share/comfort { Comfort }
 import ../share/temperature { Scale }
 import ./access
 import ./account
-import ./lines
 import ./office
 import ./reports
 import ./state { State }
@@ -25,7 +24,6 @@ pub type Query =
   | my_comfort
   | my_reports
   | better_rooms
-  | my_note
 
 // Anyone but its author gets the same reply, or the same refusal, before the secret is saved and
 // after. The exception is a reply that has a room whose chart `may_show` it.
@@ -87,7 +85,6 @@ type Reply =
   | comfort(Comfort)
   | reports(List<reports.ListedReport>)
   | suggestions(List<suggestions.Suggestion>)
-  | note(lines.Note?)
 
 fn reply_to(query: Query, viewer: User, db: State) -> Reply {
   match query {
@@ -99,7 +96,6 @@ fn reply_to(query: Query, viewer: User, db: State) -> Reply {
     :my_comfort => :comfort(reports.my_comfort(viewer, db))
     :my_reports => :reports(reports.mine(viewer, db))
     :better_rooms => :suggestions(suggestions.better_rooms(viewer, db))
-    :my_note => :note(lines.my_note(viewer, db))
   }
 }
 

@@ -188,7 +188,7 @@ test "a manager gives a room 1 to 500 desks, and no fewer than sit there" with t
     }
 
     for (typed, facts) in [
-      ("3", "Full · 3 of 3 desks taken"),
+      ("3", "Full · 3 of 3 desks taken · 0 waiting"),
       ("500", "3 of 500 desks taken"),
       ("", ""),
     ] {

@@ -112,6 +112,7 @@ fn Office.compare(self, worker: Worker) {
     is_mine: worker.seat == place,
     waiting: 0,
     my_place: none,
+    has_move_note: false,
     chart: @chart_of(place),
   })
 

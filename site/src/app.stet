@@ -2,6 +2,7 @@
 // import that file here.
 import calls { CallError }
 import site
+import ../../src/lines
 import ../../src/reports
 import ./layout { Layout }
 import ./account_screen
@@ -12,10 +13,14 @@ import ./reset_screens
 import ./room_screen
 import ./rooms_screen
 import ./today_screen
+import ./waiting
 import ./welcome { Welcome }
 
 // Every report is sent by the form, which warns of what totals can give away.
 claim never uses reports.add except [report_form.ReportForm]
+
+// Every wait starts at the button that first says what waiting leads to, and gives away.
+claim never uses lines.ask_for except [waiting.WaitButton]
 
 // The page's settings, which an ordinary app leaves as they are.
 const config = site.Config {}

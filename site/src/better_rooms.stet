@@ -5,6 +5,7 @@ import ../../src/office { Room }
 import ../../src/suggestions { Suggestion }
 import ./feelings { FitBadge }
 import ./room_parts { DeskFacts }
+import ./waiting { WaitButton }
 
 pub view BetterRooms(
   better: List<Suggestion>,
@@ -19,7 +20,7 @@ pub view BetterRooms(
       <p>{answer(mine, current, scale, has_better: not better.is_empty())}</p>
     </hgroup>
     if not better.is_empty() {
-      <ul class="list">
+      <ul class="list room-choices">
         for suggestion in better {
           room = rooms.first_where(it => it.id == suggestion.room_id) else continue
           <li>
@@ -28,6 +29,7 @@ pub view BetterRooms(
               <small>"Set to {scale.show(suggestion.setting)}"<DeskFacts room={room}/></small>
             </div>
             <FitBadge feeling={mine.feeling_at(suggestion.setting)}/>
+            if room.is_full { <WaitButton room={room}/> }
           </li>
         }
       </ul>

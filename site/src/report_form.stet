@@ -28,11 +28,13 @@ pub view ReportForm(rooms: List<Room>, likely_room: Room, scale: Scale, has_repo
     @degrees = @unrounded.map(it => scale.nearest_degree(it))
   }
 
-  // Taking a seat fills in whatever the worker hasn't.
+  // Taking a seat fills in whatever the worker hasn't. Being moved while waiting is someone else's
+  // change, and the worker is still looking at the old room's thermometer.
   task follow_seat {
     restart on @own_room_id
 
     own_room = rooms.first_where(it => it.is_mine) else return
+    if own_room.has_move_note { return }
     if not @is_room_chosen { @room_id = own_room.id }
     if @room_id == own_room.id and not @is_reading_entered {
       @unrounded = own_room.details.setting

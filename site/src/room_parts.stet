@@ -17,6 +17,7 @@ pub view DeskFacts(room: Room) {
   <span class="desk-facts">
     if room.is_full { <strong>"Full"</strong>" · " }
     "{room.occupants} of {desks.with_noun("desk", "desks")} taken"
+    if room.is_full { " · {room.waiting} waiting" }
   </span>
 }
 

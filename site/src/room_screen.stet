@@ -14,6 +14,7 @@ import ./charts { FullChart }
 import ./layout { Shell }
 import ./room_forms { EditRoomDialog }
 import ./room_parts { NoChartYet, RoomBadge, RoomFacts, advice }
+import ./waiting { WaitButton }
 
 view RoomScreen(id: Text) at "/rooms/{id}" in Shell {
   live room = await Server.office.room(id)
@@ -30,6 +31,8 @@ view RoomScreen(id: Text) at "/rooms/{id}" in Shell {
     if @is_manager { <ManagerTools room={@room} scale={@scale}/> }
     if @room.is_mine {
       <button on.click={await Server.seats.leave(id)}>"I no longer sit here"</button>
+    } else if @room.is_full {
+      <WaitButton room={@room}/>
     } else {
       <button on.click={await Server.seats.move_to(id)}>
         <Icon name={icons.armchair}/>"Make this my room"

@@ -13,6 +13,7 @@ import ./feelings { ComfortSummary }
 import ./layout { Shell }
 import ./report_form { ReportForm }
 import ./room_parts { NoChartYet, RoomBadge, RoomFacts, advice }
+import ./waiting { MoveNote, MyWait, WaitButton }
 
 view TodayScreen() at "/" in Shell {
   live name = await Server.account.my_name()
@@ -25,6 +26,7 @@ view TodayScreen() at "/" in Shell {
   live my_room = @rooms.first_where(room => room.is_mine)
 
   <h1>"Hello, {@name}"</h1>
+  if @my_room is some(room) and room.has_move_note { <MoveNote room={room}/> }
   if @is_lone_manager {
     <p class="alert">
       <Icon name={icons.user_plus}/>
@@ -49,6 +51,10 @@ view TodayScreen() at "/" in Shell {
         <ComfortSummary mine={@mine} scale={@scale}/>
       </div>
       <div class="stack">
+        for room in @rooms {
+          place = room.my_place else continue
+          <MyWait room={room} place={place} mine={@mine} scale={@scale}/>
+        }
         if @my_room is some(room) {
           <MyRoom room={room} mine={@mine} scale={@scale}/>
           <BetterRooms
@@ -86,19 +92,23 @@ view SeatPicker(rooms: List<Room>, scale: Scale) {
       <h2>"Where do you sit?"</h2>
       <p>"Choose your room, so that you count toward its best setting."</p>
     </hgroup>
-    <ul class="list">
+    <ul class="list room-choices">
       for room in rooms {
         <li>
           <div>
             <a href="/rooms/{room.id}">{room.details.name}</a>
             <RoomFacts room={room} scale={scale}/>
           </div>
-          <button
-            aria-label="I sit in {room.details.name}"
-            on.click={await Server.seats.move_to(room.id)}
-          >
-            <Icon name={icons.armchair}/>"I sit here"
-          </button>
+          if room.is_full {
+            <WaitButton room={room}/>
+          } else {
+            <button
+              aria-label="I sit in {room.details.name}"
+              on.click={await Server.seats.move_to(room.id)}
+            >
+              <Icon name={icons.armchair}/>"I sit here"
+            </button>
+          }
         </li>
       }
     </ul>
