@@ -49,6 +49,14 @@ pub fn own_place(db: State, user: User, room_id: Str) -> Int? {
   db.line(room_id).find_where(((user_id, _)) => user_id == user.id).map(ahead => ahead + 1)
 }
 
+// The rooms where someone sits who is waiting for the user's, by name. Only its occupants see
+// these.
+pub fn rooms_waiting_for_own(db: State, user: User) -> List<(Text, Room)> {
+  own_id = db.seats.get(user.id) else return []
+  room_ids = Set.of(db.line(own_id).filter_map(((user_id, _)) => db.seats.get(user_id)))
+  rooms(db).filter(((id, _)) => room_ids.has(id))
+}
+
 // The id of the room that the user was moved to, until they dismiss the note.
 pub fn own_move_note(db: State, user: User) -> Text? { db.move_notes.get(user.id) }
 

@@ -5,11 +5,12 @@ import server/scenarios { Reply, TestClient, anonymous, wait }
 import server/two_worlds
 import ../share/comfort { felt }
 import ./account { joined, signed_in }
+import ./lines
 import ./main { play }
 import ./office { occupant }
 import ./people { id_of, invited }
 import ./reports { report }
-import ./rooms { add_room }
+import ./rooms { add_room, set_desks }
 import ./seats
 
 // This fails if a user can see or change what's another's, or use what's only for staff. It finds
@@ -20,7 +21,7 @@ test "each route keeps users apart" with scenarios {
     :shared("/_calls/account/join"),
     :shared("/_calls/reset/*"),
     :shared("/_calls/office/*"),
-    :shared_input("/_calls/seats/* /_calls/lines/* /_calls/reports/add", "room_id"),
+    :shared_input("/_calls/seats/* /_calls/lines/* /_calls/swaps/* /_calls/reports/add", "room_id"),
   ])
 }
 
@@ -148,6 +149,28 @@ fn seat_both(first: TestClient, first_room: Str, second: TestClient, second_room
   first.post_call(Server.seats.move_to(first_room))
 }
 
+// Cy gets an offer either way. As above, a manager can tell by disabling one of them.
+test "nobody can tell which of a room's occupants is waiting for another" with scenarios {
+  set_time_limit(5m)
+  two_worlds.run(
+    play,
+    worlds => {
+      (admin, ann, bo, cy) = (signed_in("admin"), joined("ann"), joined("bo"), joined("cy"))
+      (den, loft) = (add_room(admin, "Den", 19), add_room(admin, "Loft", 21))
+      _ = seat_both(ann, loft, bo, loft)
+      cy.send(Server.seats.move_to(den))
+      set_desks(admin, den, 1)
+      _ = worlds.secretly_either(
+        owner: ann,
+        outsiders: [cy, admin, anonymous()],
+        () => ann.post_call(Server.lines.ask_for(den)),
+        () => bo.post_call(Server.lines.ask_for(den)),
+      )
+    },
+    except: ["POST /_calls/people/set_disabled"],
+  )
+}
+
 // List what a lower role may use after `except`, so that a route that's added later is refused too.
 const only_for_admins = """
   /_calls/people/* except /_calls/people/list /_calls/people/invite /_calls/people/withdraw
@@ -172,12 +195,16 @@ fn set_up_users(name: Str) -> Customer {
   // Each user is only suited by their own spare room, so being offered the other's would be a leak.
   degrees = if name == access_test.names[0] { 17 } else { 25 }
   room_id = add_room(admin, "Room of {name}", degrees)
-  _ = add_room(leaver, "Spare room of {name}", degrees + 1)
+  spare_id = add_room(leaver, "Spare room of {name}", degrees + 1)
   for author in [copy user, copy leaver] {
     author.send(Server.seats.move_to(room_id))
     report(author, room_id, :cold, degrees)
     report(author, room_id, :hot, degrees + 2)
   }
+
+  // The clerk is waiting for the user's room, which gives the user an offer.
+  set_desks(admin, room_id, 2)
+  for wanted in [spare_id, room_id] { _ = clerk.send(Server.lines.ask_for(wanted)) }
 
   Customer {
     people: [user],

@@ -15,6 +15,7 @@ export mutation ask_for(_: User, edit db: State, edit tx: Tx, room_id: Text) -> 
     return :moved
   }
 
+  if seating.swap(edit db, edit tx, room_id) { return :moved }
   if db.waits.get(tx.user_id)?.room_id != room_id {
     last_turn = db.line(room_id).last().map(((_, wait)) => wait.turn) else 0
     db.waits.put(tx.user_id, Wait { room_id, turn: last_turn + 1 })

@@ -10,6 +10,7 @@ import ./office
 import ./reports
 import ./state { State }
 import ./suggestions
+import ./swaps
 
 // Any change to one of a person's reports, and to what they add up to. None removes the row.
 pub data Secret { author: Text, number: Int, report: state.Report?, comfort: Comfort? }
@@ -24,6 +25,7 @@ pub type Query =
   | my_comfort
   | my_reports
   | better_rooms
+  | offers
 
 // Anyone but its author gets the same reply, or the same refusal, before the secret is saved and
 // after. The exception is a reply that has a room whose chart `may_show` it.
@@ -85,6 +87,7 @@ type Reply =
   | comfort(Comfort)
   | reports(List<reports.ListedReport>)
   | suggestions(List<suggestions.Suggestion>)
+  | offers(List<swaps.Offer>)
 
 fn reply_to(query: Query, viewer: User, db: State) -> Reply {
   match query {
@@ -96,6 +99,7 @@ fn reply_to(query: Query, viewer: User, db: State) -> Reply {
     :my_comfort => :comfort(reports.my_comfort(viewer, db))
     :my_reports => :reports(reports.mine(viewer, db))
     :better_rooms => :suggestions(suggestions.better_rooms(viewer, db))
+    :offers => :offers(swaps.offers(viewer, db))
   }
 }
 

@@ -13,6 +13,7 @@ import ./rooms
 import ./seats
 import ./state { database }
 import ./suggestions
+import ./swaps
 
 // To keep one user from filling the server, add `calls_per_tenant` (`stet doc OVERLOAD`).
 pub fn config() -> http.Config {
@@ -32,6 +33,7 @@ pub fn add(edit router: backend.Router) {
   rooms.add_routes(edit router)
   seats.add_routes(edit router)
   suggestions.add_routes(edit router)
+  swaps.add_routes(edit router)
   backend.add_sign_out(edit router, database)
   router.background(() => account_mail.send_links(database))
   router.background(() => move_mail.send_queued())

@@ -10,6 +10,18 @@ pub fn move(edit db: State, edit tx: Tx, room_id: Str) {
   if left is some(left_id) { fill_desks(edit db, edit tx, left_id) }
 }
 
+// Swaps the caller with whoever in the room has waited longest for theirs, or returns false if
+// there's nobody. No desk comes free, so no line moves.
+pub fn swap(edit db: State, edit tx: Tx, room_id: Str) -> Bool {
+  own_id = db.seats.get(tx.user_id) else return false
+  (partner, _) = db.line(own_id).first_where(((user_id, _)) => db.seats.get(user_id) == room_id)
+    else return false
+
+  seat(edit db, tx.user_id, room_id)
+  admit(edit db, edit tx, partner, own_id)
+  true
+}
+
 // They keep their place in any line.
 pub fn unseat(edit db: State, edit tx: Tx, user_id: Str) {
   left_id = db.seats.get(user_id) else return

@@ -7,12 +7,14 @@ import ../../src/office { Room }
 import ../../src/reports
 import ../../src/seats
 import ../../src/suggestions
+import ../../src/swaps
 import ./better_rooms { BetterRooms }
 import ./charts { FullChart }
 import ./feelings { ComfortSummary }
 import ./layout { Shell }
 import ./report_form { ReportForm }
 import ./room_parts { NoChartYet, RoomBadge, RoomFacts, advice }
+import ./swap_offers { SwapOffers }
 import ./waiting { MoveNote, MyWait, WaitButton }
 
 view TodayScreen() at "/" in Shell {
@@ -21,6 +23,7 @@ view TodayScreen() at "/" in Shell {
   live scale = await Server.office.scale()
   live mine = await Server.reports.my_comfort()
   live better = await Server.suggestions.better_rooms()
+  live offers = await Server.swaps.offers()
   live is_manager = await Server.account.is_manager()
   live is_lone_manager = await Server.account.is_lone_manager()
   live my_room = @rooms.first_where(room => room.is_mine)
@@ -54,6 +57,9 @@ view TodayScreen() at "/" in Shell {
         for room in @rooms {
           place = room.my_place else continue
           <MyWait room={room} place={place} mine={@mine} scale={@scale}/>
+        }
+        if not @offers.is_empty() {
+          <SwapOffers offers={@offers} mine={@mine} scale={@scale}/>
         }
         if @my_room is some(room) {
           <MyRoom room={room} mine={@mine} scale={@scale}/>

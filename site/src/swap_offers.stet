@@ -1,0 +1,36 @@
+// The rooms that a worker could have in exchange for their own.
+import icons { Icon }
+import widgets/toasts
+import ../../share/comfort { Comfort }
+import ../../share/temperature { Scale }
+import ../../src/swaps { Offer }
+import ./feelings { FitBadge }
+
+pub view SwapOffers(offers: List<Offer>, mine: Comfort, scale: Scale) {
+  <div class="card stack swap-offers">
+    <hgroup>
+      <h2>"Would you swap rooms?"</h2>
+      <p>"Someone in each of these is waiting for yours. If you swap, you both move at once."</p>
+    </hgroup>
+    <ul class="list room-choices">
+      for offer in offers {
+        <li>
+          <div>
+            <a href="/rooms/{offer.room_id}">{offer.name}</a>
+            <small>"Set to {scale.show(offer.setting)}"</small>
+          </div>
+          <FitBadge feeling={mine.feeling_at(offer.setting)}/>
+          <button
+            aria-label="Swap for {offer.name}"
+            on.click={
+              await Server.swaps.accept(offer.own_room_id, offer.room_id)
+              toasts.show("You now sit in {offer.name}.", kind: :success)
+            }
+          >
+            <Icon name={icons.arrow_left_right}/>"Swap"
+          </button>
+        </li>
+      }
+    </ul>
+  </div>
+}

@@ -1,0 +1,124 @@
+import tasks
+import test_tabs { css }
+import server/scenarios { Reply, wait }
+import ./lines { FullOffice, Person, Place, ask_by_button, full_office }
+import ./main { play }
+import ./reports { report }
+
+with scenarios
+
+fn offered(scene: FullOffice, person: Person) -> List<Text> {
+  scene.client(person).send(Server.swaps.offers()).map(it => it.name)
+}
+
+fn post_accept(scene: FullOffice, person: Person, own: Place, wanted: Place) -> Reply {
+  scene.client(person).post_call(Server.swaps.accept(scene.id(own), scene.id(wanted)))
+}
+
+const nobody_waiting = "Nobody there is waiting for your room any more."
+
+test "an occupant is offered each room that isn't known to bother them, and takes one"
+    with test_tabs {
+  play(() => {
+    scene = full_office()
+    report(scene.client(:cy), scene.id(:den), :fine, 22)
+    report(scene.client(:di), scene.id(:den), :cold, 20)
+    scene.ask([:gus, :ann, :bo, :ed], :den)
+    expect offered(scene, :di) == ["Nook"]
+    for outsider in [Person.flo, Person.admin] {
+      expect offered(scene, outsider) == [] and scene.seen_by(outsider, :den).waiting == 4
+    }
+
+    expect scene.seen_by(:admin, :den) == scene.seen_by(:flo, :den)
+
+    tab = scene.client(:cy).open_tab("/")
+    expect tab.texts(css(".swap-offers :is(a, small, .fit)"))
+      == ["Nook", "Set to 22°C", "Fine for you", "Loft", "Set to 20°C", "May suit you"]
+    tab.click("Swap for Loft")
+    expect tab.is_visible("You now sit in Loft.") and tab.count(css(".swap-offers")) == 0
+    expect scene.occupants(:loft) == [:bo, :cy] and scene.occupants(:den) == [:ann, :di]
+    expect scene.notes() == [(:ann, "Den")] and scene.mails() == scene.notes()
+    expect scene.line(:den) == [:gus, :bo, :ed]
+  })
+}
+
+test "offers that suit equally go by name, and follow the people who are waiting" {
+  play(() => {
+    scene = full_office()
+    scene.ask([:ed, :flo, :ann], :den)
+    expect offered(scene, :cy) == ["Hall", "Loft", "Nook"]
+    for degrees in [21, 22] { report(scene.client(:cy), scene.id(:den), :fine, degrees) }
+    expect offered(scene, :cy) == ["Hall", "Nook", "Loft"]
+    report(scene.client(:cy), scene.id(:den), :hot, 22)
+    scene.leave(:flo, :hall)
+    expect offered(scene, :cy) == ["Loft"]
+  })
+}
+
+test "of two who accept one offer at the same moment, one swaps, or neither if it was withdrawn" {
+  play(() => {
+    (scene, is_withdrawn) = (full_office(), each(false, true))
+    scene.ask([:ann], :den)
+    if is_withdrawn {
+      scene.client(:ann).send(Server.lines.withdraw(scene.id(:den)))
+    }
+
+    rivals = [Person.cy, Person.di]
+    replies = tasks.map_index(2, i => post_accept(scene, rivals[i], :den, :loft))
+    expect replies.count(it => it.contains(nobody_waiting)) == if is_withdrawn { 2 } else { 1 }
+    if is_withdrawn {
+      expect scene.occupants(:loft) == [:ann, :bo] and scene.occupants(:den) == [:cy, :di]
+    } else {
+      winner = replies.find_where(it => it.status() == 200) else panic("neither swapped")
+      expect scene.occupants(:loft) == [:bo, rivals[winner]]
+      expect scene.occupants(:den) == [:ann, rivals[1 - winner]]
+    }
+
+    expect Place.all.all(it => scene.line(it).is_empty())
+    expect scene.mails().size == if is_withdrawn { 0 } else { 1 }
+  })
+}
+
+test "an offer can't be accepted from another room, even one that has an offer of its own" {
+  play(() => {
+    scene = full_office()
+    scene.ask([:ann, :ed], :den)
+    scene.ask([:bo], :nook)
+    expect post_accept(scene, :cy, :den, :nook).status() == 200
+    expect offered(scene, :cy) == ["Loft"]
+    expect post_accept(scene, :cy, :den, :loft).contains("left the room that this offer was for")
+    expect scene.occupants(:nook) == [:cy] and scene.occupants(:loft) == [:ann, :bo]
+    expect scene.line(:den) == [:ann] and scene.line(:nook) == [:bo]
+  })
+}
+
+test "asking for a room where someone is waiting for mine swaps us at once" with test_tabs {
+  play(() => {
+    scene = full_office()
+    scene.ask([:gus], :loft)
+    scene.ask([:bo, :ann], :den)
+
+    // This hides the offer, but reports never affect a line.
+    if each(false, true) { report(scene.client(:cy), scene.id(:den), :cold, 20) }
+    tab = scene.client(:cy).open_tab("/rooms/{scene.id(:loft)}")
+    ask_by_button(tab, :loft)
+    expect tab.is_visible("You now sit in Loft.")
+    expect scene.occupants(:loft) == [:ann, :cy] and scene.occupants(:den) == [:bo, :di]
+    expect scene.line(:loft) == [:gus] and scene.line(:den) == [:ann]
+    expect scene.notes() == [(:bo, "Den")] and scene.mails() == scene.notes()
+  })
+}
+
+test "three who wait in a ring stay put, and one who takes an offer gives up their own wait" {
+  play(() => {
+    scene = full_office()
+    scene.ask([:ann], :den)
+    scene.ask([:cy], :nook)
+    scene.ask([:ed], :loft)
+    expect scene.line(:den) + scene.line(:nook) + scene.line(:loft) == [:ann, :cy, :ed]
+
+    expect post_accept(scene, :cy, :den, :loft).status() == 200
+    expect scene.occupants(:loft) == [:bo, :cy] and scene.occupants(:nook) == [:ed]
+    expect scene.line(:nook) == [] and scene.line(:loft) == [:ed]
+  })
+}
