@@ -1,7 +1,7 @@
 // Runs generated steps on the whole server and on a plain model of NOTES.md, and compares all that
 // each worker is sent. The model calls none of the program's arithmetic.
 import calls { Edit, Seen }
-import server/scenarios { TestClient, power_loss, start }
+import server/scenarios { TestClient, checkpoint, power_loss, start, wait }
 import ../share/chart { Chart, Tally }
 import ../share/comfort { Feeling, Observation }
 import ../share/temperature { Scale, Setting }
@@ -29,11 +29,43 @@ type Step =
 
 type Steps = List<Step> where it.size <= 20
 
+type FewDesks = Int where 1 <= it <= 4
+
+type LineStep =
+  | ask(Name, Place)
+  | withdraw(Name, Place)
+  | accept(Name, wanted: Place)
+  | accept_old_offer(Name, own: Place, wanted: Place)
+  | dismiss(Name, Place)
+  | give_up_seat(Name)
+  | set_desks(Place, FewDesks?)
+  | other(Step)
+
+type LineSteps = List<LineStep> where it.size <= 20
+
 // ## The model
 
-data Worker { client: TestClient, id: Text, seat: Place? = none, history: List<Observation> = [] }
+// `mails` has the room that each of their mails should name.
+data Worker {
+  client: TestClient,
+  id: Text,
+  seat: Place? = none,
+  note: Place? = none,
+  mails: List<Place> = [],
+  history: List<Observation> = [],
+}
+
 data Room { id: Text, details: Details }
-data Office { admin: TestClient, workers: List<Worker>, rooms: List<Room>, scale: Scale = :celsius }
+data Wish { name: Name, place: Place }
+
+// `wishes` has everyone who is waiting for any room, from whoever asked first.
+data Office {
+  admin: TestClient,
+  workers: List<Worker>,
+  rooms: List<Room>,
+  scale: Scale = :celsius,
+  wishes: List<Wish> = [],
+}
 
 fn in_tenths(celsius: Int) -> Setting { 320 + 18 * celsius }
 
@@ -101,23 +133,80 @@ fn Office.better_rooms(self, worker: Worker) -> List<Room> {
   }
 }
 
+fn Office.headcount(self, place: Place) -> Int { @workers.count(it => it.seat == place) }
+
+fn Office.is_full(self, place: Place) -> Bool {
+  @rooms[Int(place)].details.desks is some(desks) and desks == @headcount(place)
+}
+
+fn Office.seat_of(self, name: Name) -> Place? { @workers[Int(name)].seat }
+
+fn Office.line(self, place: Place) -> List<Name> {
+  @wishes.filter(it => it.place == place).map(it => it.name)
+}
+
+fn Office.partner(self, own: Place?, wanted: Place) -> Name? {
+  @line(try own).first_where(it => @seat_of(it) == wanted)
+}
+
+fn Office.offers(self, worker: Worker) -> List<Room> {
+  open = Place.all.filter(it => @partner(worker.seat, it) is not none).map(it => @rooms[Int(it)])
+  open
+    .filter(it => worker.feels(it.details.setting) is some(:fine) | none)
+    .sorted_by(it => worker.feels(it.details.setting) is none)
+}
+
+fn Office.reseat(edit self, name: Name, seat: Place?) {
+  if @seat_of(name) == seat { return }
+  (@workers[Int(name)].seat, @workers[Int(name)].note) = (seat, none)
+  if seat is not none { @wishes.retain(it => it.name != name) }
+}
+
+fn Office.grant(edit self, wish: Wish) {
+  @reseat(wish.name, wish.place)
+  @workers[Int(wish.name)].note = wish.place
+  @workers[Int(wish.name)].mails.push(wish.place)
+}
+
+// Unlike the server, this doesn't follow a desk from room to room, but looks at every wish afresh.
+fn Office.settle(edit self) {
+  while @wishes.find_where(it => not @is_full(it.place)) is some(oldest) {
+    @grant(copy @wishes[oldest])
+  }
+}
+
+fn Office.swap(edit self, name: Name, wanted: Place) -> Bool {
+  own = @seat_of(name) else return false
+  @grant(Wish { name: @partner(own, wanted) else return false, place: own })
+  @reseat(name, wanted)
+  true
+}
+
 // ## The comparison
 
-fn Office.compare(self, worker: Worker) {
+fn Office.compare(self, name: Name) {
+  worker = @workers[Int(name)]
   expect worker.client.send(Server.office.rooms()) == Place.all.map(place => office.Room {
     id: @rooms[Int(place)].id,
     details: @rooms[Int(place)].details,
-    occupants: @workers.count(it => it.seat == place),
-    is_full: false,
+    occupants: @headcount(place),
+    is_full: @is_full(place),
     is_mine: worker.seat == place,
-    waiting: 0,
-    my_place: none,
-    has_move_note: false,
+    waiting: @line(place).size,
+    my_place: @line(place).find(name).map(it => it + 1),
+    has_move_note: worker.note == place,
     chart: @chart_of(place),
   })
 
   expect worker.client.send(Server.suggestions.better_rooms()).map(it => it.room_id)
     == @better_rooms(worker).map(it => it.id)
+
+  expect worker.client.send(Server.swaps.offers()) == @offers(worker).map(it => swaps.Offer {
+    room_id: it.id,
+    name: it.details.name,
+    setting: it.details.setting,
+    own_room_id: @rooms[Int(worker.seat else panic("an offer takes a seat"))].id,
+  })
 
   listed = worker.client.send(Server.reports.mine()).reversed()
   expect listed.map(it => it.report.observation) == worker.history
@@ -162,14 +251,14 @@ fn Office.apply(edit self, step: Step) {
       worker.history.clear()
     }
     :move(name, place) => {
-      edit worker = @workers[Int(name)]
-      worker.client.send(Server.seats.move_to(@rooms[Int(place)].id))
-      worker.seat = place
+      reply = @workers[Int(name)].client.post_call(Server.seats.move_to(@rooms[Int(place)].id))
+      has_desk = @seat_of(name) == place or not @is_full(place)
+      expect reply.status() == if has_desk { 200 } else { 400 }
+      if has_desk { @reseat(name, place) }
     }
     :leave(name, place) => {
-      edit worker = @workers[Int(name)]
-      worker.client.send(Server.seats.leave(@rooms[Int(place)].id))
-      if worker.seat == place { worker.seat = none }
+      @workers[Int(name)].client.send(Server.seats.leave(@rooms[Int(place)].id))
+      if @seat_of(name) == place { @reseat(name, none) }
     }
     :disable_and_enable(name) => {
       edit worker = @workers[Int(name)]
@@ -177,7 +266,9 @@ fn Office.apply(edit self, step: Step) {
         @admin.send(Server.people.set_disabled(worker.id, is_disabled))
       }
 
-      (worker.client, worker.seat) = (signed_in(name.name), none)
+      worker.client = signed_in(name.name)
+      @reseat(name, none)
+      @wishes.retain(it => it.name != name)
     }
     :adjust(place, degrees) => {
       edit room = @rooms[Int(place)]
@@ -189,8 +280,9 @@ fn Office.apply(edit self, step: Step) {
       edit room = @rooms[Int(place)]
       @admin.send(Server.rooms.remove(room.id, Seen.of(room.details)))
       room = new_room(@admin, place)
-      for edit worker in @workers {
-        if worker.seat == place { worker.seat = none }
+      @wishes.retain(it => it.place != place)
+      for name in Name.all {
+        if @seat_of(name) == place { @reseat(name, none) }
       }
     }
     :rescale(scale) => {
@@ -204,6 +296,59 @@ fn Office.apply(edit self, step: Step) {
   }
 }
 
+fn Office.apply_to_lines(edit self, step: LineStep) {
+  ids = @rooms.map(it => copy it.id)
+  match step {
+    :ask(name, place) => {
+      reply = @workers[Int(name)].client.post_call(Server.lines.ask_for(ids[Int(place)]))
+      expect reply.status() == if @seat_of(name) == place { 400 } else { 200 }
+      if @seat_of(name) == place { return }
+      if not @is_full(place) {
+        @reseat(name, place)
+      } else if not @swap(name, place) and not @line(place).has(name) {
+        @wishes = @wishes.filter(it => it.name != name) + [Wish { name, place }]
+      }
+
+      expect reply.contains("moved") == (@seat_of(name) == place)
+    }
+    :withdraw(name, place) => {
+      @workers[Int(name)].client.send(Server.lines.withdraw(ids[Int(place)]))
+      @wishes.retain(it => it != Wish { name, place })
+    }
+    :accept(name, wanted) =>
+      @apply_to_lines(:accept_old_offer(name, @seat_of(name) else return, wanted))
+    :accept_old_offer(name, own, wanted) => {
+      accepting = Server.swaps.accept(ids[Int(own)], ids[Int(wanted)])
+      reply = @workers[Int(name)].client.post_call(accepting)
+      has_swapped = @seat_of(name) == own and @swap(name, wanted)
+      expect reply.status() == if has_swapped { 200 } else { 400 }
+    }
+    :dismiss(name, place) => {
+      edit worker = @workers[Int(name)]
+      worker.client.send(Server.lines.dismiss_note(ids[Int(place)]))
+      if worker.note == place { worker.note = none }
+    }
+    :give_up_seat(name) => @apply(:leave(name, @seat_of(name) else return))
+    :set_desks(place, desks) => {
+      saved = copy @rooms[Int(place)].details
+      wanted = Details { ..saved, desks }
+      reply = @admin.post_call(Server.rooms.update(ids[Int(place)], Edit.of(saved, wanted)))
+      is_too_few = desks is some(count) and count < @headcount(place)
+      expect reply.status() == if is_too_few { 400 } else { 200 }
+      if not is_too_few { @rooms[Int(place)].details = wanted }
+    }
+    :other(other) => @apply(other)
+  }
+
+  @settle()
+}
+
+fn new_office() -> Office {
+  admin = signed_in("admin")
+  workers = Name.all.map(name => invited(name.name)).map(((client, id)) => Worker { client, id })
+  Office { rooms: Place.all.map(place => new_room(admin, place)), workers, admin }
+}
+
 // The den then has a chart of four people, and a fifth who hasn't reported.
 const opening: List<Step> = Name.all.map(name => Step.move(name, :den)) + [
   Step.report(:ann, :cold, 21),
@@ -215,13 +360,38 @@ const opening: List<Step> = Name.all.map(name => Step.move(name, :den)) + [
 test "the server agrees with a plain model of the office" (steps: Steps) with scenarios {
   set_time_limit(5m)
   play(() => {
-    admin = signed_in("admin")
-    workers = Name.all.map(name => invited(name.name)).map(((client, id)) => Worker { client, id })
-    var model = Office { rooms: Place.all.map(place => new_room(admin, place)), workers, admin }
+    var model = new_office()
     for step in opening { model.apply(step) }
     for step in steps {
       model.apply(step)
-      for worker in model.workers { model.compare(worker) }
+      for name in Name.all { model.compare(name) }
+    }
+  })
+}
+
+// Every room is then full, and one free desk would set off a chain of moves through all three.
+const crowded_opening: List<LineStep> = [
+  :ask(:ann, :booth), :ask(:bo, :den), :ask(:cy, :den), :ask(:di, :loft), :ask(:ed, :loft),
+  :set_desks(:booth, 1), :set_desks(:den, 2), :set_desks(:loft, 2),
+  :ask(:ann, :den), :ask(:cy, :loft), :ask(:bo, :loft), :ask(:di, :booth),
+]
+
+test "the server agrees with the model when rooms are full" (steps: LineSteps) with scenarios {
+  set_time_limit(5m)
+  play(() => {
+    var model = new_office()
+    since = checkpoint()
+    for step in crowded_opening { model.apply_to_lines(step) }
+    for step in steps {
+      model.apply_to_lines(step)
+      for name in Name.all { model.compare(name) }
+
+      wait(5s)
+      for name in Name.all {
+        sent = since.outgoing_calls("MAIL {name.name}@example.com")
+        expect sent.flat_map(mail => Place.all.filter(it => mail.contains("moved to {it.name},")))
+          == model.workers[Int(name)].mails
+      }
     }
   })
 }
