@@ -1,6 +1,7 @@
 #!/usr/bin/env python3
 """Runs the built server with 200 rooms and a crowded one, whose occupants each make a whole day's
-allowance of reports. Its chart is compared with one that's worked out here, from the brief."""
+allowance of reports. Its chart is compared with one that's worked out here, from the brief.
+Those people then wait in one long chain, and in one long line."""
 import http.client
 import json
 import os
@@ -82,6 +83,37 @@ def report_all_day(worker, room_id):
     return standing
 
 
+def set_desks(admin, room_id, desks):
+    saved = admin.call("office/room", id=room_id)["details"]
+    admin.call("rooms/update", id=room_id, change={"was": saved, "now": saved | {"desks": desks}})
+
+
+def check_mail_count(expected):
+    assert LOG.read_text().count("You've been moved to") == expected
+
+
+def check_lines(admin, workers, crowded_id):
+    booths = [room["id"] for room in admin.call("office/rooms") if room["id"] != crowded_id]
+    for person, booth in zip([admin] + workers, booths):
+        set_desks(admin, booth, 1)
+        person.call("seats/move_to", room_id=booth)
+
+    # Each worker wants the booth before theirs, so the admin's leaving moves them all.
+    for worker, booth in zip(workers, booths):
+        assert worker.call("lines/ask_for", room_id=booth) == "waiting"
+    admin.call("seats/move_to", room_id=crowded_id)
+    for worker, booth in zip(workers, booths):
+        assert worker.call("office/room", id=booth)["is_mine"]
+
+    set_desks(admin, crowded_id, 1)
+    for worker in workers:
+        worker.call("lines/ask_for", room_id=crowded_id)
+    assert len(admin.call("swaps/offers")) == len(workers)
+    set_desks(admin, crowded_id, 500)
+    assert admin.call("office/room", id=crowded_id)["occupants"] == len(workers) + 1
+    keep_trying(lambda: check_mail_count(2 * len(workers)), AssertionError)
+
+
 def check_large_office():
     admin = Client()
     keep_trying(
@@ -92,9 +124,8 @@ def check_large_office():
         details = {"name": f"Room {number}", "setting": temperature(21)}
         room_id = admin.call("rooms/add", details=details)
 
-    people = []
-    for number in range(40):
-        worker = invite(admin, f"worker{number}")
+    workers, people = [invite(admin, f"worker{number}") for number in range(40)], []
+    for worker in workers:
         worker.call("seats/move_to", room_id=room_id)
         people.append(report_all_day(worker, room_id))
 
@@ -105,6 +136,8 @@ def check_large_office():
             for degree in DEGREES
         ]
         assert [tally[feeling] for tally in chart["tallies"]] == expected, (feeling, chart)
+
+    check_lines(admin, workers, room_id)
 
 
 random.seed(1)
