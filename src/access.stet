@@ -6,6 +6,7 @@ import server/backend { User }
 import server/private_rows { Private }
 import ../share/chart { Chart }
 import ../share/comfort { Comfort }
+import ./seating
 import ./state { Report, Room, State }
 
 // ## Rooms
@@ -33,7 +34,7 @@ pub fn room(db: State, id: Str) -> Room {
 pub fn occupant_count(db: State, room_id: Str) -> Int {
   claim result == min(occupants(db, room_id).size, 1 << 50)
 
-  db.seats.count_by(it => it.room, room_id)
+  db.occupant_count(room_id)
 }
 
 pub fn own_room_id(db: State, user: User) -> Text? { db.seats.get(user.id) }
@@ -52,8 +53,15 @@ pub fn own_place(db: State, user: User, room_id: Str) -> Int? {
 // The rooms where someone sits who is waiting for the user's, by name. Only its occupants see
 // these.
 pub fn rooms_waiting_for_own(db: State, user: User) -> List<(Text, Room)> {
+  claim every id: Text {
+    every saved: Room {
+      result.has((id, saved)) == (db.rooms.row(id) == saved and seating.can_swap(db, user.id, id))
+    }
+  }
+
   own_id = db.seats.get(user.id) else return []
   room_ids = Set.of(db.line(own_id).filter_map(((user_id, _)) => db.seats.get(user_id)))
+  prove every id: Text { room_ids.has(id) == seating.can_swap(db, user.id, id) }
   rooms(db).filter(((id, _)) => room_ids.has(id))
 }
 

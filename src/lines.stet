@@ -8,6 +8,22 @@ import ./state { State, Wait }
 pub type Answer = moved | waiting
 
 export mutation ask_for(_: User, edit db: State, edit tx: Tx, room_id: Text) -> Answer {
+  spec me = (old tx).user_id
+  claim succeeds == ((old db).rooms.row(room_id) is not none and (old db).seats.row(me) != room_id)
+  claim if fails {
+    identical(db, old db)
+  } else if not (old db).is_full(room_id) {
+    result is :moved
+      and seating.has_moved(db, me, room_id)
+      and seating.only_lines_move(old db, db, me)
+  } else if seating.can_swap(old db, me, room_id) {
+    result is :moved and seating.has_swapped(old db, db, me, room_id)
+  } else if (old db).waits.row(me)?.room_id == room_id {
+    result is :waiting and identical(db, old db)
+  } else {
+    result is :waiting and has_joined_last(old db, db, me, room_id)
+  }
+
   room = access.room(db, room_id)
   if db.seats.get(tx.user_id) == room_id { fail calls.invalid("You already sit in {room.name}.") }
   if not db.is_full(room_id) {
@@ -26,10 +42,28 @@ export mutation ask_for(_: User, edit db: State, edit tx: Tx, room_id: Text) -> 
 
 // This names the room, so that an old screen can't give up a place in another line.
 export mutation withdraw(_: User, edit db: State, edit tx: Tx, room_id: Text) {
+  spec was = (old db).waits.row((old tx).user_id)
+  claim db.waits.row(tx.user_id) == if was?.room_id == room_id { none } else { was }
+  claim changes_only_wait(old db, db, tx.user_id)
+
   if db.waits.get(tx.user_id)?.room_id == room_id { db.waits.remove(tx.user_id) }
 }
 
 // This names the room, so that an old screen can't dismiss the news of a later move.
 export mutation dismiss_note(_: User, edit db: State, edit tx: Tx, room_id: Text) {
   if db.move_notes.get(tx.user_id) == room_id { db.move_notes.remove(tx.user_id) }
+}
+
+spec fn has_joined_last(before: State, after: State, user_id: Str, room_id: Str) -> Bool {
+  changes_only_wait(before, after, user_id)
+    and after.waits.row(user_id)?.room_id == room_id
+    and every other: Text {
+      if before.waits.row(other)?.room_id == room_id { seating.is_ahead(after, other, user_id) }
+    }
+}
+
+spec fn changes_only_wait(before: State, after: State, user_id: Str) -> Bool {
+  identical(after.seats, before.seats) and every other: Text {
+    other == user_id or seating.is_untouched(before, after, other)
+  }
 }

@@ -90,6 +90,9 @@ export mutation set_disabled(
   id: Text,
   is_disabled: Bool,
 ) {
+  claim if succeeds and is_disabled { db.seats.row(id) is none and db.waits.row(id) is none }
+  claim seating.only_lines_move(old db, db, id)
+
   if is_disabled {
     members.disable(edit tx, id, members.as_staff(staff), database)
     db.waits.remove(id)

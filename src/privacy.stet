@@ -33,6 +33,12 @@ pub fn is_hidden(edit db: State, viewer: User, query: Query, secret: Secret) -> 
     fails nothing {
   claim result
 
+  // Even in such a reply, these are what each room says of its line, as office.stet claims.
+  claim every id: Text {
+    access.waiting_count(db, id) == access.waiting_count(old db, id)
+      and access.own_place(db, viewer, id) == access.own_place(old db, viewer, id)
+  }
+
   if viewer.id == secret.author { return proof_only(true) }
   before = outcome(() => reply_to(query, viewer, db))
   secret.save(edit db)

@@ -10,6 +10,7 @@ import ./state { RoomName, State }
 
 export mutation add(_: Staff, edit db: State, edit tx: Tx, details: Details) -> Text {
   id = tx.new_id()
+  if db.rooms.has(id) { panic("a new id isn't in use") }
   _ = save(edit db, id, details)
   id
 }
@@ -21,6 +22,8 @@ export mutation update(
   id: Text,
   change: Edit<Details>,
 ) -> Details {
+  claim seating.only_lines_move(old db, db, none)
+
   details = change.over(Details(access.room(db, id)))
   saved = save(edit db, id, details)
   seating.fill_desks(edit db, edit tx, id)
@@ -31,7 +34,7 @@ export mutation remove(_: Staff, edit db: State, id: Text, seen: Seen<Details>) 
   if not db.rooms.has(id) { return }
   seen.check_unchanged(Details(access.room(db, id)))
   vacate(edit db, id)
-  for user_id in db.waits.all_with_key(it => it.room, id).keys() { db.waits.remove(user_id) }
+  end_line(edit db, id)
   db.rooms.remove(id)
 }
 
@@ -45,6 +48,9 @@ fn vacate(edit db: State, id: Str) {
   }
 
   claim db.seats.count_by(it => it.room, id) == 0
+  claim every other: Text {
+    other == id or db.headcount(other) == (old db).headcount(other)
+  }
 
   occupants = db.seats.all_with_key(it => it.room, id).keys()
   for done, user_id in occupants {
@@ -53,8 +59,30 @@ fn vacate(edit db: State, id: Str) {
         == if occupants[..done].has(other) { none } else { (old db).seats.row(other) }
     }
 
+    invariant every other: Text {
+      other == id or db.headcount(other) == (old db).headcount(other)
+    }
+
     db.seats.remove(user_id)
     db.move_notes.remove(user_id)
+  }
+}
+
+// Ends every wait for the room, and no other.
+fn end_line(edit db: State, id: Str) {
+  claim every user_id: Text {
+    was = (old db).waits.row(user_id)
+    db.waits.row(user_id) == if was?.room_id == id { none } else { was }
+  }
+
+  waiting = db.waits.all_with_key(it => it.room, id).keys()
+  for done, user_id in waiting {
+    invariant every other: Text {
+      db.waits.row(other)
+        == if waiting[..done].has(other) { none } else { (old db).waits.row(other) }
+    }
+
+    db.waits.remove(user_id)
   }
 }
 

@@ -5,6 +5,8 @@ import ./state { State }
 
 // Moves the caller to a room that has space.
 pub fn move(edit db: State, edit tx: Tx, room_id: Str) {
+  claim if (old db).is_valid() and not (old db).has_no_space(room_id) { db.is_valid() }
+
   left = db.seats.get(tx.user_id)
   seat(edit db, tx.user_id, room_id)
   if left is some(left_id) { fill_desks(edit db, edit tx, left_id) }
@@ -13,10 +15,15 @@ pub fn move(edit db: State, edit tx: Tx, room_id: Str) {
 // Swaps the caller with whoever in the room has waited longest for theirs, or returns false if
 // there's nobody. No desk comes free, so no line moves.
 pub fn swap(edit db: State, edit tx: Tx, room_id: Str) -> Bool {
+  claim result == can_swap(old db, tx.user_id, room_id)
+  claim if result { has_swapped(old db, db, tx.user_id, room_id) } else { identical(db, old db) }
+  claim if (old db).is_valid() { db.is_valid() }
+
   own_id = db.seats.get(tx.user_id) else return false
   (partner, _) = db.line(own_id).first_where(((user_id, _)) => db.seats.get(user_id) == room_id)
     else return false
 
+  if own_id == room_id { panic("nobody waits for their own room") }
   seat(edit db, tx.user_id, room_id)
   admit(edit db, edit tx, partner, own_id)
   true
@@ -24,6 +31,8 @@ pub fn swap(edit db: State, edit tx: Tx, room_id: Str) -> Bool {
 
 // They keep their place in any line.
 pub fn unseat(edit db: State, edit tx: Tx, user_id: Str) {
+  claim if (old db).is_valid() { db.is_valid() }
+
   left_id = db.seats.get(user_id) else return
   db.seats.remove(user_id)
   db.move_notes.remove(user_id)
@@ -33,8 +42,15 @@ pub fn unseat(edit db: State, edit tx: Tx, user_id: Str) {
 // Gives each of the room's free desks to whoever has waited longest, and then the desks that those
 // people leave, and so on. That comes to an end, since each move ends a wait.
 pub fn fill_desks(edit db: State, edit tx: Tx, room_id: Str) {
+  claim only_lines_move(old db, db, none)
+  claim if (old db).is_valid_but_for([Text(room_id)]) { db.is_valid() }
+
   var to_fill: List<Text> = [room_id]
+  spec was_valid = db.is_valid_but_for(to_fill)
   while to_fill.pop() is some(id) {
+    invariant only_lines_move(old db, db, none)
+    invariant if was_valid { db.is_valid_but_for(to_fill) }
+
     if db.is_full(id) { continue }
     user_id = first_in_line(db, id) else continue
     to_fill.push(id)
@@ -45,6 +61,15 @@ pub fn fill_desks(edit db: State, edit tx: Tx, room_id: Str) {
 
 // This reads just one row, since a whole line may move in at once.
 fn first_in_line(db: State, room_id: Str) -> Text? {
+  claim if result is none {
+    every user_id: Text { db.waits.row(user_id)?.room_id != room_id }
+  }
+
+  claim if result is some(user_id) {
+    db.waits.row(user_id)?.room_id == room_id
+      and every other: Text { not is_ahead(db, other, user_id) }
+  }
+
   db.waits.all_by(it => it.turn).under(room_id).limit(1).keys().first()
 }
 
@@ -60,4 +85,75 @@ fn seat(edit db: State, user_id: Str, room_id: Str) {
   db.seats.put(user_id, room_id)
   db.waits.remove(user_id)
   db.move_notes.remove(user_id)
+}
+
+// ## The rules in NOTES.md, which claims compare a change with
+
+pub spec fn is_ahead(db: State, first: Str, second: Str) -> Bool {
+  db.waits.row(first) is some(a)
+    and db.waits.row(second) is some(b)
+    and a.room_id == b.room_id
+    and a.turn < b.turn
+}
+
+pub spec fn is_untouched(before: State, after: State, user_id: Str) -> Bool {
+  after.seats.row(user_id) == before.seats.row(user_id)
+    and after.waits.row(user_id) == before.waits.row(user_id)
+    and after.move_notes.row(user_id) == before.move_notes.row(user_id)
+}
+
+// They sit in the room that they were waiting for, and have a note in place of their wait.
+pub spec fn was_admitted(before: State, after: State, user_id: Str) -> Bool {
+  before.waits.row(user_id) is some(wait)
+    and after.seats.row(user_id) == wait.room_id
+    and after.waits.row(user_id) is none
+    and after.move_notes.row(user_id) == wait.room_id
+}
+
+// They sit in the room, with no wait and no note.
+pub spec fn has_moved(after: State, user_id: Str, room_id: Str) -> Bool {
+  after.seats.row(user_id) == room_id
+    and after.waits.row(user_id) is none
+    and after.move_notes.row(user_id) is none
+}
+
+// Nobody is left waiting while someone who was behind them is let in.
+spec fn nobody_jumps(before: State, after: State) -> Bool {
+  every first: Text {
+    every second: Text {
+      if is_ahead(before, first, second) and was_admitted(before, after, second) {
+        after.waits.row(first) is none
+      }
+    }
+  }
+}
+
+// All that happens to anyone but `except` is that lines move up, in order.
+pub spec fn only_lines_move(before: State, after: State, except: Str?) -> Bool {
+  nobody_jumps(before, after) and every other: Text {
+    except == other or is_untouched(before, after, other) or was_admitted(before, after, other)
+  }
+}
+
+// Whether `other` sits in the room, and is waiting for the user's.
+spec fn would_swap(db: State, user_id: Str, room_id: Str, other: Str) -> Bool {
+  db.seats.row(other) == room_id
+    and db.waits.row(other) is some(wait)
+    and db.seats.row(user_id) == wait.room_id
+}
+
+pub spec fn can_swap(db: State, user_id: Str, room_id: Str) -> Bool {
+  any other: Text { would_swap(db, user_id, room_id, other) }
+}
+
+// Both people have moved, the partner is the one who had waited longest, and that's all.
+pub spec fn has_swapped(before: State, after: State, user_id: Str, room_id: Str) -> Bool {
+  has_moved(after, user_id, room_id) and any partner: Text {
+    would_swap(before, user_id, room_id, partner)
+      and was_admitted(before, after, partner)
+      and every other: Text {
+        (other == user_id or other == partner or is_untouched(before, after, other))
+          and not (would_swap(before, user_id, room_id, other) and is_ahead(before, other, partner))
+      }
+  }
 }

@@ -74,14 +74,25 @@ pub type State {
 
 pub State is store.Tables
 
+pub fn State.occupant_count(self, room_id: Str) -> Int {
+  claim result == min(@headcount(room_id), 1 << 50)
+
+  count = @seats.count_by(it => it.room, room_id)
+  prove count == min(@seats.contents().filter((_, seat) => seat == room_id).size(), 1 << 50)
+  proof counting_is_adding(@seats.contents(), room_id)
+  count
+}
+
 // A room that isn't listed isn't full.
 pub fn State.is_full(self, room_id: Str) -> Bool {
-  @rooms.get(room_id)?.desks is some(desks) and @seats.count_by(it => it.room, room_id) >= desks
+  claim result == @has_no_space(room_id)
+
+  @rooms.get(room_id)?.desks is some(desks) and @occupant_count(room_id) >= desks
 }
 
 fn State.has_enough_desks(self, room_id: Str) -> Bool {
   desks = @rooms.get(room_id)?.desks else return true
-  @seats.count_by(it => it.room, room_id) <= desks
+  @occupant_count(room_id) <= desks
 }
 
 fn State.is_full_if_awaited(self, room_id: Str) -> Bool {
@@ -93,8 +104,21 @@ fn State.has_true_note(self, user_id: Str) -> Bool {
   @seats.get(user_id) == room_id
 }
 
+fn State.waits_for_own_room(self, user_id: Str) -> Bool {
+  @waits.get(user_id) is some(wait) and @seats.get(user_id) == wait.room_id
+}
+
 // Gives the user id and the wait of each person in the room's line, from the first.
 pub fn State.line(self, room_id: Str) -> List<(Text, Wait)> {
+  claim every (user_id, wait) in result { @waits.row(user_id) == wait and wait.room_id == room_id }
+  claim every user_id: Text {
+    if @waits.row(user_id) is some(wait) and wait.room_id == room_id { result.has((user_id, wait)) }
+  }
+
+  claim every j in 0..result.size {
+    every i in 0..j { result[i].1.turn <= result[j].1.turn }
+  }
+
   @waits.all_by(it => it.turn).under(room_id).to_list()
 }
 
@@ -190,6 +214,12 @@ pub State is saved_state.Stored {
     }
 
     tx.guard_rule("what's charted for a person is what their reports add up to", is_up_to_date)
+
+    // `invariants` guards this too. The proof shows that no request is ever stopped by those
+    // guards.
+    if not tx.skips_proof {
+      proved require if before.is_valid() { after.is_valid() }
+    }
   }
 
   // These are also tested on the rows that a new release starts with.
@@ -219,10 +249,54 @@ pub State is saved_state.Stored {
       and seats.all_old_rows(before.seats, id => after.is_full_if_awaited(id))
       and rooms.all_changes(before.rooms, (id, _, _) => after.is_full_if_awaited(id))
     checks.guard_rule("people only wait for rooms that are full", only_full_awaited)
+
+    none_for_own = waits.all_changes(before.waits, (id, _, _) => not after.waits_for_own_room(id))
+      and seats.all_changes(before.seats, (id, _, _) => not after.waits_for_own_room(id))
+    checks.guard_rule("nobody waits for their own room", none_for_own)
   }
 }
 
 // Whether a row is filed under this user's id and, unless it has been removed, is private to them.
 fn is_own<T>(user_id: Str, filed_under: Str, row: Private<T>?) -> Bool {
   filed_under == user_id and (row is none or row?.owner == user_id)
+}
+
+// ## What the claims mean by a valid office
+
+// No room has more occupants than desks, and nobody waits for one that has space or is gone.
+pub spec fn State.is_valid(self) -> Bool { @is_valid_but_for([]) }
+
+// The `unfilled` rooms may have free desks that someone is still waiting for.
+pub spec fn State.is_valid_but_for(self, unfilled: [Text]) -> Bool {
+  has_desks_for_all = every room_id: Text {
+    if @rooms.row(room_id)?.desks is some(desks) { @headcount(room_id) <= desks }
+  }
+
+  has_desks_for_all and every user_id: Text {
+    if @waits.row(user_id) is some(wait) {
+      @has_no_space(wait.room_id) or unfilled.has(wait.room_id)
+    }
+  }
+}
+
+pub proof fn new_state_is_valid() { claim State {}.is_valid() }
+
+pub spec fn State.has_no_space(self, room_id: Str) -> Bool {
+  @rooms.row(room_id)?.desks is some(desks) and @headcount(room_id) >= desks
+}
+
+// This is a sum, since a proof can follow one of those through each move.
+pub spec fn State.headcount(self, room_id: Str) -> Int {
+  @seats.sum(seat => if seat == room_id { 1 } else { 0 })
+}
+
+proof fn counting_is_adding(seats: SpecMap<Text, Text>, room_id: Str) {
+  decreases seats.size()
+  claim seats.filter((_, seat) => seat == room_id).size()
+    == seats.entry_list().sum(it => if it.value == room_id { 1 } else { 0 })
+
+  unfold seats.filter((_, seat) => seat == room_id)
+  if seats.entry_list().first() is some(first) {
+    counting_is_adding(seats.without(first.key), room_id)
+  }
 }

@@ -65,6 +65,12 @@ test "no room has more occupants than desks" {
   })
 
   expect is_seated == (desks == 2)
+
+  var shared = office_with_line()
+  for user_id in ["bo", "cy"] { shared.seats.put(user_id, "den") }
+  den = Room { name: "Den", setting: celsius(21), desks }
+  expect (broken_rule(shared, "meg", manager, current => current.rooms.put("den", den)) is none)
+    == (desks == 2)
 }
 
 test "only a manager can remove a room, even once it's empty" {
@@ -156,4 +162,9 @@ test "a note is about the room that its reader sits in" {
   expect broken_rule(noted, "ann", 0, current => current.move_notes.put("di", "loft")) is not none
   noted.move_notes.put("di", "den")
   expect broken_rule(noted, "di", 0, current => current.seats.remove("di")) is not none
+}
+
+test "nobody waits for their own room" {
+  last = Wait { room_id: "loft", turn: 3 }
+  expect breaks("their own room", "ann", current => current.waits.put("ann", last))
 }
