@@ -202,6 +202,18 @@ test "someone who moves away or is disabled isn't brought back by the moves that
   })
 }
 
+test "leaving a seat can bring the leaver their own turn" {
+  play(() => {
+    scene = full_office()
+    scene.ask([:ann], :den)
+    scene.ask([:cy], :nook)
+    scene.ask([:ed], :loft)
+    scene.leave(:ann, :loft)
+    expect scene.notes() == [(:ann, "Den"), (:cy, "Nook"), (:ed, "Loft")]
+    expect scene.mails() == scene.notes()
+  })
+}
+
 test "of two who ask just as a desk comes free, one moves in and the other is first" {
   play(() => {
     scene = full_office()
