@@ -83,7 +83,8 @@ There are none.
   A room that's flagged in Celsius may not be in Fahrenheit, whose degrees are closer together.
 - The report form starts at my room, or else the first, and at that room's setting. Taking a seat
   fills in only what I haven't entered. Other people's changes leave the form alone, except that a
-  removed room is replaced, and a change of scale converts the reading to the nearest degree.
+  removed room is replaced, and a change of scale converts the reading to the nearest degree. Being
+  moved while I'm waiting counts as someone else's change.
 - Whenever I have no reports, the form has the whole warning about totals just above its three
   buttons, and reporting still takes one press. Otherwise it has only its short line, with a link to
   My reports, which always has the same warning.
@@ -100,7 +101,7 @@ There are none.
   for the same keeps my place. If it has space, I move at once. Asking for my own is refused.
 - My wait ends when I withdraw, move into another room (by a swap too) or am disabled, or when the
   room that I want is removed. Leaving my seat, my own room's removal and a change of setting all
-  keep my place.
+  keep my place. So if I leave my seat, the moves that follow may bring me my turn at once.
 - Today shows the room that I'm waiting for and my place, and warns me if its setting is known to
   bother me. I'm moved there all the same, unless I withdraw.
 - Today has one offer for each room where someone who's waiting for mine sits. Those where I'm fine
