@@ -12,6 +12,7 @@ import ./people { id_of, invited }
 import ./reports { report }
 import ./rooms { add_room, set_desks }
 import ./seats
+import ./swaps
 
 // This fails if a user can see or change what's another's, or use what's only for staff. It finds
 // each export by itself, so only what's meant to be shared is listed.
@@ -202,9 +203,15 @@ fn set_up_users(name: Str) -> Customer {
     report(author, room_id, :hot, degrees + 2)
   }
 
-  // The clerk is waiting for the user's room, which gives the user an offer.
+  // The user and the clerk swap, and swap back. The clerk then waits, so the user has an offer.
   set_desks(admin, room_id, 2)
-  for wanted in [spare_id, room_id] { _ = clerk.send(Server.lines.ask_for(wanted)) }
+  clerk.send(Server.seats.move_to(spare_id))
+  for (outside, inside) in [(copy clerk, copy user), (copy user, copy clerk)] {
+    _ = outside.send(Server.lines.ask_for(room_id))
+    inside.send(Server.swaps.accept(room_id, spare_id))
+  }
+
+  _ = clerk.send(Server.lines.ask_for(room_id))
 
   Customer {
     people: [user],
