@@ -53,6 +53,10 @@ pub fn is_hidden(edit db: State, viewer: User, query: Query, secret: Secret) -> 
     charts_agree(old db, db, id, secret.author)
   }
 
+  prove if query is :offers { identical(before, after) }
+  prove if query is :better_rooms { identical(before, after) }
+  prove if query is :my_reports { identical(before, after) }
+
   proof_only(
     identical(before, after) or match query {
       :room(id) => may_show(old db, db, id, secret.author)
