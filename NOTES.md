@@ -1,7 +1,12 @@
 # Notes
 
 ## Open questions
-There are none.
+- **Should the office's chart count people whose room has no chart?** Its ticket says to count
+  everyone who has a seat and has reported. But nothing may be shown about a room until three there
+  have reported, and anyone could subtract the rooms' charts from the office's to get the rest,
+  which may be one person's exact limits. So those people are left out, and the chart says so. The
+  cost is that an office of one- and two-person rooms gets no chart, and that the best setting takes
+  no account of such rooms. Counting them means loosening that rule under Privacy.
 
 ## Rules that must always hold
 
@@ -10,8 +15,8 @@ There are none.
   added them as an admin.
 - A **visitor** can sign in, or choose a password by a mailed link. Someone without an account
   learns nothing about any room or person.
-- A **worker** sees every room and its chart, chooses their own room with no approval, waits or
-  swaps for a full one, and makes, sees and deletes their own reports.
+- A **worker** sees every room and its chart, and the office's chart. They choose their own room
+  with no approval, wait or swap for a full one, and make, see and delete their own reports.
 - A **manager** is a worker who also adds, edits and removes rooms, records their settings and
   desks, chooses Celsius or Fahrenheit, and invites and disables workers. They see no more of lines
   and offers than a worker does, and can't reorder a line.
@@ -21,7 +26,8 @@ There are none.
 - Only I can see my reports. Managers and admins can't.
 - Nobody else can make, change or delete a report of mine.
 - Until three of a room's occupants have reported, the app shows nothing about their comfort, not
-  even whether they've reported. So that room has no chart, no best setting and no flag.
+  even whether they've reported. So that room has no chart, no best setting and no flag, and adds
+  nothing to the office's chart.
 - Counts aren't blurred or delayed, so totals can give a person away, as README.md describes. I'm
   told what they can give away before I make my first report.
 - The app says how many people sit in a room, and never names its occupants. A count may show that
@@ -40,7 +46,9 @@ There are none.
 ### Rooms and charts
 - I sit in one room at most, and that room exists.
 - I count once at each degree, however often I report, and only in the room where I sit.
-- No setting on a chart bothers fewer people than the one that's marked best.
+- On the office's chart too, nobody counts more than once at any degree.
+- No setting on a chart, a room's or the office's, bothers fewer people than the one that's marked
+  best.
 - A room that has a chart is flagged "No setting suits everyone" exactly when every setting on it
   bothers someone.
 - I'm never pointed to a room whose setting is known to bother me, by a suggestion or an offer.
@@ -73,6 +81,13 @@ There are none.
   someone, they aren't counted as bothered.
 - Among settings that bother equally few, the best is the one where most are known to be fine, then
   the nearest to the current setting, and then the cooler.
+- Rooms has a chart called "One setting for the whole office", above the cards. It counts everyone
+  who has reported and sits in a room that has a chart, and says how many that is. With nobody to
+  count, it's left out, along with its heading.
+- The office's chart has only whole degrees, and no current setting, since the rooms' own settings
+  make no difference to it. Its ties go as a room's do, with 20 °C (68 °F) in place of the current
+  setting. A sentence gives its best setting and how many that would bother, and says if nobody is
+  known to be fine there. It has no button for applying it.
 - A room suits me better if I'm known to be fine there and not in mine, or if mine bothers me and
   it isn't known to. That goes by its thermostat's setting, which a manager records, and not by its
   best one.
@@ -106,6 +121,8 @@ There are none.
   bother me. I'm moved there all the same, unless I withdraw.
 - Today has one offer for each room where someone who's waiting for mine sits. Those where I'm fine
   come first, and then they go by name.
+- A suggested room that's full and also on offer has the offer's "Swap" button, in place of "Wait
+  for a desk". One that has space has neither.
 - Accepting an offer swaps me with whoever in that room has waited longest for mine. It's refused
   only if nobody there is still waiting for my room, or I no longer sit where I got the offer.
 - Asking for a full room where someone is waiting for mine swaps us at once, even if that offer was
