@@ -6,6 +6,7 @@ import server/backend { User }
 import server/private_rows { Private }
 import ../share/chart { Chart }
 import ../share/comfort { Comfort }
+import ../share/temperature { usual_setting }
 import ./seating
 import ./state { Report, Room, State }
 
@@ -104,9 +105,10 @@ pub fn own_comfort(db: State, user: User) -> Comfort {
 }
 
 // ## Charts
+// These are the only ways to other people's comforts, and they give out nothing but a group's
+// totals.
 
-// This is the only way to other people's comforts, and it gives out nothing but a group's totals.
-// It returns none until enough of the room's occupants have reported.
+// Returns none until enough of the room's occupants have reported.
 pub fn room_chart(db: State, room_id: Str) -> Chart? {
   spec people = reporters(db, room_id)
   claim if result is some(shown) { shown.people >= 3 }
@@ -116,13 +118,27 @@ pub fn room_chart(db: State, room_id: Str) -> Chart? {
   }
 
   setting = try db.rooms.get(room_id)?.setting
+  comforts = chartable_comforts(db, room_id)
+  if comforts.is_empty() { return none }
+  chart.of(comforts, db.scale, setting)
+}
+
+// Charts the office as if it were one room at the usual setting, which is only there to break ties.
+// It leaves out the rooms that have no chart, or subtracting the others' would give them away.
+pub fn office_chart(db: State) -> Chart? {
+  comforts = rooms(db).flat_map(((room_id, _)) => chartable_comforts(db, room_id))
+  if comforts.is_empty() { return none }
+  chart.of(comforts, db.scale, usual_setting)
+}
+
+// It's empty until enough of the room's occupants have reported. These mustn't leave this file.
+fn chartable_comforts(db: State, room_id: Str) -> List<Comfort> {
   comforts = occupants(db, room_id).filter_map(user_id => {
     stored = try db.comforts.get(user_id)
     some(copy try stored.read(private_rows.read_as(user_id)))
   })
 
-  if comforts.size < chart.fewest_people { return none }
-  chart.of(comforts, db.scale, setting)
+  if comforts.size < chart.fewest_people { [] } else { comforts }
 }
 
 // The ids of those who sit in the room, each once. They mustn't leave this file.

@@ -84,6 +84,23 @@ test "in a room that has no chart, nobody can tell that someone has reported" wi
   })
 }
 
+test "the office's chart gives away nothing about a room that has no chart" with scenarios {
+  set_time_limit(5m)
+  two_worlds.run(play, worlds => {
+    (admin, ann) = (signed_in("admin"), invited("ann").0)
+    (den, loft) = (add_room(admin, "Den", 19), add_room(admin, "Loft", 21))
+    workers = ["bo", "cy", "di"].map(name => occupant(name, den, 18, 25))
+    ann.send(Server.seats.move_to(loft))
+    _ = worlds.secretly(
+      owner: ann,
+      outsiders: [workers[0], admin],
+      () => ann.post_call(Server.reports.add(loft, felt(:cold, 22))),
+    )
+
+    expect admin.send(Server.office.whole_chart())?.people == 3
+  })
+}
+
 test "an open page is sent nothing for a report that it can't show" with scenarios, test_tabs {
   play(() => {
     loft = add_room(signed_in("admin"), "Loft", 21)

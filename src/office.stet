@@ -47,6 +47,9 @@ export query room(user: User, db: State, id: Text) -> Room {
   shown(db, user, id, access.room(db, id))
 }
 
+// How people would feel if every room had the same setting. It's none if no room has a chart.
+export query whole_chart(_: User, db: State) -> Chart? { access.office_chart(db) }
+
 fn shown(db: State, user: User, id: Str, saved: state.Room) -> Room {
   Room {
     id,

@@ -1,12 +1,13 @@
-import calls { Seen }
+import calls { Edit, Seen }
 import tasks
 import test_tabs { css, open_tab, role }
 import server/scenarios { TestClient, anonymous, becomes_true, kill, start, wait }
-import ../share/comfort { felt }
+import ../share/comfort { Feeling, felt }
+import ../share/temperature { celsius }
 import ./account { joined, sign_in_by_form, signed_in }
 import ./main { play }
 import ./reports { report }
-import ./rooms { add_room }
+import ./rooms { add_room, details_of }
 import ./seats
 
 with scenarios
@@ -266,5 +267,118 @@ test "no screen has a tip that a keyboard can't reach" with test_tabs {
     }
 
     expect unreachable == []
+  })
+}
+
+// ## One setting for the whole office
+
+// The loft is best at 23°C and the den at 20°C. The admin has no seat and no reports.
+pub data DividedOffice {
+  admin: TestClient,
+  ann: TestClient,
+  di: TestClient,
+  gus: TestClient,
+  loft: Text,
+  den: Text,
+  hall: Text,
+}
+
+pub fn divided_office() -> DividedOffice {
+  admin = signed_in("admin")
+  (loft, den) = (add_room(admin, "Loft", 20), add_room(admin, "Den", 23))
+  workers = [
+    ("ann", loft, 20, 23, 26), ("bo", loft, 21, 23, 25), ("cy", loft, 22, 24, 27),
+    ("di", den, 17, 20, 22), ("ed", den, 18, 20, 23), ("flo", den, 19, 20, 23),
+    ("gus", den, 18, 21, 24),
+  ].map(((name, room_id, cold_at, fine_at, hot_at)) => {
+    worker = occupant(name, room_id, cold_at, hot_at)
+    report(worker, room_id, :fine, fine_at)
+    worker
+  })
+
+  hall = add_room(admin, "Hall", 21)
+  DividedOffice { admin, ann: workers[0], di: workers[3], gus: workers[6], loft, den, hall }
+}
+
+pub fn office_chart(viewer: TestClient) -> Chart {
+  viewer.send(Server.office.whole_chart()) else panic("the office has no chart")
+}
+
+test "the office's best setting can be one that's best for no room, and a visitor isn't told it" {
+  play(() => {
+    DividedOffice { admin, ann, loft, den, .. } = divided_office()
+    expect [loft, den].map(id => ann.send(Server.office.room(id)).chart?.best.setting)
+      == [some(celsius(23)), some(celsius(20))]
+
+    whole = office_chart(ann)
+    expect whole.people == 7 and whole.tallies.size == 16
+    expect whole.tallies[5..9].map(it => (it.cold, it.fine, it.hot))
+      == [(3, 3, 0), (2, 1, 0), (1, 0, 1), (0, 2, 3)]
+    expect whole.best.setting == celsius(21) and whole.best.bothered() == 2
+    expect office_chart(admin) == whole
+    expect anonymous().send(Server.office.whole_chart()) fails e and e.kind is :signed_out
+  })
+}
+
+test "the office's tie goes to the nearest to 20°C and then the cooler, whatever a room is set to" {
+  play(() => {
+    admin = signed_in("admin")
+    loft = add_room(admin, "Loft", 25)
+    for (name, feeling, degrees) in [
+      ("ann", Feeling.cold, 20),
+      ("bo", :hot, 20),
+      ("cy", :cold, 16),
+    ] {
+      worker = joined(name)
+      worker.send(Server.seats.move_to(loft))
+      report(worker, loft, feeling, degrees)
+    }
+
+    whole = office_chart(admin)
+    expect whole.tallies[4..7].map(it => it.bothered()) == [1, 2, 1]
+    expect whole.best.setting == celsius(19)
+    expect admin.send(Server.office.room(loft)).chart?.best.setting == celsius(25)
+  })
+}
+
+test "the office's chart only counts a room's occupants once three of them have reported" {
+  play(() => {
+    DividedOffice { admin, hall, .. } = divided_office()
+    before = office_chart(admin)
+    admin.send(Server.seats.move_to(hall))
+    for name in ["hal", "ida"] {
+      _ = occupant(name, hall, 22, 28)
+      expect office_chart(admin) == before
+    }
+
+    report(admin, hall, :hot, 29)
+    expect office_chart(admin).people == 10 and office_chart(admin).best.setting == celsius(23)
+  })
+}
+
+test "three people who have reported from three rooms don't make a chart for the office" {
+  play(() => {
+    admin = signed_in("admin")
+    for name in ["ann", "bo", "cy"] { _ = occupant(name, add_room(admin, name, 21), 18, 25) }
+    expect admin.send(Server.office.whole_chart()) is none
+  })
+}
+
+test "people who change rooms while the office's chart is read each count once" {
+  play(() => {
+    DividedOffice { admin, ann, gus, loft, den, .. } = divided_office()
+    hal = occupant("hal", loft, 19, 24)
+    before = office_chart(admin)
+    _ = tasks.map_index(3, i => {
+      for round in 0..4 {
+        match i {
+          0 => gus.send(Server.seats.move_to([loft, den][round % 2]))
+          1 => hal.send(Server.seats.move_to([den, loft][round % 2]))
+          else => expect office_chart(ann) == before
+        }
+      }
+    })
+
+    expect before.people == 8 and office_chart(admin) == before
   })
 }

@@ -1,7 +1,9 @@
 // Proves that a person's reports make no difference to what anyone else is sent, apart from the
-// chart of the room where they sit. Nothing calls this code, which is only here for `stet prove`.
+// chart of the room where they sit, and the office's if that room has one. Nothing calls this code,
+// which is only here for `stet prove`.
 import server/backend { User }
 import server/private_rows { Private }
+import ../share/chart { Chart }
 import ../share/comfort { Comfort }
 import ../share/temperature { Scale }
 import ./access
@@ -22,13 +24,14 @@ pub type Query =
   | scale
   | rooms
   | room(id: Text)
+  | whole_chart
   | my_comfort
   | my_reports
   | better_rooms
   | offers
 
 // Anyone but its author gets the same reply, or the same refusal, before the secret is saved and
-// after. The exception is a reply that has a room whose chart `may_show` it.
+// after. The exception is a reply that has or counts a room whose chart `may_show` it.
 pub fn is_hidden(edit db: State, viewer: User, query: Query, secret: Secret) -> ProofOnly<Bool>
     fails nothing {
   claim result
@@ -60,7 +63,7 @@ pub fn is_hidden(edit db: State, viewer: User, query: Query, secret: Secret) -> 
   proof_only(
     identical(before, after) or match query {
       :room(id) => may_show(old db, db, id, secret.author)
-      :rooms => any id: Text { may_show(old db, db, id, secret.author) }
+      :rooms | :whole_chart => any id: Text { may_show(old db, db, id, secret.author) }
       else => false
     }
   )
@@ -94,6 +97,7 @@ type Reply =
   | scale(Scale)
   | rooms(List<office.Room>)
   | room(office.Room)
+  | chart(Chart?)
   | comfort(Comfort)
   | reports(List<reports.ListedReport>)
   | suggestions(List<suggestions.Suggestion>)
@@ -106,6 +110,7 @@ fn reply_to(query: Query, viewer: User, db: State) -> Reply {
     :scale => :scale(office.scale(viewer, db))
     :rooms => :rooms(office.rooms(viewer, db))
     :room(id) => :room(office.room(viewer, db, id))
+    :whole_chart => :chart(office.whole_chart(viewer, db))
     :my_comfort => :comfort(reports.my_comfort(viewer, db))
     :my_reports => :reports(reports.mine(viewer, db))
     :better_rooms => :suggestions(suggestions.better_rooms(viewer, db))

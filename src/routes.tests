@@ -98,8 +98,18 @@ fn Worker.feels(self, at: Int) -> Feeling? {
 fn Office.chart_of(self, place: Place) -> Chart? {
   people = @workers.filter(it => it.seat == place and not it.history.is_empty())
   if people.size < 3 { return none }
+  @chart_for(people, @rooms[Int(place)].details.setting)
+}
 
-  current = @rooms[Int(place)].details.setting
+fn Office.whole_chart(self) -> Chart? {
+  charted = Place.all.filter(it => @chart_of(it) is not none)
+  people =
+    @workers.filter(it => charted.any(place => it.seat == place) and not it.history.is_empty())
+  if people.is_empty() { return none }
+  @chart_for(people, in_tenths(20))
+}
+
+fn Office.chart_for(self, people: [Worker], current: Setting) -> Chart? {
   var tallies = List<Tally>()
 
   // 590 is 15 °C and 59 °F, so both scales have a whole degree there.
@@ -197,6 +207,8 @@ fn Office.compare(self, name: Name) {
     has_move_note: worker.note == place,
     chart: @chart_of(place),
   })
+
+  expect worker.client.send(Server.office.whole_chart()) == @whole_chart()
 
   expect worker.client.send(Server.suggestions.better_rooms()).map(it => it.room_id)
     == @better_rooms(worker).map(it => it.id)
