@@ -22,7 +22,12 @@ import ./routes
 import ./state { database }
 
 // Only these can look inside a saved report, or at what one person's reports add up to.
-claim never uses private_rows.read_as except [access.own, access.room_chart, access.office_chart, state.State.rules]
+claim never uses private_rows.read_as except [
+  access.own,
+  access.room_chart,
+  access.office_chart,
+  state.State.rules,
+]
 
 // Nobody signs themselves up: with a password, through another site, or as a guest.
 claim never uses passwords.sign_up_with_rules

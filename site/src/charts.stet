@@ -1,4 +1,4 @@
-// Draws how many of a room's occupants would be cold or hot at each setting.
+// Draws how many people in a room, or in the office, would be cold or hot at each setting.
 import page
 import widgets/list_keys
 import ../../share/chart { Chart, Tally }
@@ -6,8 +6,9 @@ import ../../share/comfort { Comfort, Feeling }
 import ../../share/temperature { Scale, Setting }
 import ./feelings { Axis, ComfortStrip }
 
-// The user's own feelings are drawn under the room's, degree by degree.
-pub view FullChart(shown: Chart, mine: Comfort, scale: Scale) {
+// The user's own feelings are drawn under the totals, degree by degree. The whole office has no
+// current setting to mark.
+pub view FullChart(shown: Chart, mine: Comfort, scale: Scale, marks_current: Bool = true) {
   live settings = shown.tallies.map(it => it.setting)
 
   <figure class="full">
@@ -16,11 +17,15 @@ pub view FullChart(shown: Chart, mine: Comfort, scale: Scale) {
       <span class="legend">
         <span class="cold">"Cold"</span>
         <span class="hot">"Hot"</span>
-        <span class="now">"Current setting"</span>
+        if marks_current { <span class="now">"Current setting"</span> }
       </span>
     </figcaption>
     <Bars shown={shown} scale={scale} takes_focus={true}/>
-    <Axis settings={@settings} scale={scale} current={shown.current.setting}/>
+    <Axis
+      settings={@settings}
+      scale={scale}
+      current={if marks_current { shown.current.setting } else { none }}
+    />
     if not mine.is_unknown() {
       <ComfortStrip mine={mine} settings={@settings} scale={scale}/>
       <small class="muted">"The bottom row is how you'd feel. Only you see it."</small>

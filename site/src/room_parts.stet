@@ -1,6 +1,6 @@
-// What several screens say about a room.
+// What several screens say about a room, and the advice that goes with a chart.
 import icons { Icon }
-import ../../share/chart { Chart, fewest_people }
+import ../../share/chart { Chart, Tally, fewest_people }
 import ../../share/temperature { Scale }
 import ../../src/office { Room }
 
@@ -44,8 +44,18 @@ pub view RoomBadge(shown: Chart?) {
 }
 
 pub fn advice(shown: Chart, scale: Scale) -> Text {
-  if shown.best.fine > 0 { return what_to_do(shown, scale) }
-  "{what_to_do(shown, scale)} Nobody is known to be fine at {scale.show(shown.best.setting)}."
+  with_caveat(what_to_do(shown, scale), shown.best, scale)
+}
+
+pub fn office_advice(best: Tally, scale: Scale) -> Text {
+  setting = scale.show(best.setting)
+  sentence = "The best setting is {setting}, which would bother {headcount(best.bothered())}."
+  with_caveat(sentence, best, scale)
+}
+
+fn with_caveat(sentence: Str, best: Tally, scale: Scale) -> Text {
+  if best.fine > 0 { return sentence }
+  "{sentence} Nobody is known to be fine at {scale.show(best.setting)}."
 }
 
 // Says in a sentence what to do about a room.

@@ -1,19 +1,21 @@
 // Every room in the office.
 import icons { Icon }
+import ../../share/chart { Chart, fewest_people }
 import ../../share/comfort { Comfort }
 import ../../share/temperature { Scale }
 import ../../src/account
 import ../../src/office { Room }
 import ../../src/reports
 import ../../src/rooms
-import ./charts { SmallChart }
+import ./charts { FullChart, SmallChart }
 import ./feelings { FitBadge }
 import ./layout { Shell }
 import ./room_forms { NewRoomDialog }
-import ./room_parts { NoChartYet, RoomBadge, RoomFacts, advice }
+import ./room_parts { NoChartYet, RoomBadge, RoomFacts, advice, office_advice }
 
 view RoomsScreen() at "/rooms" in Shell {
   live all_rooms = await Server.office.rooms()
+  live whole_chart = await Server.office.whole_chart()
   live scale = await Server.office.scale()
   live mine = await Server.reports.my_comfort()
   live is_manager = await Server.account.is_manager()
@@ -27,6 +29,9 @@ view RoomsScreen() at "/rooms" in Shell {
     <p class="empty">"No rooms have been listed yet."</p>
   } else {
     <Totals all_rooms={@all_rooms}/>
+  }
+  if @whole_chart is some(shown) {
+    <WholeOffice shown={shown} mine={@mine} scale={@scale}/>
   }
   <ul class="room-cards">
     for room in @all_rooms { <RoomCard room={room} mine={@mine} scale={@scale}/> }
@@ -45,6 +50,19 @@ view Totals(all_rooms: List<Room>) {
     </div>
     <div><dt>"Rooms that can't suit all"</dt><dd>"{@charted.count(it => it.is_split())}"</dd></div>
   </dl>
+}
+
+view WholeOffice(shown: Chart, mine: Comfort, scale: Scale) {
+  <div class="card stack whole-office">
+    <hgroup>
+      <h2>"One setting for the whole office"</h2>
+      <p>
+        "If every room had the same setting. To keep reports private, a room only counts once {fewest_people} people who sit there have reported."
+      </p>
+    </hgroup>
+    <p>{office_advice(shown.best, scale)}</p>
+    <FullChart shown={shown} mine={mine} scale={scale} marks_current={false}/>
+  </div>
 }
 
 view ManagerTools(scale: Scale) {
