@@ -3,7 +3,10 @@ import test_tabs { css }
 import server/scenarios { Reply, wait }
 import ./lines { FullOffice, Person, Place, ask_by_button, full_office }
 import ./main { play }
+import ./office { DividedOffice, divided_office, office_chart }
 import ./reports { report }
+import ./rooms { set_desks }
+import ./seats
 
 with scenarios
 
@@ -120,5 +123,70 @@ test "three who wait in a ring stay put, and one who takes an offer gives up the
     expect post_accept(scene, :cy, :den, :loft).status() == 200
     expect scene.occupants(:loft) == [:bo, :cy] and scene.occupants(:nook) == [:ed]
     expect scene.line(:nook) == [] and scene.line(:loft) == [:ed]
+  })
+}
+
+// ## A room that's both suggested and on offer
+
+// Ann, in the loft, is suggested the den and then the hall.
+fn office_with_full_rooms() -> DividedOffice {
+  scene = divided_office()
+  set_desks(scene.admin, scene.loft, 3)
+  set_desks(scene.admin, scene.den, 4)
+  scene
+}
+
+test "a full room's suggestion has Swap in place of waiting, once it's on offer" with test_tabs {
+  play(() => {
+    DividedOffice { ann, di, loft, den, .. } = office_with_full_rooms()
+    (tab, before) = (ann.open_tab("/"), office_chart(ann))
+    expect tab.texts(css(".better-rooms :is(a, button)")) == ["Den", "Wait for a desk", "Hall"]
+    _ = di.send(Server.lines.ask_for(loft))
+    wait(2s)
+    expect tab.texts(css(".better-rooms :is(a, button)")) == ["Den", "Swap", "Hall"]
+    expect tab.texts(css(".swap-offers :is(a, button)")) == ["Den", "Swap"]
+
+    tab.click(css(".better-rooms button"))
+    expect tab.is_visible("You now sit in Den.")
+    expect ann.send(Server.office.room(den)).is_mine and di.send(Server.office.room(loft)).is_mine
+    expect office_chart(ann) == before
+  })
+}
+
+test "only the full room that's on offer has Swap, and only while the offer lasts" with test_tabs {
+  play(() => {
+    DividedOffice { admin, ann, di, loft, hall, .. } = office_with_full_rooms()
+    admin.send(Server.seats.move_to(hall))
+    set_desks(admin, hall, 1)
+    _ = di.send(Server.lines.ask_for(loft))
+    tab = ann.open_tab("/")
+    expect tab.texts(css(".better-rooms :is(a, button)"))
+      == ["Den", "Swap", "Hall", "Wait for a desk"]
+
+    _ = admin.send(Server.lines.ask_for(loft))
+    di.send(Server.lines.withdraw(loft))
+    wait(2s)
+    expect tab.texts(css(".better-rooms :is(a, button)"))
+      == ["Den", "Wait for a desk", "Hall", "Swap"]
+
+    set_desks(admin, hall, 2)
+    wait(2s)
+    expect tab.texts(css(".swap-offers a")) == ["Hall"]
+    expect tab.texts(css(".better-rooms :is(a, button)")) == ["Den", "Wait for a desk", "Hall"]
+  })
+}
+
+test "an offer that comes while the terms of waiting are open closes them, and moves nobody"
+    with test_tabs {
+  play(() => {
+    DividedOffice { ann, di, loft, den, .. } = office_with_full_rooms()
+    tab = ann.open_tab("/")
+    tab.click("Wait for a desk in Den")
+    _ = di.send(Server.lines.ask_for(loft))
+    wait(2s)
+    expect tab.is_visible("This page changed before you could answer “Wait for Den?”")
+    expect tab.texts(css(".better-rooms button")) == ["Swap"]
+    expect ann.send(Server.office.room(loft)).is_mine
+      and ann.send(Server.office.room(den)).waiting == 0
   })
 }

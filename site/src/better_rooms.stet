@@ -3,12 +3,15 @@ import ../../share/comfort { Comfort }
 import ../../share/temperature { Scale, Setting }
 import ../../src/office { Room }
 import ../../src/suggestions { Suggestion }
+import ../../src/swaps { Offer }
 import ./feelings { FitBadge }
 import ./room_parts { DeskFacts }
+import ./swap_offers { SwapButton }
 import ./waiting { WaitButton }
 
 pub view BetterRooms(
   better: List<Suggestion>,
+  offers: List<Offer>,
   rooms: List<Room>,
   current: Setting,
   mine: Comfort,
@@ -29,7 +32,12 @@ pub view BetterRooms(
               <small>"Set to {scale.show(suggestion.setting)}"<DeskFacts room={room}/></small>
             </div>
             <FitBadge feeling={mine.feeling_at(suggestion.setting)}/>
-            if room.is_full { <WaitButton room={room}/> }
+            if room.is_full {
+              match offers.first_where(it => it.room_id == room.id) {
+                some(offer) => <SwapButton offer={offer}/>
+                none => <WaitButton room={room}/>
+              }
+            }
           </li>
         }
       </ul>

@@ -20,17 +20,21 @@ pub view SwapOffers(offers: List<Offer>, mine: Comfort, scale: Scale) {
             <small>"Set to {scale.show(offer.setting)}"</small>
           </div>
           <FitBadge feeling={mine.feeling_at(offer.setting)}/>
-          <button
-            aria-label="Swap for {offer.name}"
-            on.click={
-              await Server.swaps.accept(offer.own_room_id, offer.room_id)
-              toasts.show("You now sit in {offer.name}.", kind: :success)
-            }
-          >
-            <Icon name={icons.arrow_left_right}/>"Swap"
-          </button>
+          <SwapButton offer={offer}/>
         </li>
       }
     </ul>
   </div>
+}
+
+pub view SwapButton(offer: Offer) {
+  <button
+    aria-label="Swap for {offer.name}"
+    on.click={
+      await Server.swaps.accept(offer.own_room_id, offer.room_id)
+      toasts.show("You now sit in {offer.name}.", kind: :success)
+    }
+  >
+    <Icon name={icons.arrow_left_right}/>"Swap"
+  </button>
 }

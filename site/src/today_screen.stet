@@ -65,6 +65,7 @@ view TodayScreen() at "/" in Shell {
           <MyRoom room={room} mine={@mine} scale={@scale}/>
           <BetterRooms
             better={@better}
+            offers={@offers}
             rooms={@rooms}
             current={room.details.setting}
             mine={@mine}
