@@ -495,3 +495,18 @@ test "in Fahrenheit, the office's chart has only whole degrees" with test_tabs {
     )
   })
 }
+
+test "on a phone, counts of two digits stay inside Fahrenheit's narrow columns" with test_tabs {
+  set_time_limit(2m)
+  play(() => {
+    DividedOffice { admin, ann, hall, .. } = divided_office()
+    for name in ["hal", "ida", "jo"] { _ = occupant(name, hall, 18, 26) }
+    admin.send(Server.rooms.set_scale(:fahrenheit))
+    tab = ann.open_tab("/rooms")
+    tab.resize(320, 700)
+    first = tab.bounding_box(css(".whole-office li:nth-child(1) .count", text: "10"))
+    second = tab.bounding_box(css(".whole-office li:nth-child(2) .count", text: "10"))
+    expect first.x + first.width <= second.x
+    expect not tab.overflows_horizontally(css("html"))
+  })
+}
