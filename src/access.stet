@@ -6,7 +6,7 @@ import server/backend { User }
 import server/private_rows { Private }
 import ../share/chart { Chart }
 import ../share/comfort { Comfort }
-import ../share/temperature { usual_setting }
+import ../share/temperature { Setting, usual_setting }
 import ./seating
 import ./state { Report, Room, State }
 
@@ -118,27 +118,67 @@ pub fn room_chart(db: State, room_id: Str) -> Chart? {
   }
 
   setting = try db.rooms.get(room_id)?.setting
-  comforts = chartable_comforts(db, room_id)
-  if comforts.is_empty() { return none }
+  comforts = comforts_of(db, occupants(db, room_id))
+  if comforts.size < chart.fewest_people { return none }
   chart.of(comforts, db.scale, setting)
 }
 
 // Charts the office as if it were one room at the usual setting, which is only there to break ties.
 // It leaves out the rooms that have no chart, or subtracting the others' would give them away.
 pub fn office_chart(db: State) -> Chart? {
-  comforts = rooms(db).flat_map(((room_id, _)) => chartable_comforts(db, room_id))
+  spec people = office_reporters(db)
+  claim (result is not none) == any room_id: Text { is_charted(db, room_id) }
+  claim if result is some(shown) { shown == chart.of(people, db.scale, 680) }
+
+  // No room's setting gets a column, and no column bothers fewer than the best.
+  claim if result is some(shown) {
+    every setting: Setting {
+      shown.tallies.map(it => it.setting).has(setting) == db.scale.is_whole_degree(setting)
+    }
+  }
+
+  claim if result is some(shown) {
+    every it in shown.tallies { shown.best.cold + shown.best.hot <= it.cold + it.hot }
+  }
+
+  comforts = comforts_of(db, charted_occupants(db))
+  prove every room_id: Text {
+    if is_charted(db, room_id) {
+      any user_id in occupants(db, room_id) { comfort_of(db, user_id) is not none }
+    }
+  }
+
   if comforts.is_empty() { return none }
   chart.of(comforts, db.scale, usual_setting)
 }
 
-// It's empty until enough of the room's occupants have reported. These mustn't leave this file.
-fn chartable_comforts(db: State, room_id: Str) -> List<Comfort> {
-  comforts = occupants(db, room_id).filter_map(user_id => {
+// Skips those who haven't reported. These mustn't leave this file.
+fn comforts_of(db: State, user_ids: [Text]) -> List<Comfort> {
+  claim identical(result, user_ids.filter_map(user_id => comfort_of(db, user_id)))
+
+  user_ids.filter_map(user_id => {
     stored = try db.comforts.get(user_id)
     some(copy try stored.read(private_rows.read_as(user_id)))
   })
+}
 
-  if comforts.size < chart.fewest_people { [] } else { comforts }
+// The ids of those who sit in any room that has a chart, each once. They mustn't leave this file.
+fn charted_occupants(db: State) -> List<Text> {
+  claim every user_id: Text {
+    result.has(user_id) == (db.seats.row(user_id) is some(room_id) and is_charted(db, room_id))
+  }
+
+  claim result.all_distinct(it => it)
+  claim every j in 0..result.size {
+    every i in 0..j { result[i] < result[j] }
+  }
+
+  charted = Set.of(db.rooms.all().keys().filter(id => {
+    comforts_of(db, occupants(db, id)).size >= chart.fewest_people
+  }))
+
+  prove every id: Text { charted.has(id) == is_charted(db, id) }
+  db.seats.all().keys().filter(user_id => db.seats.get(user_id) is some(id) and charted.has(id))
 }
 
 // The ids of those who sit in the room, each once. They mustn't leave this file.
@@ -156,6 +196,17 @@ fn occupants(db: State, room_id: Str) -> List<Text> {
 pub spec fn reporters(db: State, room_id: Str) -> [Comfort] {
   occupants(db, room_id).filter_map(user_id => comfort_of(db, user_id))
 }
+
+pub spec fn is_charted(db: State, room_id: Str) -> Bool {
+  db.rooms.row(room_id) is not none and reporters(db, room_id).size >= 3
+}
+
+// What's saved for those who have reported, in all the rooms that have a chart.
+pub spec fn office_reporters(db: State) -> [Comfort] {
+  charted_ids(db).filter_map(user_id => comfort_of(db, user_id))
+}
+
+pub spec fn charted_ids(db: State) -> [Text] { charted_occupants(db) }
 
 pub spec fn comfort_of(db: State, user_id: Str) -> Comfort? {
   stored = try db.comforts.row(user_id)

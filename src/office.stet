@@ -48,7 +48,11 @@ export query room(user: User, db: State, id: Text) -> Room {
 }
 
 // How people would feel if every room had the same setting. It's none if no room has a chart.
-export query whole_chart(_: User, db: State) -> Chart? { access.office_chart(db) }
+export query whole_chart(_: User, db: State) -> Chart? {
+  claim succeeds and result == access.office_chart(db)
+
+  access.office_chart(db)
+}
 
 fn shown(db: State, user: User, id: Str, saved: state.Room) -> Room {
   Room {

@@ -56,6 +56,12 @@ pub fn is_hidden(edit db: State, viewer: User, query: Query, secret: Secret) -> 
     charts_agree(old db, db, id, secret.author)
   }
 
+  prove if not (any id: Text { may_show(old db, db, id, secret.author) }) {
+    access.office_chart(old db) == access.office_chart(db)
+  } by {
+    office_charts_agree(old db, db, secret.author)
+  }
+
   prove if query is :offers { identical(before, after) }
   prove if query is :better_rooms { identical(before, after) }
   prove if query is :my_reports { identical(before, after) }
@@ -162,4 +168,23 @@ proof fn charts_agree(a: State, b: State, room_id: Text, author: Text) {
       or access.comfort_of(a, author) == access.comfort_of(b, author) {
     prove identical(access.reporters(a, room_id), access.reporters(b, room_id))
   }
+}
+
+proof fn office_charts_agree(a: State, b: State, author: Text) {
+  require identical(a.rooms, b.rooms) and identical(a.seats, b.seats) and a.scale == b.scale
+  require every other: Text {
+    other == author or access.comfort_of(a, other) == access.comfort_of(b, other)
+  }
+
+  require every id: Text { not may_show(a, b, id, author) }
+  claim access.office_chart(a) == access.office_chart(b)
+
+  prove every id: Text { access.is_charted(a, id) == access.is_charted(b, id) } by {
+    charts_agree(a, b, id, author)
+  }
+
+  same_members_sorted(access.charted_ids(a), access.charted_ids(b), (x, y) => x < y)
+  prove identical(access.charted_ids(a), access.charted_ids(b))
+  prove every id in access.charted_ids(a) { access.comfort_of(a, id) == access.comfort_of(b, id) }
+  prove identical(access.office_reporters(a), access.office_reporters(b))
 }
