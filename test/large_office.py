@@ -1,7 +1,8 @@
 #!/usr/bin/env python3
 """Runs the built server with 200 rooms and a crowded one, whose occupants each make a whole day's
 allowance of reports. Its chart is compared with one that's worked out here, from the brief.
-Those people then wait in one long chain, and in one long line."""
+Those people then wait in one long chain, and in one long line, and last spread out for the
+office's chart."""
 import http.client
 import json
 import os
@@ -114,6 +115,25 @@ def check_lines(admin, workers, crowded_id):
     keep_trying(lambda: check_mail_count(2 * len(workers)), AssertionError)
 
 
+def check_counts(chart, people):
+    assert chart["people"] == len(people), chart
+    for feeling in ["cold", "hot"]:
+        expected = [
+            sum(any(felt == feeling and degree in at for felt, at in person) for person in people)
+            for degree in DEGREES
+        ]
+        assert [tally[feeling] for tally in chart["tallies"]] == expected, (feeling, chart)
+
+
+def check_office_chart(admin, workers, people):
+    """The workers sit in threes, which leaves the last alone, and so uncounted."""
+    rooms = admin.call("office/rooms")
+    unlimited = [room["id"] for room in rooms if not room["details"].get("desks")]
+    for number, worker in enumerate(workers):
+        worker.call("seats/move_to", room_id=unlimited[number // 3])
+    check_counts(admin.call("office/whole_chart"), people[:-1])
+
+
 def check_large_office():
     admin = Client()
     keep_trying(
@@ -130,14 +150,9 @@ def check_large_office():
         people.append(report_all_day(worker, room_id))
 
     [chart] = [room["chart"] for room in admin.call("office/rooms") if room.get("chart")]
-    for feeling in ["cold", "hot"]:
-        expected = [
-            sum(any(felt == feeling and degree in at for felt, at in person) for person in people)
-            for degree in DEGREES
-        ]
-        assert [tally[feeling] for tally in chart["tallies"]] == expected, (feeling, chart)
-
+    check_counts(chart, people)
     check_lines(admin, workers, room_id)
+    check_office_chart(admin, workers, people)
 
 
 random.seed(1)
