@@ -122,7 +122,8 @@
 - Today has one offer for each room where someone who's waiting for mine sits. Those where I'm fine
   come first, and then they go by name.
 - A suggested room that's full and also on offer has the offer's "Swap" button, in place of "Wait
-  for a desk". One that has space has neither.
+  for a desk". One that has space has neither. If the offer comes while I'm reading the terms of
+  waiting, they close, with a notice, and nothing is done.
 - Accepting an offer swaps me with whoever in that room has waited longest for mine. It's refused
   only if nobody there is still waiting for my room, or I no longer sit where I got the offer.
 - Asking for a full room where someone is waiting for mine swaps us at once, even if that offer was
