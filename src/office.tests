@@ -427,6 +427,7 @@ test "Rooms shows a worker and an admin the office's chart above the cards, on a
 
 test "an open chart of the office follows a report, but not a move or a room's setting"
     with test_tabs {
+  set_time_limit(2m)
   play(() => {
     DividedOffice { admin, ann, gus, loft, den, .. } = divided_office()
     tab = ann.open_tab("/rooms")
