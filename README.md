@@ -33,26 +33,84 @@ Before anyone waits, they're told that they'll be moved automatically, and that 
 
 ## What's proved, and what's only tested
 
-| Proved, by `stet prove` | Where that stops, and tests take over |
-|-|-|
-| **Feelings.** A report stands unless a newer one gives a different feeling for some temperature. A person is cold exactly at and below their standing "cold" readings, hot exactly at and above their "hot" ones, and fine exactly at and between their "fine" ones. They never have two feelings at once, and their latest report is always believed. Their list has each of their reports, from the newest, and marks exactly those that don't stand. | How many reports a new one is said to override. |
-| **Reports.** One is accepted exactly when its room exists and its author has fewer than 50 from the last 24 hours. It's saved as their newest, with its time and its room's name, and a history is read whole and in order. Deleting one takes just that one, and starting over takes them all. Deleting is refused only if another report has taken that one's number, and starting over only if the newest isn't the one that was shown. Each of those changes keeps what's charted for the person equal to what their reports add up to. | That a change is saved once, through races, lost replies and restarts. |
-| **Charts.** Every room is sent, with how many sit there. It has a chart exactly when three of its occupants have reported. That has one column for each whole degree from 15 to 30 °C (59 to 86 °F) and for the current setting, and each counts which of those occupants are cold, fine and hot, once each. A chart holds nothing but such totals. | That no room is listed twice, and how a temperature is written out. |
-| **The best setting.** No column bothers fewer. A tie goes to where most are fine, then to the smallest change, and then to the cooler. A chart is split exactly when each of its columns bothers someone. | That the page marks that column, and flags that room. |
-| **The office's chart.** It exists exactly when some room has a chart. It counts everyone who has reported and sits in such a room, once each at every degree, and nobody else. It has a column for each whole degree, and none for a room's setting. No column bothers fewer than its best, and ties go as a room's do, from 20 °C. | That the page draws it, words its sentence and keeps it current. |
-| **Suggestions.** A worker is offered exactly the rooms that suit them better than their own, as NOTES.md defines that, with those where they're fine first. None is known to bother them. | That none is offered twice, and the rest of the order. |
-| **Changes, by any route.** Only its author can make, change or delete a report. Only a manager or an admin can change the rooms or the scale. A person is only put in a room by their own call, or because they were waiting for it. Nobody can move into one that doesn't exist, or be left in one that's removed. No change leaves a room with more occupants than desks, or anyone waiting for a room that has space or is gone. Nobody can start or change someone else's wait, and only its owner, their move or a manager can end it. | That a manager's changes are accepted, that a manager only ends a wait by disabling its owner or removing its room, that a name which looks like another room's is refused, and what's done to accounts. That visitors and disabled people are refused. |
-| **Moves and lines.** A move is accepted exactly when its room is listed and has space, or is already yours, which changes nothing. Leaving takes you out of just the room that you named, and keeps your wait unless it brings your turn. Asking for a listed room that isn't yours moves you if it has space, swaps you if it can, and otherwise keeps your place in its line or puts you last. Withdrawing ends just your wait for the room that you named, and being disabled ends both seat and wait. When someone moves, leaves or is disabled, or a room is edited, everyone else stays as they were or is moved, with a note, to the room that they waited for. None of them gets in while someone ahead of them is left waiting. | The count and the place that people are shown, dismissing a note, and everything about the mail. That lines and notes survive races and restarts. That people are told the terms, though the compiler checks that only the button which tells them asks to wait. |
-| **Swaps.** A worker is offered exactly the rooms where someone is waiting for theirs, apart from those known to bother them, with those where they're fine first. Accepting succeeds exactly when they still sit where they got the offer, and someone in the other room is still waiting for theirs. Both then move, the partner is whoever there has waited longest, and nobody else's seat or wait changes. A refusal changes nothing. | That no room is offered twice, the order by name, and that a full room's suggestion has the offer's button. |
-| **New accounts.** No code calls Stet's ways of signing up, or of adding an account directly. Only `people.Invitation.save` invites anyone. The compiler checks these claims, which are in src/main.stet. | That only a manager or an admin can invite, that a call to join is refused and mails nothing, that an old code or a withdrawn invitation lets nobody in, and that a visitor learns nothing. |
-| **The warning.** A history adds up to "nothing known" exactly when it has no reports, which is what the form goes by. The compiler checks that no other part of the page sends a report. | That the form and My reports show the warning, and where. |
-| **Privacy.** Adding, changing or deleting a report makes no difference to any reply or refusal that someone else gets from the ten queries in src/privacy.stet. The exception is a reply that has the author's own room in it, or the office's chart, if what their reports add up to has changed and that room has a chart before or after. Even that says the same about lines. Only `access.own`, `access.room_chart`, `access.office_chart` and `State.rules` can look inside a private row, and the first opens it just for its owner. | The same for writes and other queries, and that no reply says who sits where, or who is waiting. Scenes are played both ways, with a report and without it, with two people's rooms exchanged, or with one or the other waiting, and all the replies that others get are compared. |
+Each part below lists the rules that `stet prove` proves, and then what's only tested. **Nothing that the page shows is proved.** Its tests read back the figures, lists, charts, warnings and buttons.
 
-The proofs take Stet's store and sign-in on trust, including that a mutation's user is its transaction's, and they say nothing of a call that panics. Nothing that the page shows is proved, and its tests read back the figures, lists and charts. src/routes.tests compares the whole server with a plain model on generated steps, and src/access.tests searches for a request that breaks a rule. src/upgrade.tests opens the data of stand-ins for the release that let anyone join, and the one that had no desks.
+### Reports
+- A report counts unless a newer one gives a different feeling for some temperature. Your latest is always believed.
+- Going by the reports that count, you're cold exactly at and below your "cold" readings, hot exactly at and above your "hot" ones, and fine exactly at and between your "fine" ones. You never have two feelings at one temperature.
+- A report is accepted exactly when its room exists and you have fewer than 50 from the last 24 hours. It's saved as your newest, with its time and its room's name.
+- Your list has all of your reports, from the newest, and marks exactly those that are overridden.
+- Deleting a report takes just that one, and starting over takes them all. Either is refused only if your screen is out of date.
+- Making or deleting reports keeps what's charted for you equal to what they add up to.
+- Your reports add up to "nothing known" exactly when you have none. The form goes by that to show its warning, and no other part of the page sends a report.
 
-Six rules are checked on every change, and not proved for every route: room names are unique, only a manager can set someone else's name, a line is joined at its end, nobody waits for their own room, a note is about the room that its reader sits in, and what's charted for a person matches their reports. What's charted is saved, so a release that changes how reports add up has to work it out again.
+Only tested: that the summary of your limits which you're sent is the one that's saved, and how many reports a new one is said to override.
+
+### Charts and suggestions
+- Every room is sent, with how many sit there. It has a chart exactly when at least three of its occupants have reported.
+- A room's chart has a column for each whole degree from 15 to 30 °C (59 to 86 °F), and for its current setting. Each column says how many of those occupants are cold, fine and hot, counting each person once. A chart holds nothing but such totals.
+- No column bothers fewer than the best one. A tie goes to where most are fine, then to the smallest change, and then to the cooler.
+- A chart says that no setting suits everyone exactly when each of its columns bothers someone.
+- The office has a chart exactly when some room has one. It counts everyone who has reported and sits in such a room, once each, and nobody else. Its columns are just the whole degrees, and its best is chosen as if the current setting were 20 °C.
+- The rooms suggested to you are exactly those that suit you better than your own, as NOTES.md defines that. None is known to bother you, and those where you're fine come first.
+
+Only tested: how a temperature is written out.
+
+### Moves, lines and swaps
+- A move is accepted exactly when its room is listed and has space, or is already yours, which changes nothing.
+- Leaving takes you out of just the room that you named. You keep your place in any line, unless the moves that follow bring your turn.
+- Asking for another listed room moves you if it has space, and swaps you if it can. Otherwise you keep your place in its line, or join it last.
+- Withdrawing ends just your wait for the room that you named. Being disabled ends both your seat and your wait.
+- When someone moves, leaves or is disabled, or a room is edited, everyone else stays as they were, or is moved with a note to the room that they waited for. Nobody gets in while someone ahead of them is left waiting.
+- You're offered a swap with exactly those rooms that have an occupant waiting for yours, apart from any known to bother you. Those where you're fine come first.
+- Accepting succeeds exactly when you still sit where you got the offer, and someone in the other room is still waiting for yours. You swap with whoever there has waited longest for your room, and nobody else's seat or wait changes. A refusal changes nothing.
+- Only the button that gives the terms of waiting asks to wait.
+
+Only tested: how many are said to be waiting, your place in line, dismissing a note, and everything about the mail.
+
+### Who can change what
+These hold for every call.
+- Only its author can make, change or delete a report.
+- Only a manager or an admin can change the rooms or the scale.
+- You're only put in a room by your own call, or because you were waiting for it. Nobody sits in a room that doesn't exist.
+- No room has more occupants than desks, and nobody waits for one that has space or is gone.
+- Nobody else can start or change your wait. Only you, your move or a manager can end it.
+- No code calls Stet's ways of signing up, and only `people.Invitation.save` invites anyone. Apart from invitations, ADMIN_EMAIL adds an admin when the server starts.
+
+Only tested:
+- Who counts as a manager. The proofs go by the ranks in src/roles.stet, and would pass if those were wrong.
+- That a manager's changes are accepted and saved as entered, and that a name which looks like another room's is refused.
+- That a manager only takes away someone's seat or wait by disabling them or removing the room. The proofs would let any call of a manager's do it.
+- What's done to accounts, that only a manager or an admin can invite, and that an old code or a withdrawn invitation lets nobody in.
+- That visitors and disabled people are refused, that a visitor learns nothing, and that a call to join is refused and mails nothing.
+
+### Privacy
+- What's in your saved reports, and whether you have any, makes no difference to what anyone else gets when they read rooms, charts, suggestions, offers or their own reports. src/privacy.stet lists those ten queries.
+- The exception is charts. If your limits change, and your room has a chart before or after, then its chart and the office's can change. What others are told about lines stays the same even then.
+- Only four functions can look inside a private row. `access.own` opens it just for its owner, `access.room_chart` and `access.office_chart` make totals, and `State.rules` checks each change.
+
+Only tested:
+- That making or deleting a report changes nothing else that others could see, such as your seat or your place in a line.
+- That the list under People and the replies to changes give no report away.
+- That no reply says who sits where, or who is waiting, though a manager can tell both by disabling someone.
+
+Those tests play a scene both ways, such as with a report and without it, and compare all the replies that others get.
 
 Some things aren't hidden, and no proof or test says that they are. Totals can give a person away, as described above. Nothing checks how long a reply takes. Whoever runs the server can read its files, which aren't encrypted, and can hold a deleted report for a day or two. Its log says who reported or asked to wait, and when, though not what they said.
+
+### Where all the proofs stop
+- They take Stet's store and sign-in on trust, including who made each call, and say nothing of a call that panics.
+- That a change is saved once, through races, lost replies and restarts, is only tested.
+- That no room is listed, suggested or offered twice is only tested. So is the order of suggestions and offers, beyond the fine ones coming first.
+- Six rules are checked on every change, and not proved for every call. A change that broke one would be refused.
+  - Room names are unique.
+  - Only a manager can set someone else's name.
+  - A line is joined at its end.
+  - Nobody waits for their own room.
+  - A note is about the room that its reader sits in.
+  - What's charted for a person matches their reports. It's saved, so a release that changes how reports add up has to work it out again.
+
+src/routes.tests compares the whole server with a plain model on generated steps, and src/access.tests searches for a request that breaks a rule. src/upgrade.tests opens data like that of two earlier releases: the one that let anyone join, and the one that had no desks.
 
 ## The code
 
