@@ -66,3 +66,53 @@ These follow from rules or gaps that NOTES.md or README.md gives, and could stil
 
 Also, on a phone, the "Saved" notice covers the whole bar of links for its ten seconds, with Undo
 where "My reports" was.
+
+## 2027-01-08, a second review, at 065d026
+
+There's one more bug, and it's small. Nothing lost data, miscounted a chart or showed someone's
+reports. The code hasn't changed since the review above, so its three bugs are still open.
+
+### What was tried
+This went where that review didn't, on the built server and in Chromium.
+- Mail, through an SMTP relay on loopback that refused one reader, put one off, hung and went down,
+  with `kill -9` while mail was waiting. Also odd addresses, and missing or wrong settings.
+- Upgrading data that two earlier releases (6101ddc and d62f61b) had written, with their pages still
+  open, and then going back. Data files that were cut short, corrupted or missing.
+- Inviting someone again, two admins disabling each other at once, and ADMIN_EMAIL naming a member.
+- A shared browser: Back after signing out, and someone else signing in when a session has ended.
+  Being demoted or disabled with a page open.
+- Undo and Start over racing with another tab, a slow connection, a touch screen, and every screen
+  but the account's and a visitor's at 360 pixels.
+- 300 people following Rooms, with five reports a second. The slowest save took 90 ms.
+- Not tried: backups, since `stet deploy docker` needs a tool that wasn't installed. Nor a relay
+  with TLS or a login, years of reports, a real phone, or any other browser.
+
+### Bug
+
+**On a touch screen, the office's chart never shows how many would be fine.**
+- Input: set up case 1 of TICKET.md. As Ann, open Rooms at 390 pixels, with Chromium's touch
+  emulation on. Tap the column for 20 °C, tap it again, and then hold it.
+- Right answer: she can read 3 cold, 3 fine and 0 hot there. The ticket says that the chart shows
+  how many would be "cold, fine or hot", and that those counts are seen "on a phone's width too".
+- What it did: the column was shaded, and showed only its 3 cold. No count of who is fine appeared,
+  for any degree. Nor can it be worked out, since 4 of the 7 aren't bothered and only 3 are fine.
+  With a mouse, at the same width, a tip says "20°C: 3 cold, 3 fine, 0 hot".
+
+### For the owner to decide
+These follow from rules in NOTES.md, or break none, and could still hurt someone.
+1. **Taking a desk for the meantime costs a place in line, with no warning.** Ann has no seat, and
+   is first in line for Loft. Today says so, and just below asks her to "Choose your room". She
+   presses "I sit here" for Den, and her wait ends, with no question or notice. Asking again puts
+   her behind Cy. "Swap" ends a wait for a third room just as silently. The terms of waiting mention
+   neither.
+2. **A slip in People's menu gives someone's desk away for good.** "Disable" is next to "Make
+   admin", and asks nothing. Bo sat in Loft, which was full, and Cy was waiting. After "Disable" and
+   at once "Enable", Cy had the desk, and Bo had no room. Removing a room or a report does ask first.
+3. **A disabled admin's invitations still work.** Ev, an admin, invited a second address as an
+   admin, and was then disabled. Its link still set a password, which made it an active admin's
+   account. People lists the invitation, but not who sent it.
+4. **The newest mail can name the wrong room.** Ann was moved to Loft, and the relay put that mail
+   off once (452). She was then moved to Den, and was mailed at once. Five minutes later came
+   "You've been moved to Loft", dated then, and with nothing to say when the move was.
+
+Also, disabling and enabling someone who is invited ends their link, and People still says "Invited".
