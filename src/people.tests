@@ -1,5 +1,5 @@
 import test_tabs { css, open_tab }
-import server/scenarios { TestClient, anonymous, checkpoint, wait }
+import server/scenarios { TestClient, anonymous, checkpoint, kill, set_peer, start, wait }
 import ./account { mailed_code, sign_in_by_form, signed_in }
 import ./main { play }
 import ./people
@@ -102,6 +102,82 @@ test "an admin can disable another, even the first, but not themselves" with sce
     ann.send(Server.people.set_disabled(id_of(ann, "admin"), true))
     expect first.send(Server.people.list()) fails e and e.kind is :signed_out
     expect ann.send(Server.people.set_disabled(ann_id, true)) fails e and e.kind is :forbidden
+  })
+}
+
+// ## The invitations of someone who is disabled or demoted
+
+// Returns the code in the link that's mailed to them.
+fn invite_with_code(sender: TestClient, name: Str, role: Role = :worker) -> Text {
+  since = checkpoint()
+  sender.send(Server.people.invite(name, "{name}@example.com", role))
+  mailed_code(name, since)
+}
+
+// Returns whether the link let them choose a password.
+fn use_link(code: Str) -> Bool {
+  anonymous().send(Server.reset.set_password(code, "a-password")) catch e {
+    expect e.message == "This link has been used or has expired."
+    return false
+  }
+
+  true
+}
+
+fn listed_names(staff: TestClient) -> List<Text> {
+  staff.send(Server.people.list()).map(it => it.name).sorted()
+}
+
+test "disabling an admin withdraws their open invitations for good, and no others" with scenarios {
+  play(() => {
+    (admin, (ev, ev_id)) = (signed_in("admin"), invited("ev", :admin))
+    (xi_code, yu_code) = (invite_with_code(ev, "xi", :admin), invite_with_code(ev, "yu"))
+    zed_code = invite_with_code(admin, "zed")
+    expect use_link(yu_code)
+    kill()
+    start([])
+
+    for is_disabled in [true, false] {
+      admin.send(Server.people.set_disabled(ev_id, is_disabled))
+      expect not use_link(xi_code)
+      expect listed_names(admin) == ["Admin", "ev", "yu", "zed"]
+    }
+
+    expect signed_in("yu").send(Server.account.my_name()) == "yu"
+    expect use_link(zed_code) and use_link(invite_with_code(admin, "xi"))
+  })
+}
+
+test "demoting a manager withdraws what they were the last to send, and promoting them doesn't"
+    with scenarios {
+  play(() => {
+    (admin, (mo, mo_id)) = (signed_in("admin"), invited("mo", :manager))
+    (pat_code, _) = (invite_with_code(mo, "pat"), invite_with_code(mo, "quin"))
+    quin_code = invite_with_code(admin, "quin")
+    role = Role.all[each(0..Role.all.size)]
+    admin.send(Server.people.set_role(mo_id, role))
+
+    expect listed_names(admin).has("pat") == (role is not :worker)
+    expect use_link(pat_code) == (role is not :worker)
+    expect use_link(quin_code)
+  })
+}
+
+test "an invitation that's still waiting to be mailed is never sent, once its sender is disabled"
+    with scenarios {
+  play(() => {
+    (admin, (mo, mo_id)) = (signed_in("admin"), invited("mo", :manager))
+    set_peer("smtp", :down)
+    mo.send(Server.people.invite("pat", "pat@example.com", :worker))
+    admin.send(Server.people.invite("zed", "zed@example.com", :worker))
+    wait(1m)
+    admin.send(Server.people.set_disabled(mo_id, true))
+
+    since = checkpoint()
+    set_peer("smtp", :ok)
+    wait(1h)
+    expect since.outgoing_calls("MAIL zed@example.com").size == 1
+    expect since.outgoing_calls("MAIL pat@example.com").is_empty()
   })
 }
 
