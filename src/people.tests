@@ -181,6 +181,115 @@ test "an invitation that's still waiting to be mailed is never sent, once its se
   })
 }
 
+// The first admin takes every step that doesn't name who takes it.
+type Coworker = ev | mo | pat | xi
+
+type AccountStep =
+  | invite(sender: Coworker?, Coworker, Role)
+  | accept(Coworker)
+  | withdraw(Coworker)
+  | set_role(Coworker, Role)
+  | set_disabled(Coworker, Bool)
+  | restart
+
+type AccountSteps = List<AccountStep> where it.size <= 10
+
+// `sender` is whoever last invited them, or none for the first admin. `code` is their link's, for
+// as long as that should work.
+data Account {
+  role: Role,
+  sender: Coworker?,
+  code: Text?,
+  is_invited: Bool = true,
+  is_disabled: Bool = false,
+}
+
+// What People should list, and every code that has been mailed.
+data Staffing {
+  admin: TestClient,
+  accounts: Map<Coworker, Account> = Map(),
+  codes: List<Text> = [],
+}
+
+fn Staffing.can_sign_in(self, who: Coworker) -> Bool {
+  @accounts.get(who) is some(it) and not it.is_invited and not it.is_disabled
+}
+
+fn Staffing.drop_invitations(edit self, sender: Coworker) {
+  @accounts.retain((_, it) => not (it.is_invited and it.sender == sender))
+}
+
+fn Staffing.apply(edit self, step: AccountStep) {
+  match step {
+    :invite(sender, who, role) => {
+      if sender is some(coworker) and not @can_sign_in(coworker) { return }
+
+      // Other tests say who may invite whom.
+      code = invite_with_code(signed_in(sender?.name else "admin"), who.name, role) catch e {
+        expect e.kind is :forbidden | :invalid
+        return
+      }
+
+      @accounts[who] = Account { role, sender, code }
+      @codes.push(code)
+    }
+    :accept(who) => {
+      edit account = @accounts.get(who) else return
+      expect use_link(account.code.take() else return)
+      account.is_invited = false
+    }
+    :withdraw(who) => {
+      if @accounts.get(who)?.is_invited != true { return }
+      @admin.send(Server.people.withdraw(id_of(@admin, who.name)))
+      _ = @accounts.swap_remove(who)
+    }
+    :set_role(who, role) => {
+      edit account = @accounts.get(who) else return
+      @admin.send(Server.people.set_role(id_of(@admin, who.name), role))
+      if Int(role) < Int(replace(edit account.role, role)) { @drop_invitations(who) }
+    }
+    :set_disabled(who, is_disabled) => {
+      edit account = @accounts.get(who) else return
+      @admin.send(Server.people.set_disabled(id_of(@admin, who.name), is_disabled))
+      account.is_disabled = is_disabled
+      if not is_disabled { return }
+      account.code = none
+      @drop_invitations(who)
+    }
+    :restart => {
+      kill()
+      start([])
+    }
+  }
+}
+
+// An admin and a manager then each have an invitation open.
+const staff_opening: List<AccountStep> = [
+  :invite(none, :ev, :admin), :accept(:ev), :invite(some(:ev), :xi, :admin),
+  :invite(some(:ev), :mo, :manager), :accept(:mo), :invite(some(:mo), :pat, :worker),
+]
+
+test "an invitation lets someone in just while its last sender has kept their standing" (
+  steps: AccountSteps,
+) with scenarios {
+  set_time_limit(5m)
+  play(() => {
+    var model = Staffing { admin: signed_in("admin") }
+    for step in staff_opening + steps {
+      model.apply(step)
+      listed = model.admin.send(Server.people.list())
+      for who in Coworker.all {
+        expect listed.first_where(it => it.name == who.name).map(it => (it.role, it.is_invited))
+          == model.accounts.get(who).map(it => (it.role, it.is_invited))
+      }
+    }
+
+    for code in model.codes {
+      expect use_link(code) == model.accounts.any((_, it) => it.code == code)
+    }
+  })
+}
+
 // ## A new office
 
 const pointer = "Invite your coworkers"
