@@ -13,6 +13,8 @@
 ### Who may see and do what
 - Nobody gets a new account unless a manager or an admin invited them, or whoever runs the server
   added them as an admin.
+- An invitation lets nobody in once whoever last sent it has been disabled or demoted. That leaves
+  out those from before senders were recorded.
 - A **visitor** can sign in, or choose a password by a mailed link. Someone without an account
   learns nothing about any room or person.
 - A **worker** sees every room and its chart, and the office's chart. They choose their own room
@@ -66,6 +68,10 @@
 ## Other rules
 - The sign-in screen tells a newcomer to ask their office manager for an invitation. A call to join
   mails nothing, and gets the same refusal whatever its address or code.
+- Disabling someone, or lowering their role, withdraws each open invitation that they were the last
+  to send, even one that has expired or hasn't been mailed. That includes an admin who is made a
+  manager. Enabling or promoting them doesn't bring it back. Changing an invitee's role doesn't count
+  as sending.
 - People who joined by themselves, under an earlier release, keep their accounts, seats and reports.
 - While a manager or an admin has the only account, Today points them to inviting their coworkers.
   An open invitation and a disabled account both count as accounts. A withdrawn invitation doesn't,

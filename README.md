@@ -6,6 +6,8 @@ Coworkers say what the wall thermometer reads, and whether they're cold, fine or
 
 Open http://127.0.0.1:8081, sign in as that admin, list the rooms, and invite your coworkers under People. Nobody can create their own account. An invitation mails a link for choosing a password, which `stet run` prints instead. Admins also appoint office managers there, and can demote or disable each other. Running it this way, and `stet test --scripts`, need Node 22.15 or later, one script needs Python 3.9, and a few tests need Chromium.
 
+Disabling someone, or lowering their role, withdraws every open invitation that they were the last to send. **After disabling a manager or an admin, look through People.** Accounts whose invitations were already accepted stay, and so do invitations from before the app recorded who sent them, since nobody knows whose those are. Withdraw or disable any that you don't know.
+
 NOTES.md has the rules.
 
 ## What totals can give away
@@ -82,6 +84,7 @@ Only tested:
 - That a manager's changes are accepted and saved as entered, and that a name which looks like another room's is refused.
 - That a manager only takes away someone's seat or wait by disabling them or removing the room. The proofs would let any call of a manager's do it.
 - What's done to accounts, that only a manager or an admin can invite, and that an old code or a withdrawn invitation lets nobody in.
+- That disabling or demoting someone withdraws just their open invitations.
 - That visitors and disabled people are refused, that a visitor learns nothing, and that a call to join is refused and mails nothing.
 
 ### Privacy
@@ -102,15 +105,16 @@ Some things aren't hidden, and no proof or test says that they are. Totals can g
 - They take Stet's store and sign-in on trust, including who made each call, and say nothing of a call that panics.
 - That a change is saved once, through races, lost replies and restarts, is only tested.
 - That no room is listed, suggested or offered twice is only tested. So is the order of suggestions and offers, beyond the fine ones coming first.
-- Six rules are checked on every change, and not proved for every call. A change that broke one would be refused.
+- Seven rules are checked on every change, and not proved for every call. A change that broke one would be refused.
   - Room names are unique.
   - Only a manager can set someone else's name.
+  - An invitation is recorded under the manager who sends it.
   - A line is joined at its end.
   - Nobody waits for their own room.
   - A note is about the room that its reader sits in.
   - What's charted for a person matches their reports. It's saved, so a release that changes how reports add up has to work it out again.
 
-src/routes.tests compares the whole server with a plain model on generated steps, and src/access.tests searches for a request that breaks a rule. src/upgrade.tests opens data like that of two earlier releases: the one that let anyone join, and the one that had no desks.
+src/routes.tests compares the whole server with a plain model on generated steps, and src/people.tests does that for invitations. src/access.tests searches for a request that breaks a rule. src/upgrade.tests opens data like that of earlier releases, which let anyone join, had no desks, or didn't record who sent an invitation.
 
 ## The code
 
@@ -127,6 +131,8 @@ For a hosting service, run `stet release --verify --target x86_64-linux-gnu` and
 - DATA is the folder that it saves in, which has to be on a disk that lasts. After the first start, set DATA_THERE=1, so that it won't start empty if that disk is missing. Back it up with `out/backup --from FOLDER --to NEW_FOLDER`, and never with cp.
 - ADMIN_EMAIL and ADMIN_PASSWORD add an admin. Use an address that's yours, since its mail can reset the password. If no admin can sign in, a new address adds another.
 - SMTP is the mail relay's HOST:PORT, and SMTP_LOGIN is user:password@HOST if it needs a login. MAIL_FROM is the sender's address, and SITE_URL is where a mail's links lead. Nobody can be invited without them. Moves go ahead regardless, and their mails are tried for three days. One can arrive twice, if the server stops just as the relay takes it.
+
+**If you're upgrading from a release that didn't record who sent an invitation,** its open invitations stay open, whatever happens to their senders, until they're withdrawn or sent again. Take a backup first, since the earlier release won't start once anyone has been invited by this one.
 
 **If you're upgrading from a release that had no desks,** every seat is kept, and no room has a limit until a manager gives it one. Take a backup first, since the earlier release won't start on data that has desks, waits or notes.
 

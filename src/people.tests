@@ -1,3 +1,4 @@
+import tasks
 import test_tabs { css, open_tab }
 import server/scenarios { TestClient, anonymous, checkpoint, kill, set_peer, start, wait }
 import ./account { mailed_code, sign_in_by_form, signed_in }
@@ -115,7 +116,7 @@ fn invite_with_code(sender: TestClient, name: Str, role: Role = :worker) -> Text
 }
 
 // Returns whether the link let them choose a password.
-fn use_link(code: Str) -> Bool {
+pub fn use_link(code: Str) -> Bool {
   anonymous().send(Server.reset.set_password(code, "a-password")) catch e {
     expect e.message == "This link has been used or has expired."
     return false
@@ -178,6 +179,42 @@ test "an invitation that's still waiting to be mailed is never sent, once its se
     wait(1h)
     expect since.outgoing_calls("MAIL zed@example.com").size == 1
     expect since.outgoing_calls("MAIL pat@example.com").is_empty()
+  })
+}
+
+test "an invitation that's sent just as its sender is disabled or demoted doesn't outlast that"
+    with scenarios {
+  set_time_limit(2m)
+  play(() => {
+    (admin, (ev, ev_id)) = (signed_in("admin"), invited("ev", :admin))
+    (is_disabled, body_delay) = (each(false, true), each(0s, 2s))
+    replies = simulate(only: [], () => tasks.map_index(2, i => match i {
+      0 => ev.with_slow_body(body_delay)
+        .post_call(Server.people.invite("xi", "xi@example.com", :worker))
+      _ if is_disabled => admin.post_call(Server.people.set_disabled(ev_id, true))
+      else => admin.post_call(Server.people.set_role(ev_id, :worker))
+    }))
+
+    expect replies[1].status() == 200 and listed_names(admin) == ["Admin", "ev"]
+  })
+}
+
+test "someone who accepts just as their sender is disabled has a whole account, or none"
+    with scenarios {
+  set_time_limit(2m)
+  play(() => {
+    (admin, (mo, mo_id)) = (signed_in("admin"), invited("mo", :manager))
+    (code, head_start) = (invite_with_code(mo, "pat"), each(0s, 1s))
+    outcomes = simulate(only: [], () => tasks.map_index(2, i => {
+      if i == 0 { return use_link(code) }
+      _ = tasks.sleep(head_start)
+      admin.post_call(Server.people.set_disabled(mo_id, true)).status() == 200
+    }))
+
+    expect outcomes[1] and listed_names(admin).has("pat") == outcomes[0]
+    if outcomes[0] {
+      expect signed_in("pat").send(Server.account.my_name()) == "pat"
+    }
   })
 }
 

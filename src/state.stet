@@ -47,6 +47,12 @@ pub WaitIndexes is store.Indexes<Text, Wait> {
   }
 }
 
+pub data InviterIndexes { inviter: store.Index<Text> }
+
+pub InviterIndexes is store.Indexes<Text, Text> {
+  fn add_keys(edit self, _user_id: Text, inviter_id: Text) { @inviter.add(inviter_id) }
+}
+
 // A report keeps its room's name, so that it still makes sense once the room has been removed.
 pub data Report { observation: Observation, room_name: Text, made_at: Moment }
 
@@ -54,6 +60,10 @@ pub type State {
   pub scale: Scale = :celsius,
   pub names: store.Table<Text, UserName> = store.Table(),                           // by user id
   pub rooms: store.Table<Text, Room, store.InMemory, RoomIndexes> = store.Table(),  // by id
+
+  // The id of whoever last invited each user, which stays once they've accepted. Those who were
+  // invited before this was recorded have no row.
+  pub inviters: store.Table<Text, Text, store.InMemory, InviterIndexes> = store.Table(),
 
   // The id of the room that each user sits in. Their own id is the key, so nobody has two.
   pub seats: store.Table<Text, Text, store.InMemory, SeatIndexes> = store.Table(),
@@ -143,11 +153,17 @@ pub State is saved_state.Stored {
   // This runs after every change, whichever mutation, job or sign-up made it. If a rule is broken,
   // nothing is saved. state.tests breaks each one on purpose.
   fn rules(before: State, after: State, edit tx: saved_state.Tx) {
-    State { scale, names, rooms, seats, waits, move_notes, reports, comforts } = after
+    State { scale, names, inviters, rooms, seats, waits, move_notes, reports, comforts } = after
     is_manager = tx.role >= Role.manager.rank()
 
     only_own_name = names.all_changes(before.names, (user_id, _, _) => user_id == tx.user_id)
     tx.guard_rule("only a manager can set someone else's name", only_own_name or is_manager)
+
+    only_own_invitations = inviters.all_changes(before.inviters, (_, _, inviter_id) => {
+      is_manager and (inviter_id is none or inviter_id == tx.user_id)
+    })
+
+    tx.guard_rule("an invitation is recorded under the manager who sends it", only_own_invitations)
 
     is_same_office = scale == before.scale and rooms.all_changes(before.rooms, (_, _, _) => false)
     kept_office = tx.keeps_rule(

@@ -38,6 +38,12 @@ test "only a manager can set someone else's name" {
   expect is_allowed("bo", manager, current => current.names.put("ann", "Ann"))
 }
 
+test "an invitation is recorded under the manager who sends it" {
+  (role, inviter_id) = (each(0, manager), each("meg", "ann"))
+  expect is_allowed("meg", role, current => current.inviters.put("bo", inviter_id))
+    == (role == manager and inviter_id == "meg")
+}
+
 test "only a manager can change the rooms or the scale" {
   (role, id) = (each(0, manager), each("loft", "den"))
   den = Room { name: "Den", setting: celsius(20) }

@@ -2,18 +2,19 @@
 import server/account as passwords
 import server/backend
 import server/email_codes
-import server/http { Anyone, NoLimit, Request, Response }
+import server/http { Anyone, NoLimit, Request, Response, Staff }
 import server/members
+import server/password_reset
 import server/rules
 import server/saved_state
 import server/scenarios { anonymous, checkpoint, run_command, start, wait }
 import server/store
 import server/verbs { Verbs }
 import ../share/comfort { felt }
-import ./account { post_join, signed_in }
-import ./main { either_release }
+import ./account { mailed_code, post_join, signed_in }
+import ./main { either_release, usual_settings }
 import ./office
-import ./people
+import ./people { invited, use_link }
 import ./reports { report }
 import ./reset
 import ./rooms { add_room, set_desks }
@@ -22,7 +23,8 @@ import ./seats
 import ./state { database }
 
 // ## The release that let anyone join
-// It's played by today's routes, with two more for joining.
+// It's played by today's routes, with two more for joining, and one that invites without recording
+// who did.
 
 fn ask_for_code(_: Anyone<NoLimit>, request: Request) -> Response {
   email_codes.request(request, passwords.text_in(request, "email"), database)
@@ -34,6 +36,15 @@ fn join_with_code(_: Anyone<NoLimit>, request: Request) -> Response {
   members.sign_up(request, members.login_in(request, "email"), database, (draft, member) => {
     email_codes.confirm(edit draft.tx, member.owner(), code, database)
     draft.state.names.insert(member.id, name)
+    http.empty(204)
+  })
+}
+
+fn invite_unrecorded(caller: Staff<Text>, request: Request) -> Response {
+  email = passwords.text_in(request, "email")
+  database.write(request, caller, (edit db, edit tx) => {
+    member = password_reset.invite(edit tx, email, members.as_staff(caller), database)
+    db.names.insert(member.id, email)
     http.empty(204)
   })
 }
@@ -51,6 +62,7 @@ pub fn earlier_release() {
       router => {
         routes.add(edit router)
         router.write("POST /code", ask_for_code)
+        router.write("POST /invite", invite_unrecorded)
         router.with(members.slow, group => group.write("POST /join", join_with_code))
         router.background(() => email_codes.send_codes(database, (_, code) => Console.print(code)))
       },
@@ -87,6 +99,18 @@ test "someone who joined earlier keeps what they had, but an unused code is refu
     expect anonymous().send(Server.reset.set_password(unused, "a-password")) fails e
       and e.kind is :invalid
     expect signed_in("admin").send(Server.people.list()).map(it => it.name) == ["Admin", "Cal"]
+  })
+}
+
+test "an invitation whose sender wasn't recorded stays open when they're disabled" with scenarios {
+  scenarios.run(either_release, settings: ["RELEASE=earlier"] + usual_settings(), () => {
+    ((mo, mo_id), since) = (invited("mo", :manager), checkpoint())
+    expect mo.post("/invite", "email=pat@example.com", :form).status() == 204
+    code = mailed_code("pat", since)
+
+    start(["RELEASE=this"])
+    signed_in("admin").send(Server.people.set_disabled(mo_id, true))
+    expect use_link(code)
   })
 }
 
