@@ -1,10 +1,10 @@
 import calls { Edit }
 import tasks
 import test_tabs { BrowserTab, css }
-import server/scenarios { TestClient, anonymous, kill, start, wait }
+import server/scenarios { TestClient, anonymous, becomes_true, kill, start, wait }
 import ../share/comfort { Feeling, felt }
 import ../share/temperature { Scale, Temperature, celsius }
-import ./account { joined, signed_in }
+import ./account { joined, sign_in_by_form, signed_in }
 import ./main { play }
 import ./rooms { add_room, details_of }
 import ./office
@@ -234,6 +234,43 @@ test "a reading that's typed before choosing a seat is the one that's reported" 
     tab.click("I sit in Loft")
     tab.click("I'm hot")
     expect newest(ann).room_name == "Loft" and newest(ann).observation == felt(:hot, 27)
+  })
+}
+
+// ## Leaving the page
+
+fn saved_reports(author: Str) -> List<Observation> {
+  signed_in(author).send(Server.reports.mine()).reversed().map(it => it.report.observation)
+}
+
+// Returns how long that took.
+fn sign_out(tab: BrowserTab) -> Duration {
+  began = Clock.now()
+  tab.click("Sign out")
+  expect becomes_true(1m, () => tab.is_visible("Sign in"))
+  Clock.now() - began
+}
+
+test "a saved report doesn't hold up reloading or signing out, and can still be undone"
+    with test_tabs {
+  with_worker((ann, _) => {
+    tab = ann.open_tab("/")
+    usual_time = sign_out(tab)
+    sign_in_by_form(tab, "ann", "a-password")
+    report_by_form(tab, :fine, 20)
+    expect tab.is_visible("Saved: fine at 20°C.")
+    tab.reload()
+    expect tab.browser_messages() == []
+
+    report_by_form(tab, :cold, 18)
+    expect tab.is_visible("Undo")
+    expect sign_out(tab) <= usual_time
+    sign_in_by_form(tab, "ann", "a-password")
+    expect saved_reports("ann") == [felt(:fine, 20), felt(:cold, 18)]
+
+    report_by_form(tab, :hot, 26)
+    tab.click("Undo")
+    expect saved_reports("ann") == [felt(:fine, 20), felt(:cold, 18)]
   })
 }
 
