@@ -274,6 +274,79 @@ test "a saved report doesn't hold up reloading or signing out, and can still be 
   })
 }
 
+type Press = report | undo | take_seat | leave_seat | start_over | link(Link) | pause
+type Presses = List<Press> where it.size <= 6
+
+table Link | label: Str {
+  today    | "Today"
+  rooms    | "Rooms"
+  reports  | "My reports"
+}
+
+type Exit = reload | close | sign_out
+
+// Each report gets its own reading, which tells its notice from the others.
+fn Press.apply(self, tab: BrowserTab, degrees: Int, edit kept: List<Int>) {
+  match self {
+    :report => {
+      tab.click("Today")
+      report_by_form(tab, :fine, degrees)
+      kept.push(degrees)
+    }
+    :undo => {
+      oldest = ".toast:last-child"
+      at = kept.find_where(it => tab.count(css(oldest, showing: "fine at {it}°C.")) == 1)
+        else return
+      tab.click(css("{oldest} button", text: "Undo"))
+      kept.remove(at)
+    }
+    :take_seat | :leave_seat => {
+      for link in ["Rooms", "Loft"] { tab.click(link) }
+      button = if self is :take_seat { "Make this my room" } else { "I no longer sit here" }
+      if tab.is_visible(button) { tab.click(button) }
+    }
+    :start_over => {
+      if kept.is_empty() { return }
+      for target in ["My reports", "Start over", "Delete them all"] { tab.click(target) }
+      kept.clear()
+    }
+    :link(link) => tab.click(link.label)
+    :pause => wait(6s)
+  }
+}
+
+test "leaving is only held up by a change that's unsent, and keeps what was saved" (
+  presses: Presses,
+  exit: Exit,
+) with test_tabs {
+  set_time_limit(5m)
+  with_worker((ann, _) => {
+    tab = ann.open_tab("/")
+    var kept = List<Int>()
+    for i, press in [Press.report] + presses { press.apply(tab, 15 + i, edit kept) }
+    match exit {
+      :reload => tab.reload()
+      :close => tab.close()
+      :sign_out => expect sign_out(tab) < 1s
+    }
+
+    expect tab.browser_messages() == []
+    expect saved_reports("ann") == kept.map(it => felt(:fine, it))
+  })
+}
+
+test "the browser asks before a report or an Undo that's unsent is left" with test_tabs {
+  with_worker((ann, _) => {
+    tab = ann.open_tab("/")
+    tab.click("I'm fine")
+    wait(1s)
+    tab.set_network(:lost_request(5))
+    tab.click(each("I'm hot", "Undo"))
+    tab.reload()
+    expect tab.browser_messages() == ["Leave site?"]
+  })
+}
+
 // ## Whatever happens while the form is open
 // A step picks its room by position, among those that are listed at the time.
 
