@@ -109,6 +109,8 @@
 - Whenever I have no reports, the form has the whole warning about totals just above its three
   buttons, and reporting still takes one press. Otherwise it has only its short line, with a link to
   My reports, which always has the same warning.
+- Once a report is saved, closing, reloading and signing out happen at once, and keep it. Undo works
+  while its notice is up, on any screen. The browser only asks about a change that's unsent.
 - A person can keep 50 reports from any 24 hours.
 - Two room names are the same if they differ only in case, in the kind or number of spaces between
   their words, or in invisible characters. A name has to have something visible in it.

@@ -330,8 +330,24 @@ test "leaving is only held up by a change that's unsent, and keeps what was save
       :sign_out => expect sign_out(tab) < 1s
     }
 
-    expect tab.browser_messages() == []
+    expect ann.open_tab("/").browser_messages() == []  // A closed tab can't be asked.
     expect saved_reports("ann") == kept.map(it => felt(:fine, it))
+  })
+}
+
+test "each notice undoes its own report, on whichever screen is open" with test_tabs {
+  with_worker((ann, _) => {
+    tab = ann.open_tab("/")
+    var kept = List<Int>()
+    for i, press in [Press.report, :report, :link(:reports), :undo] {
+      press.apply(tab, 20 + i, edit kept)
+    }
+
+    expect saved_reports("ann") == [felt(:fine, 21)]
+    expect tab.count(css(".toast")) == 1
+    wait(10s)
+    tab.back()
+    expect tab.count(css(".toast")) == 0
   })
 }
 
@@ -342,8 +358,8 @@ test "the browser asks before a report or an Undo that's unsent is left" with te
     wait(1s)
     tab.set_network(:lost_request(5))
     tab.click(each("I'm hot", "Undo"))
-    tab.reload()
-    expect tab.browser_messages() == ["Leave site?"]
+    if each(false, true) { tab.close() } else { tab.reload() }
+    expect ann.open_tab("/").browser_messages() == ["Leave site?"]
   })
 }
 
