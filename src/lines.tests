@@ -9,7 +9,7 @@ import ./main { play }
 import ./office { Details }
 import ./people { id_of }
 import ./reports { report }
-import ./rooms { details_of, set_desks }
+import ./rooms { add_room, details_of, set_desks }
 import ./seats
 
 with scenarios
@@ -308,6 +308,7 @@ pub fn ask_by_button(tab: BrowserTab, place: Place) {
   for words in [
     "You'll be moved automatically",
     "Its occupants will see which room you're in, which may identify you.",
+    "Moving or swapping into any other room ends your wait.",
   ] {
     expect tab.has_text(css("dialog"), words)
   }
@@ -400,5 +401,47 @@ test "being moved by a line doesn't change the report that's about to be sent" w
     expect tab.is_visible("Your room: Den") and tab.value("I'm in") == scene.id(:loft)
     tab.click("I'm cold")
     expect tab.is_visible("Saved: cold at 20°C.")
+  })
+}
+
+// ## Giving up a place
+
+pub fn warns_of_place(tab: BrowserTab, room_name: Str) -> Bool {
+  tab.count(css("dialog", showing: "You'll lose your place in line for {room_name}.")) == 1
+}
+
+// Returns a new worker, and the id of a new room whose only desk is theirs.
+pub fn sole_occupant(name: Str, room_name: Str) -> (TestClient, Text) {
+  (admin, worker) = (signed_in("admin"), joined(name))
+  room_id = admin.send(Server.rooms.add(Details { ..details_of(room_name, 20), desks: 1 }))
+  worker.send(Server.seats.move_to(room_id))
+  (worker, room_id)
+}
+
+// Returns the name of their room, and that of the one that they're waiting for, with their place.
+pub fn standing(worker: TestClient) -> (Text?, (Text, Int)?) {
+  listed = worker.send(Server.office.rooms())
+  waits = listed.filter_map(it => some((Text(it.details.name), try it.my_place)))
+  (listed.first_where(it => it.is_mine).map(it => Text(it.details.name)), waits.first())
+}
+
+test "taking a seat first asks someone who is waiting about their place, and nobody else"
+    with test_tabs {
+  play(() => {
+    ((_, loft), den) = (sole_occupant("bo", "Loft"), add_room(signed_in("admin"), "Den", 20))
+    (ann, cy, di) = (joined("ann"), joined("cy"), joined("di"))
+    for asker in [copy ann, copy cy] { _ = asker.send(Server.lines.ask_for(loft)) }
+    (address, button) = each(("/", "I sit in Den"), ("/rooms/{den}", "Make this my room"))
+    tab = ann.open_tab(address)
+    tab.click(button)
+    expect warns_of_place(tab, "Loft")
+    tab.click("Cancel")
+    expect standing(ann) == (none, ("Loft", 1))
+
+    tab.click(button)
+    tab.click("Give up my place")
+    expect standing(ann) == ("Den", none) and standing(cy) == (none, ("Loft", 1))
+    di.open_tab(address).click(button)
+    expect standing(di) == ("Den", none)
   })
 }

@@ -1,7 +1,9 @@
 import tasks
 import test_tabs { css }
 import server/scenarios { Reply, wait }
-import ./lines { FullOffice, Person, Place, ask_by_button, full_office }
+import ./lines {
+  FullOffice, Person, Place, ask_by_button, full_office, sole_occupant, standing, warns_of_place,
+}
 import ./main { play }
 import ./office { DividedOffice, divided_office, office_chart }
 import ./reports { report }
@@ -123,6 +125,24 @@ test "three who wait in a ring stay put, and one who takes an offer gives up the
     expect post_accept(scene, :cy, :den, :loft).status() == 200
     expect scene.occupants(:loft) == [:bo, :cy] and scene.occupants(:nook) == [:ed]
     expect scene.line(:nook) == [] and scene.line(:loft) == [:ed]
+  })
+}
+
+test "swapping first asks someone who is waiting about their place" with test_tabs {
+  play(() => {
+    ((bo, loft), (ann, den)) = (sole_occupant("bo", "Loft"), sole_occupant("ann", "Den"))
+    (ed, _) = sole_occupant("ed", "Hall")
+    _ = (ann.send(Server.lines.ask_for(loft)), ed.send(Server.lines.ask_for(den)))
+    tab = ann.open_tab("/")
+    tab.click("Swap for Hall")
+    expect warns_of_place(tab, "Loft")
+    tab.click("Cancel")
+    expect standing(ann) == ("Den", ("Loft", 1)) and standing(ed) == ("Hall", ("Den", 1))
+
+    tab.click("Swap for Hall")
+    tab.click("Give up my place")
+    expect standing(ann) == ("Hall", none) and standing(ed) == ("Den", none)
+    expect standing(bo) == ("Loft", none)
   })
 }
 
