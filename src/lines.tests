@@ -445,3 +445,40 @@ test "taking a seat first asks someone who is waiting about their place, and nob
     expect standing(di) == ("Den", none)
   })
 }
+
+// Gus has no seat. Ann has one, and is suggested a full room and offered two.
+const waiters_screens: List<(Person, Place?)> = [
+  (:gus, none), (:ann, none), (:ann, some(:hall)), (:ann, some(:nook)),
+]
+
+// This finds the buttons by Tab, so it covers any that are added. An old screen was drawn before
+// the wait began, on another device, and hasn't heard of it.
+test "no button trades a place in line for another room, unless it first names the awaited one"
+    with test_tabs {
+  set_time_limit(5m)
+  (person, screen) = waiters_screens[each(0..waiters_screens.size)]
+  is_old_screen = each(false, true)
+  play(() => {
+    scene = full_office()
+    report(scene.client(:ann), scene.id(:loft), :fine, 22)
+    scene.ask([:ed, :flo], :loft)
+    tab = scene.client(person).open_tab(screen.map(it => "/rooms/{scene.id(it)}") else "/")
+    if is_old_screen { tab.set_network(:hold_streams) }
+    scene.ask([person], :den)
+    wait(2s)
+
+    tab.focus("Sign out")
+    for _ in 0..=each(0..tab.count(css("main :is(a, button, input, select)"))) { tab.press("tab") }
+    if tab.count(css("main button:focus")) == 0 { return }
+    tab.press("enter")
+    is_warned = warns_of_place(tab, "Den")
+    if tab.is_visible(css("dialog")) {
+      expect scene.line(:den) == [person]
+      tab.click(css("dialog button:not(:first-child)"))
+    }
+
+    (seat, awaited) = standing(scene.client(person))
+    has_withdrawn = awaited is none and seat == person.first_seat().map(it => Text(it.title))
+    expect awaited == ("Den", 1) or has_withdrawn or is_warned
+  })
+}
