@@ -63,6 +63,7 @@
 - I wait for one room at most, which exists and isn't my own.
 - A desk that comes free goes at once to whoever has waited longest. A swap frees no desk, and
   leaves everyone else in their order. Reports never affect a line.
+- Taking a seat or a swap never costs my place in line without warning.
 - A move goes ahead even if its mail can't be sent.
 
 ## Other rules
@@ -125,6 +126,13 @@
 - My wait ends when I withdraw, move into another room (by a swap too) or am disabled, or when the
   room that I want is removed. Leaving my seat, my own room's removal and a change of setting all
   keep my place. So if I leave my seat, the moves that follow may bring me my turn at once.
+- While I'm waiting, "I sit here", "Make this my room" and "Swap" first ask, naming the room that I'm
+  waiting for, and saying that I'll lose my place. Cancelling changes nothing. Otherwise they take
+  one press. The terms of waiting say that moving elsewhere ends a wait, and name any line that I'd
+  be leaving.
+- If my wait has begun, changed or ended since my screen showed it or asked about it, those buttons
+  and "Wait for a desk" are refused, with the reason, and I can press again. So agreeing to give up a
+  place never costs another, or the desk that it has just brought me.
 - Today shows the room that I'm waiting for and my place, and warns me if its setting is known to
   bother me. I'm moved there all the same, unless I withdraw.
 - Today has one offer for each room where someone who's waiting for mine sits. Those where I'm fine
@@ -133,7 +141,8 @@
   for a desk". One that has space has neither. If the offer comes while I'm reading the terms of
   waiting, they close, with a notice, and nothing is done.
 - Accepting an offer swaps me with whoever in that room has waited longest for mine. It's refused
-  only if nobody there is still waiting for my room, or I no longer sit where I got the offer.
+  only if nobody there is still waiting for my room, I no longer sit where I got the offer, or my own
+  wait has changed, as above.
 - Asking for a full room where someone is waiting for mine swaps us at once, even if that offer was
   left out because it would bother me. There are no three-way swaps.
 - Whoever is moved by a line, or by someone else's swap, gets one mail, and a note on Today until

@@ -45,6 +45,11 @@ pub fn own_room_id(db: State, user: User) -> Text? { db.seats.get(user.id) }
 
 pub fn waiting_count(db: State, room_id: Str) -> Int { db.waits.count_by(it => it.room, room_id) }
 
+pub fn awaited_room(db: State, user: User) -> (Text, Room)? {
+  wait = try db.waits.get(user.id)
+  (wait.room_id, try db.rooms.get(wait.room_id))
+}
+
 // Counts from 1, and returns none if the user isn't waiting for that room.
 pub fn own_place(db: State, user: User, room_id: Str) -> Int? {
   if db.waits.get(user.id)?.room_id != room_id { return none }

@@ -204,14 +204,18 @@ const only_for_users = """
 // prints a line to add here, and a release waits for that.
 fn set_up_users(name: Str) -> Customer {
   (user, signed_out, admin) = (joined(name), joined("old-{name}"), signed_in("admin"))
+
+  // Each user is only suited by their own spare room, so being offered the other's would be a leak.
+  degrees = if name == access_test.names[0] { 17 } else { 25 }
+  booth_id = add_room(admin, "Booth of {name}", degrees)
+  set_desks(admin, booth_id, 1)
+  signed_out.send(Server.seats.move_to(booth_id))
   expect signed_out.post("/_calls/sign_out", "").status() == 204
   ((clerk, _), (leaver, leaver_id)) =
     (invited("clerk-{name}", :manager), invited("left-{name}", :manager))
   admin.send(Server.people.invite("Guest of {name}", "guest-{name}@example.com", :worker))
   admin.send(Server.people.set_role(id_of(admin, "guest-{name}"), :manager))
 
-  // Each user is only suited by their own spare room, so being offered the other's would be a leak.
-  degrees = if name == access_test.names[0] { 17 } else { 25 }
   room_id = add_room(admin, "Room of {name}", degrees)
   spare_id = add_room(leaver, "Spare room of {name}", degrees + 1)
   for author in [copy user, copy leaver] {
@@ -220,15 +224,20 @@ fn set_up_users(name: Str) -> Customer {
     report(author, room_id, :hot, degrees + 2)
   }
 
-  // The user and the clerk swap, and swap back. The clerk then waits, so the user has an offer.
+  // The user gives up a place in each way, and swaps with the clerk and back. Both then wait,
+  // so the user has an offer.
   set_desks(admin, room_id, 2)
-  clerk.send(Server.seats.move_to(spare_id))
-  for (outside, inside) in [(copy clerk, copy user), (copy user, copy clerk)] {
-    _ = outside.send(Server.lines.ask_for(room_id))
-    inside.send(Server.swaps.accept(room_id, spare_id))
-  }
-
-  _ = clerk.send(Server.lines.ask_for(room_id))
+  _ = user.send(Server.lines.ask_for(booth_id))
+  user.send(Server.seats.move_to(spare_id, giving_up: booth_id))
+  clerk.send(Server.seats.move_to(room_id))
+  _ = user.send(Server.lines.ask_for(booth_id))
+  _ = user.send(Server.lines.ask_for(room_id, giving_up: booth_id))
+  clerk.send(Server.swaps.accept(room_id, spare_id))
+  _ = (user.send(Server.lines.ask_for(booth_id)), clerk.send(Server.lines.ask_for(room_id)))
+  user.send(Server.swaps.accept(room_id, spare_id, giving_up: booth_id))
+  _ = user.send(Server.lines.ask_for(room_id))
+  clerk.send(Server.swaps.accept(room_id, spare_id))
+  _ = (user.send(Server.lines.ask_for(booth_id)), clerk.send(Server.lines.ask_for(room_id)))
 
   Customer {
     people: [user],

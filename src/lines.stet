@@ -7,9 +7,26 @@ import ./state { State, Wait }
 
 pub type Answer = moved | waiting
 
-export mutation ask_for(_: User, edit db: State, edit tx: Tx, room_id: Text) -> Answer {
+pub data Awaited { room_id: Text, name: Text }
+
+// The room that the user is waiting for, which the page names before they give up their place.
+export query awaited(user: User, db: State) -> Awaited? {
+  (room_id, room) = try access.awaited_room(db, user)
+  Awaited { room_id, name: room.name }
+}
+
+export mutation ask_for(
+  _: User,
+  edit db: State,
+  edit tx: Tx,
+  room_id: Text,
+  giving_up: Text? = none,
+) -> Answer {
   spec me = (old tx).user_id
-  claim succeeds == ((old db).rooms.row(room_id) is not none and (old db).seats.row(me) != room_id)
+  claim succeeds
+    == ((old db).rooms.row(room_id) is not none
+      and (old db).seats.row(me) != room_id
+      and seating.has_agreed(old db, me, room_id, giving_up))
   claim if fails {
     identical(db, old db)
   } else if not (old db).is_full(room_id) {
@@ -24,8 +41,11 @@ export mutation ask_for(_: User, edit db: State, edit tx: Tx, room_id: Text) -> 
     result is :waiting and has_joined_last(old db, db, me, room_id)
   }
 
+  claim seating.loses_only(old db, db, me, giving_up)
+
   room = access.room(db, room_id)
   if db.seats.get(tx.user_id) == room_id { fail calls.invalid("You already sit in {room.name}.") }
+  seating.check_agreed(db, tx.user_id, room_id, giving_up)
   if not db.is_full(room_id) {
     seating.move(edit db, edit tx, room_id)
     return :moved

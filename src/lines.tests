@@ -51,8 +51,13 @@ pub fn full_office() -> FullOffice {
 pub fn FullOffice.client(self, person: Person) -> TestClient { @clients[Int(person)] }
 pub fn FullOffice.id(self, place: Place) -> Text { @room_ids[Int(place)] }
 
+pub fn FullOffice.awaited_id(self, person: Person) -> Text? {
+  @client(person).send(Server.lines.awaited())?.room_id
+}
+
+// In this and `ask`, they agree to give up any place that they have.
 pub fn FullOffice.move(self, person: Person, place: Place) {
-  @client(person).send(Server.seats.move_to(@id(place)))
+  @client(person).send(Server.seats.move_to(@id(place), giving_up: @awaited_id(person)))
 }
 
 pub fn FullOffice.leave(self, person: Person, place: Place) {
@@ -61,7 +66,9 @@ pub fn FullOffice.leave(self, person: Person, place: Place) {
 
 // They ask in this order.
 pub fn FullOffice.ask(self, askers: [Person], place: Place) {
-  for person in askers { _ = @client(person).send(Server.lines.ask_for(@id(place))) }
+  for person in askers {
+    _ = @client(person).send(Server.lines.ask_for(@id(place), giving_up: @awaited_id(person)))
+  }
 }
 
 pub fn FullOffice.seen_by(self, person: Person, place: Place) -> office.Room {
@@ -446,6 +453,49 @@ test "taking a seat first asks someone who is waiting about their place, and nob
   })
 }
 
+test "asking for another line names the place that it costs" with test_tabs {
+  play(() => {
+    scene = full_office()
+    scene.ask([:gus], :den)
+    tab = scene.client(:gus).open_tab("/")
+    tab.click("Wait for a desk in Nook")
+    expect warns_of_place(tab, "Den")
+    tab.click("Join the line")
+    expect standing(scene.client(:gus)) == (none, ("Nook", 1))
+  })
+}
+
+test "a press on a screen that hasn't heard of my wait is refused, and the next one asks"
+    with test_tabs {
+  play(() => {
+    scene = full_office()
+    tab = scene.client(:gus).open_tab("/")
+    scene.ask([:gus], :den)
+    tab.click("I sit in Hall")
+    expect tab.screen().contains("You'd lose your place in line for Den, so nothing was changed.")
+    expect scene.line(:den) == [:gus]
+    wait(1s)
+    tab.click("I sit in Hall")
+    expect warns_of_place(tab, "Den")
+  })
+}
+
+test "agreeing to give up a place doesn't give up another, or the desk that it has just brought"
+    with test_tabs {
+  play(() => {
+    scene = full_office()
+    scene.ask([:gus], :den)
+    tab = scene.client(:gus).open_tab("/rooms/{scene.id(:hall)}")
+    tab.click("Make this my room")
+    if each(false, true) { scene.ask([:gus], :nook) } else { scene.leave(:cy, :den) }
+    wait(2s)
+    before = standing(scene.client(:gus))
+    tab.click("Give up my place")
+    expect tab.screen().contains("so nothing was changed.")
+    expect standing(scene.client(:gus)) == before
+  })
+}
+
 // Gus has no seat. Ann has one, and is suggested a full room and offered two.
 const waiters_screens: List<(Person, Place?)> = [
   (:gus, none), (:ann, none), (:ann, some(:hall)), (:ann, some(:nook)),
@@ -463,13 +513,15 @@ test "no button trades a place in line for another room, unless it first names t
     report(scene.client(:ann), scene.id(:loft), :fine, 22)
     scene.ask([:ed, :flo], :loft)
     tab = scene.client(person).open_tab(screen.map(it => "/rooms/{scene.id(it)}") else "/")
-    if is_old_screen { tab.set_network(:hold_streams) }
-    scene.ask([person], :den)
-    wait(2s)
+    if not is_old_screen {
+      scene.ask([person], :den)
+      wait(2s)
+    }
 
     tab.focus("Sign out")
     for _ in 0..=each(0..tab.count(css("main :is(a, button, input, select)"))) { tab.press("tab") }
     if tab.count(css("main button:focus")) == 0 { return }
+    if is_old_screen { scene.ask([person], :den) }
     tab.press("enter")
     is_warned = warns_of_place(tab, "Den")
     if tab.is_visible(css("dialog")) {

@@ -39,8 +39,8 @@ claim never uses password_reset.invite except [people.Invitation.save]
 claim never uses password_reset.invite_by_hand
 claim never uses members.add_account
 
-// Whatever disables or demotes someone has to withdraw their invitations, as these do. Inviting only
-// sets the role of someone who has never signed in, and so has sent none.
+// Whatever disables or demotes someone has to withdraw their invitations, as these do. Inviting
+// only sets the role of someone who has never signed in, and so has sent none.
 claim never uses members.disable except [people.set_disabled]
 claim never uses members.set_role except [people.set_role, people.Invitation.save]
 

@@ -8,6 +8,7 @@ import ../share/comfort { Comfort }
 import ../share/temperature { Scale }
 import ./access
 import ./account
+import ./lines
 import ./office
 import ./reports
 import ./state { State }
@@ -29,6 +30,7 @@ pub type Query =
   | my_reports
   | better_rooms
   | offers
+  | awaited
 
 // Anyone but its author gets the same reply, or the same refusal, before the secret is saved and
 // after. The exception is a reply that has or counts a room whose chart `may_show` it.
@@ -108,6 +110,7 @@ type Reply =
   | reports(List<reports.ListedReport>)
   | suggestions(List<suggestions.Suggestion>)
   | offers(List<swaps.Offer>)
+  | awaited(lines.Awaited?)
 
 fn reply_to(query: Query, viewer: User, db: State) -> Reply {
   match query {
@@ -121,6 +124,7 @@ fn reply_to(query: Query, viewer: User, db: State) -> Reply {
     :my_reports => :reports(reports.mine(viewer, db))
     :better_rooms => :suggestions(suggestions.better_rooms(viewer, db))
     :offers => :offers(swaps.offers(viewer, db))
+    :awaited => :awaited(lines.awaited(viewer, db))
   }
 }
 

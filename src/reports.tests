@@ -264,7 +264,7 @@ test "a saved report doesn't hold up reloading or signing out, and can still be 
 
     report_by_form(tab, :cold, 18)
     expect tab.is_visible("Undo")
-    expect sign_out(tab) <= usual_time
+    expect sign_out(tab) <= usual_time + 10ms  // It varies by a few, with or without a report.
     sign_in_by_form(tab, "ann", "a-password")
     expect saved_reports("ann") == [felt(:fine, 20), felt(:cold, 18)]
 

@@ -37,10 +37,12 @@ type LineStep =
   | accept(Name, wanted: Place)
   | accept_old_offer(Name, own: Place, wanted: Place)
   | dismiss(Name, Place)
+  | press_on_old_screen(Name, Button, wanted: Place, giving_up: Place?)
   | give_up_seat(Name)
   | set_desks(Place, FewDesks?)
   | other(Step)
 
+type Button = sit | wait | swap
 type LineSteps = List<LineStep> where it.size <= 20
 
 // ## The model
@@ -155,6 +157,10 @@ fn Office.line(self, place: Place) -> List<Name> {
   @wishes.filter(it => it.place == place).map(it => it.name)
 }
 
+fn Office.awaited(self, name: Name) -> Place? { @wishes.first_where(it => it.name == name)?.place }
+
+fn Office.awaited_id(self, name: Name) -> Text? { @rooms[Int(try @awaited(name))].id }
+
 fn Office.partner(self, own: Place?, wanted: Place) -> Name? {
   @line(try own).first_where(it => @seat_of(it) == wanted)
 }
@@ -207,6 +213,9 @@ fn Office.compare(self, name: Name) {
     has_move_note: worker.note == place,
     chart: @chart_of(place),
   })
+
+  expect worker.client.send(Server.lines.awaited())
+    == @awaited(name).map(it => lines.Awaited { room_id: @rooms[Int(it)].id, name: it.name })
 
   expect worker.client.send(Server.office.whole_chart()) == @whole_chart()
 
@@ -263,7 +272,8 @@ fn Office.apply(edit self, step: Step) {
       worker.history.clear()
     }
     :move(name, place) => {
-      reply = @workers[Int(name)].client.post_call(Server.seats.move_to(@rooms[Int(place)].id))
+      moving = Server.seats.move_to(@rooms[Int(place)].id, giving_up: @awaited_id(name))
+      reply = @workers[Int(name)].client.post_call(moving)
       has_desk = @seat_of(name) == place or not @is_full(place)
       expect reply.status() == if has_desk { 200 } else { 400 }
       if has_desk { @reseat(name, place) }
@@ -312,7 +322,8 @@ fn Office.apply_to_lines(edit self, step: LineStep) {
   ids = @rooms.map(it => copy it.id)
   match step {
     :ask(name, place) => {
-      reply = @workers[Int(name)].client.post_call(Server.lines.ask_for(ids[Int(place)]))
+      asking = Server.lines.ask_for(ids[Int(place)], giving_up: @awaited_id(name))
+      reply = @workers[Int(name)].client.post_call(asking)
       expect reply.status() == if @seat_of(name) == place { 400 } else { 200 }
       if @seat_of(name) == place { return }
       if not @is_full(place) {
@@ -330,7 +341,7 @@ fn Office.apply_to_lines(edit self, step: LineStep) {
     :accept(name, wanted) =>
       @apply_to_lines(:accept_old_offer(name, @seat_of(name) else return, wanted))
     :accept_old_offer(name, own, wanted) => {
-      accepting = Server.swaps.accept(ids[Int(own)], ids[Int(wanted)])
+      accepting = Server.swaps.accept(ids[Int(own)], ids[Int(wanted)], giving_up: @awaited_id(name))
       reply = @workers[Int(name)].client.post_call(accepting)
       has_swapped = @seat_of(name) == own and @swap(name, wanted)
       expect reply.status() == if has_swapped { 200 } else { 400 }
@@ -339,6 +350,21 @@ fn Office.apply_to_lines(edit self, step: LineStep) {
       edit worker = @workers[Int(name)]
       worker.client.send(Server.lines.dismiss_note(ids[Int(place)]))
       if worker.note == place { worker.note = none }
+    }
+    :press_on_old_screen(name, button, wanted, giving_up) => {
+      if @awaited(name) == giving_up or @awaited(name) == wanted or @seat_of(name) == wanted {
+        return
+      }
+
+      (client, own_id) = (@workers[Int(name)].client, ids[Int(@seat_of(name) else wanted)])
+      (id, named_id) = (ids[Int(wanted)], giving_up.map(it => copy ids[Int(it)]))
+      reply = match button {
+        :sit => client.post_call(Server.seats.move_to(id, giving_up: named_id))
+        :wait => client.post_call(Server.lines.ask_for(id, giving_up: named_id))
+        :swap => client.post_call(Server.swaps.accept(own_id, id, giving_up: named_id))
+      }
+
+      expect reply.status() == 400
     }
     :give_up_seat(name) => @apply(:leave(name, @seat_of(name) else return))
     :set_desks(place, desks) => {

@@ -1,7 +1,27 @@
 // How people change seats. Each of these leaves no desk free that someone is waiting for.
+import calls
 import server/backend { Tx }
 import ./move_mail
 import ./state { State }
+
+// Going to a room, or asking for it, costs the user their place in any other line. `giving_up` is
+// the id of the room whose line they've agreed to leave. If their wait has begun, changed or ended
+// since their screen was drawn, they haven't agreed to what would happen.
+pub fn check_agreed(db: State, user_id: Str, room_id: Str, giving_up: Text?) {
+  claim succeeds == has_agreed(db, user_id, room_id, giving_up)
+
+  awaited_id = db.waits.get(user_id)?.room_id
+  if awaited_id == room_id or awaited_id == giving_up { return }
+  if awaited_id is some(id) and db.rooms.get(id) is some(awaited) {
+    fail calls.invalid(
+      "You'd lose your place in line for {awaited.name}, so nothing was changed. Choose again if you're sure."
+    )
+  }
+
+  fail calls.invalid(
+    "Your wait has just ended, so nothing was changed. Choose again if you're sure."
+  )
+}
 
 // Moves the caller to a room that has space.
 pub fn move(edit db: State, edit tx: Tx, room_id: Str) {
@@ -88,6 +108,21 @@ fn seat(edit db: State, user_id: Str, room_id: Str) {
 }
 
 // ## The rules in NOTES.md, which claims compare a change with
+
+pub spec fn has_agreed(db: State, user_id: Str, room_id: Str, giving_up: Text?) -> Bool {
+  db.waits.row(user_id)?.room_id == room_id or db.waits.row(user_id)?.room_id == giving_up
+}
+
+// If they were waiting, they have the same place, or the room itself, or it's the one they gave up.
+pub spec fn loses_only(before: State, after: State, user_id: Str, giving_up: Text?) -> Bool {
+  if before.waits.row(user_id) is some(wait) {
+    after.waits.row(user_id) == wait
+      or after.seats.row(user_id) == wait.room_id
+      or giving_up == wait.room_id
+  } else {
+    true
+  }
+}
 
 pub spec fn is_ahead(db: State, first: Str, second: Str) -> Bool {
   db.waits.row(first) is some(a)

@@ -5,10 +5,18 @@ import ./access
 import ./seating
 import ./state { State }
 
-export mutation move_to(_: User, edit db: State, edit tx: Tx, room_id: Text) {
+export mutation move_to(
+  _: User,
+  edit db: State,
+  edit tx: Tx,
+  room_id: Text,
+  giving_up: Text? = none,
+) {
   spec is_own = (old db).seats.row((old tx).user_id) == room_id
+  spec is_agreed = seating.has_agreed(old db, (old tx).user_id, room_id, giving_up)
   claim succeeds
-    == ((old db).rooms.row(room_id) is not none and (is_own or not (old db).is_full(room_id)))
+    == ((old db).rooms.row(room_id) is not none
+      and (is_own or (is_agreed and not (old db).is_full(room_id))))
   claim if fails or is_own {
     identical(db, old db)
   } else {
@@ -16,10 +24,12 @@ export mutation move_to(_: User, edit db: State, edit tx: Tx, room_id: Text) {
   }
 
   claim seating.only_lines_move(old db, db, tx.user_id)
+  claim seating.loses_only(old db, db, tx.user_id, giving_up)
 
   room = access.room(db, room_id)
   if db.seats.get(tx.user_id) == room_id { return }
   if db.is_full(room_id) { fail calls.invalid("{room.name} is full.") }
+  seating.check_agreed(db, tx.user_id, room_id, giving_up)
   seating.move(edit db, edit tx, room_id)
 }
 

@@ -39,19 +39,29 @@ export query offers(user: User, db: State) -> List<Offer> {
 }
 
 // This doesn't look at the user's reports, since others can see whether a swap happens.
-export mutation accept(_: User, edit db: State, edit tx: Tx, own_room_id: Text, room_id: Text) {
+export mutation accept(
+  _: User,
+  edit db: State,
+  edit tx: Tx,
+  own_room_id: Text,
+  room_id: Text,
+  giving_up: Text? = none,
+) {
   spec me = (old tx).user_id
   claim succeeds
     == ((old db).seats.row(me) == own_room_id
       and (old db).rooms.row(room_id) is not none
+      and seating.has_agreed(old db, me, room_id, giving_up)
       and seating.can_swap(old db, me, room_id))
   claim if succeeds { seating.has_swapped(old db, db, me, room_id) } else { identical(db, old db) }
+  claim seating.loses_only(old db, db, me, giving_up)
 
   if db.seats.get(tx.user_id) != own_room_id {
     fail calls.invalid("You've left the room that this offer was for.")
   }
 
   _ = access.room(db, room_id)
+  seating.check_agreed(db, tx.user_id, room_id, giving_up)
   if not seating.swap(edit db, edit tx, room_id) {
     fail calls.invalid("Nobody there is waiting for your room any more.")
   }

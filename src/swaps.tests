@@ -6,6 +6,7 @@ import ./lines {
 }
 import ./main { play }
 import ./office { DividedOffice, divided_office, office_chart }
+import ./people { id_of }
 import ./reports { report }
 import ./rooms { set_desks }
 import ./seats
@@ -17,7 +18,9 @@ fn offered(scene: FullOffice, person: Person) -> List<Text> {
 }
 
 fn post_accept(scene: FullOffice, person: Person, own: Place, wanted: Place) -> Reply {
-  scene.client(person).post_call(Server.swaps.accept(scene.id(own), scene.id(wanted)))
+  giving_up = scene.awaited_id(person)
+  scene.client(person)
+    .post_call(Server.swaps.accept(scene.id(own), scene.id(wanted), giving_up: giving_up))
 }
 
 const nobody_waiting = "Nobody there is waiting for your room any more."
@@ -94,6 +97,18 @@ test "an offer can't be accepted from another room, even one that has an offer o
     expect post_accept(scene, :cy, :den, :loft).contains("left the room that this offer was for")
     expect scene.occupants(:nook) == [:cy] and scene.occupants(:loft) == [:ann, :bo]
     expect scene.line(:den) == [:ann] and scene.line(:nook) == [:bo]
+  })
+}
+
+// access.tests can't set this up for itself.
+test "someone who has been disabled can't accept the offer that they had" {
+  play(() => {
+    scene = full_office()
+    scene.ask([:ann], :den)
+    admin = scene.client(:admin)
+    admin.send(Server.people.set_disabled(id_of(admin, "cy"), true))
+    accepting = Server.swaps.accept(scene.id(:den), scene.id(:loft))
+    expect scene.client(:cy).send(accepting) fails e and e.kind is :signed_out
   })
 }
 

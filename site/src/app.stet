@@ -2,8 +2,11 @@
 // import that file here.
 import calls { CallError }
 import site
+import widgets/dialog
 import ../../src/lines
 import ../../src/reports
+import ../../src/seats
+import ../../src/swaps
 import ./layout { Layout }
 import ./account_screen
 import ./people_screen
@@ -21,6 +24,17 @@ claim never uses reports.add except [report_form.ReportForm]
 
 // Every wait starts at the button that first says what waiting leads to, and gives away.
 claim never uses lines.ask_for except [waiting.WaitButton]
+
+// The page only tells the server that a place in line is given up after a yes to a question.
+claim before Server.seats.move_to(_, giving_up) {
+  giving_up is none or dialog.confirm returned true
+}
+
+claim before Server.swaps.accept(_, _, giving_up) {
+  giving_up is none or dialog.confirm returned true
+}
+
+claim before Server.lines.ask_for(_, _) { dialog.confirm returned true }
 
 // The page's settings, which an ordinary app leaves as they are.
 const config = site.Config {}

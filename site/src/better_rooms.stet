@@ -1,6 +1,7 @@
 // Tells a worker how their own room's setting suits them, and which others would suit them better.
 import ../../share/comfort { Comfort }
 import ../../share/temperature { Scale, Setting }
+import ../../src/lines { Awaited }
 import ../../src/office { Room }
 import ../../src/suggestions { Suggestion }
 import ../../src/swaps { Offer }
@@ -13,6 +14,7 @@ pub view BetterRooms(
   better: List<Suggestion>,
   offers: List<Offer>,
   rooms: List<Room>,
+  awaited: Awaited?,
   current: Setting,
   mine: Comfort,
   scale: Scale,
@@ -34,8 +36,8 @@ pub view BetterRooms(
             <FitBadge feeling={mine.feeling_at(suggestion.setting)}/>
             if room.is_full {
               match offers.first_where(it => it.room_id == room.id) {
-                some(offer) => <SwapButton offer={offer}/>
-                none => <WaitButton room={room}/>
+                some(offer) => <SwapButton offer={offer} awaited={awaited}/>
+                none => <WaitButton room={room} awaited={awaited}/>
               }
             }
           </li>

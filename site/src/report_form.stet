@@ -131,7 +131,11 @@ data Notice { key id: Text, text: Text, report: Report }
 var notices: List<Notice> = []
 
 fn offer_undo(receipt: Receipt, scale: Scale) {
-  @notices.push(Notice { id: page.uuid(), text: confirmation(receipt, scale), report: receipt.report })
+  @notices.push(Notice {
+    id: page.uuid(),
+    text: confirmation(receipt, scale),
+    report: receipt.report,
+  })
 }
 
 // The layout draws this, so that Undo outlasts the form's screen.

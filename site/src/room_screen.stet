@@ -6,6 +6,7 @@ import widgets/dialog
 import ../../share/chart { Chart, Tally }
 import ../../share/temperature { Scale }
 import ../../src/account
+import ../../src/lines
 import ../../src/office { Details, Room }
 import ../../src/reports
 import ../../src/rooms
@@ -14,12 +15,13 @@ import ./charts { FullChart }
 import ./layout { Shell }
 import ./room_forms { EditRoomDialog }
 import ./room_parts { NoChartYet, RoomBadge, RoomFacts, advice }
-import ./waiting { WaitButton }
+import ./waiting { WaitButton, take_seat }
 
 view RoomScreen(id: Text) at "/rooms/{id}" in Shell {
   live room = await Server.office.room(id)
   live scale = await Server.office.scale()
   live mine = await Server.reports.my_comfort()
+  live awaited = await Server.lines.awaited()
   live is_manager = await Server.account.is_manager()
 
   <title>{@room.details.name}</title>
@@ -32,9 +34,9 @@ view RoomScreen(id: Text) at "/rooms/{id}" in Shell {
     if @room.is_mine {
       <button on.click={await Server.seats.leave(id)}>"I no longer sit here"</button>
     } else if @room.is_full {
-      <WaitButton room={@room}/>
+      <WaitButton room={@room} awaited={@awaited}/>
     } else {
-      <button on.click={await Server.seats.move_to(id)}>
+      <button on.click={await take_seat(@room, @awaited)}>
         <Icon name={icons.armchair}/>"Make this my room"
       </button>
     }

@@ -3,10 +3,12 @@ import icons { Icon }
 import widgets/toasts
 import ../../share/comfort { Comfort }
 import ../../share/temperature { Scale }
+import ../../src/lines { Awaited }
 import ../../src/swaps { Offer }
 import ./feelings { FitBadge }
+import ./waiting { agrees_to_move }
 
-pub view SwapOffers(offers: List<Offer>, mine: Comfort, scale: Scale) {
+pub view SwapOffers(offers: List<Offer>, awaited: Awaited?, mine: Comfort, scale: Scale) {
   <div class="card stack swap-offers">
     <hgroup>
       <h2>"Would you swap rooms?"</h2>
@@ -20,21 +22,22 @@ pub view SwapOffers(offers: List<Offer>, mine: Comfort, scale: Scale) {
             <small>"Set to {scale.show(offer.setting)}"</small>
           </div>
           <FitBadge feeling={mine.feeling_at(offer.setting)}/>
-          <SwapButton offer={offer}/>
+          <SwapButton offer={offer} awaited={awaited}/>
         </li>
       }
     </ul>
   </div>
 }
 
-pub view SwapButton(offer: Offer) {
-  <button
-    aria-label="Swap for {offer.name}"
-    on.click={
-      await Server.swaps.accept(offer.own_room_id, offer.room_id)
-      toasts.show("You now sit in {offer.name}.", kind: :success)
-    }
-  >
+pub view SwapButton(offer: Offer, awaited: Awaited?) {
+  <button aria-label="Swap for {offer.name}" on.click={await swap(offer, awaited)}>
     <Icon name={icons.arrow_left_right}/>"Swap"
   </button>
+}
+
+fn swap(offer: Offer, awaited: Awaited?) {
+  if await agrees_to_move("Swap for {offer.name}?", awaited) {
+    await Server.swaps.accept(offer.own_room_id, offer.room_id, giving_up: awaited?.room_id)
+    toasts.show("You now sit in {offer.name}.", kind: :success)
+  }
 }

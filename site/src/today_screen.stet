@@ -3,9 +3,9 @@ import icons { Icon }
 import ../../share/comfort { Comfort }
 import ../../share/temperature { Scale }
 import ../../src/account
+import ../../src/lines { Awaited }
 import ../../src/office { Room }
 import ../../src/reports
-import ../../src/seats
 import ../../src/suggestions
 import ../../src/swaps
 import ./better_rooms { BetterRooms }
@@ -15,7 +15,7 @@ import ./layout { Shell }
 import ./report_form { ReportForm }
 import ./room_parts { NoChartYet, RoomBadge, RoomFacts, advice }
 import ./swap_offers { SwapOffers }
-import ./waiting { MoveNote, MyWait, WaitButton }
+import ./waiting { MoveNote, MyWait, WaitButton, take_seat }
 
 view TodayScreen() at "/" in Shell {
   live name = await Server.account.my_name()
@@ -24,6 +24,7 @@ view TodayScreen() at "/" in Shell {
   live mine = await Server.reports.my_comfort()
   live better = await Server.suggestions.better_rooms()
   live offers = await Server.swaps.offers()
+  live awaited = await Server.lines.awaited()
   live is_manager = await Server.account.is_manager()
   live is_lone_manager = await Server.account.is_lone_manager()
   live my_room = @rooms.first_where(room => room.is_mine)
@@ -59,7 +60,7 @@ view TodayScreen() at "/" in Shell {
           <MyWait room={room} place={place} mine={@mine} scale={@scale}/>
         }
         if not @offers.is_empty() {
-          <SwapOffers offers={@offers} mine={@mine} scale={@scale}/>
+          <SwapOffers offers={@offers} awaited={@awaited} mine={@mine} scale={@scale}/>
         }
         if @my_room is some(room) {
           <MyRoom room={room} mine={@mine} scale={@scale}/>
@@ -67,12 +68,13 @@ view TodayScreen() at "/" in Shell {
             better={@better}
             offers={@offers}
             rooms={@rooms}
+            awaited={@awaited}
             current={room.details.setting}
             mine={@mine}
             scale={@scale}
           />
         } else {
-          <SeatPicker rooms={@rooms} scale={@scale}/>
+          <SeatPicker rooms={@rooms} awaited={@awaited} scale={@scale}/>
         }
       </div>
     </div>
@@ -93,7 +95,7 @@ view NoRooms(is_manager: Bool) {
   </div>
 }
 
-view SeatPicker(rooms: List<Room>, scale: Scale) {
+view SeatPicker(rooms: List<Room>, awaited: Awaited?, scale: Scale) {
   <div class="card stack seat-picker">
     <hgroup>
       <h2>"Where do you sit?"</h2>
@@ -107,11 +109,11 @@ view SeatPicker(rooms: List<Room>, scale: Scale) {
             <RoomFacts room={room} scale={scale}/>
           </div>
           if room.is_full {
-            <WaitButton room={room}/>
+            <WaitButton room={room} awaited={awaited}/>
           } else {
             <button
               aria-label="I sit in {room.details.name}"
-              on.click={await Server.seats.move_to(room.id)}
+              on.click={await take_seat(room, awaited)}
             >
               <Icon name={icons.armchair}/>"I sit here"
             </button>
