@@ -1,0 +1,140 @@
+// Reads the charts as someone with a phone would. These tests measure the page, so they use
+// Chromium.
+import test_tabs { BoundingBox, BrowserTab, css, open_blank_tab }
+import server/private_rows { Private }
+import server/rules
+import server/saved_state
+import server/scenarios { TestClient, run_command, start, wait }
+import server/store
+import ../share/comfort { Comfort, Feeling }
+import ../share/temperature { celsius }
+import ./account { joined, sign_in_by_form, signed_in }
+import ./main { either_release, play, usual_settings }
+import ./office { occupant }
+import ./reports { report }
+import ./rooms { add_room }
+import ./seats
+import ./state { Room }
+
+with scenarios, test_tabs
+
+// ## A crowded room
+// Its occupants are saved directly, since inviting hundreds of people would take minutes.
+
+type Crowd {
+  rooms: store.Table<Text, Room> = store.Table(),
+  seats: store.Table<Text, Text> = store.Table(),
+  comforts: store.Table<Text, Private<Comfort>> = store.Table(),
+}
+
+Crowd is store.Tables
+
+Crowd is saved_state.Stored {
+  fn rules(_before: Crowd, _after: Crowd, edit _tx: saved_state.Tx) {}
+}
+
+const crowd_database = saved_state.Database<Crowd>.new()
+
+// The `usual` people are cold at 19°C and hot at 24, and the `warm` ones are hot at 17.
+pub fn save_crowd(usual: Int, warm: Int) {
+  with saved_state.Store = crowd_database.open(saved_state.Options {}) {
+    crowd_database.change(rules.no_caller(), (db, _) => {
+      db.rooms.insert("loft", Room { name: "Loft", setting: celsius(23) })
+      for i in 0..usual + warm {
+        limits = if i < usual {
+          Comfort { cold_up_to: celsius(19), hot_from: celsius(24) }
+        } else {
+          Comfort { hot_from: celsius(17) }
+        }
+
+        db.seats.insert("{i}", "loft")
+        db.comforts.insert("{i}", Private("{i}", limits))
+      }
+    })
+  }
+}
+
+// Plays a scene with Ann, who is one of the `usual` people.
+fn with_crowd(usual: Int, warm: Int, scene: fn(TestClient)) {
+  scenarios.run(either_release, autostart: false, settings: usual_settings(), () => {
+    expect run_command("RELEASE=crowd USUAL={usual - 1} WARM={warm}").exit_code == 0
+    start(["RELEASE=this"])
+    wait(1s)
+    scene(occupant("ann", "loft", 19, 24))
+  })
+}
+
+// ## Counts
+
+const screens_with_charts: List<Text> = ["/rooms/loft", "/", "/rooms"]
+
+// Three pixels is about as wide as a space, at the size of the smallest count.
+fn are_apart(a: BoundingBox, b: BoundingBox) -> Bool {
+  max(a.x - (b.x + b.width), b.x - (a.x + a.width)) >= 3.0
+    or max(a.y - (b.y + b.height), b.y - (a.y + a.height)) >= 3.0
+}
+
+fn expect_counts_apart(tab: BrowserTab) {
+  counts = tab.bounding_boxes(css(".count"))
+  for i, count in counts {
+    expect counts[..i].filter(it => not are_apart(it, count)) == []
+  }
+
+  expect not tab.overflows_horizontally(css("html"))
+}
+
+test "on a phone, each of Fahrenheit's columns has its own count, clear of its neighbors" {
+  set_time_limit(5m)
+  people = each(24, 500)
+  with_crowd(people, 0, ann => {
+    signed_in("admin").send(Server.rooms.set_scale(:fahrenheit))
+    tab = ann.open_tab("/")
+    for address in screens_with_charts {
+      tab.visit(address)
+      for width in [320, 360, 390] {
+        tab.resize(width, 700)
+        expect tab.texts(css(".count.cold")) == List.filled(8, "{people}")
+        expect tab.texts(css(".count.hot")) == List.filled(11, "{people}")
+        expect_counts_apart(tab)
+      }
+    }
+  })
+}
+
+// ## Tapping
+
+test "tapping a column shows its setting and its counts, in place of the last one's" {
+  set_time_limit(2m)
+  play(() => {
+    admin = signed_in("admin")
+    (loft, den) = (add_room(admin, "Loft", 20), add_room(admin, "Den", 20))
+    for (name, room_id, feeling, degrees) in [
+      ("ann", loft, Feeling.cold, 20),
+      ("bo", loft, Feeling.cold, 21),
+      ("cy", loft, Feeling.cold, 22),
+      ("di", den, Feeling.fine, 20),
+      ("ed", den, Feeling.fine, 20),
+      ("flo", den, Feeling.cold, 18),
+    ] {
+      worker = joined(name)
+      worker.send(Server.seats.move_to(room_id))
+      report(worker, room_id, feeling, degrees)
+    }
+
+    tab = open_blank_tab()
+    tab.add_touch_screen()
+    tab.resize(390, 700)
+    tab.visit("/rooms")
+    sign_in_by_form(tab, "ann", "a-password")
+    (at_20, at_21) = (css(".full .bars li:nth-child(6)"), css(".full .bars li:nth-child(7)"))
+    tab.tap(at_20)
+    expect tab.is_visible(css("*", text: "20°C: 3 cold, 2 fine, 0 hot"))
+    tab.tap(at_21)
+    expect tab.is_visible(css("*", text: "21°C: 2 cold, 0 fine, 0 hot"))
+    expect not tab.is_visible(css("*", text: "20°C: 3 cold, 2 fine, 0 hot"))
+
+    tab.tap("Den")
+    tab.tap(at_20)
+    expect tab.is_visible(css("*", text: "20°C: 0 cold, 2 fine, 0 hot"))
+  })
+}
