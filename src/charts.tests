@@ -101,7 +101,48 @@ test "on a phone, each of Fahrenheit's columns has its own count, clear of its n
   })
 }
 
+// These are the most and the fewest people for each number of digits. With half of them warm, a
+// column has two counts. The room's setting gets a column of its own in Fahrenheit.
+test "at any width, a full-size chart keeps its counts apart, and inside their own columns" {
+  set_time_limit(10m)
+  (usual, warm) = each((250, 250), (100, 0), (50, 49), (10, 0), (5, 4))
+  with_crowd(usual, warm, ann => {
+    signed_in("admin").send(Server.rooms.set_scale(each(:fahrenheit, :celsius)))
+    tab = ann.open_tab("/")
+    for address in screens_with_charts {
+      tab.visit(address)
+      for width in [320, 340, 375, 414, 480, 560, 640, 767, 768, 860, 959, 960, 1100, 1440] {
+        tab.resize(width, 700)
+        expect tab.count(css(".full .count")) == tab.count(css(".full .bar"))
+        expect_counts_apart(tab)
+        columns = tab.bounding_boxes(css(".full .bars li"))
+        expect tab.bounding_boxes(css(".count"))
+            .filter(it => not columns.any(column => holds(column, it)))
+          == []
+      }
+    }
+  })
+}
+
+fn holds(outer: BoundingBox, inner: BoundingBox) -> Bool {
+  outer.x <= inner.x and inner.x + inner.width <= outer.x + outer.width and outer.y <= inner.y
+}
+
 // ## Tapping
+
+test "a finger can read whatever a mouse can, in every column of each full-size chart" {
+  set_time_limit(5m)
+  with_crowd(5, 4, ann => {
+    report(ann, "loft", :fine, 21)
+    tab = ann.open_tab(screens_with_charts[each(0..screens_with_charts.size)])
+    tab.resize(320, 700)
+    for position in 1..=tab.count(css(".full .bars li")) {
+      column = css(".full .bars li:nth-child({position})")
+      tab.tap(column)
+      expect tab.is_visible(css("*", text: tab.attribute(column, "data-tip") else "no tip"))
+    }
+  })
+}
 
 test "tapping a column shows its setting and its counts, in place of the last one's" {
   set_time_limit(2m)
