@@ -95,6 +95,11 @@
   make no difference to it. Its ties go as a room's do, with 20 °C (68 °F) in place of the current
   setting. A sentence gives its best setting and how many that would bother, and says if nobody is
   known to be fine there. It has no button for applying it.
+- A full-size chart shows all of its cold and hot counts, clearly apart, at any width from 320 pixels.
+  Those that are too wide for their columns are turned on their side. The small charts on Rooms show
+  none.
+- Tapping or clicking a full-size chart's column, or the number under it, shows its setting and its
+  cold, fine and hot counts above the chart, until another is tapped.
 - A room suits me better if I'm known to be fine there and not in mine, or if mine bothers me and
   it isn't known to. That goes by its thermostat's setting, which a manager records, and not by its
   best one.

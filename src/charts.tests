@@ -177,5 +177,13 @@ test "tapping a column shows its setting and its counts, in place of the last on
     tab.tap("Den")
     tab.tap(at_20)
     expect tab.is_visible(css("*", text: "20°C: 0 cold, 2 fine, 0 hot"))
+
+    // The number under a column counts as part of it.
+    (figure, number) =
+      (tab.bounding_box(css("figure")), tab.bounding_box(css(".axis span", text: "18")))
+    (x, y) = (number.x + number.width / 2.0 - figure.x, number.y + number.height / 2.0 - figure.y)
+    tab.finger_down(css("figure"), x, y)
+    tab.finger_up()
+    expect tab.is_visible(css("*", text: "18°C: 1 cold, 0 fine, 0 hot"))
   })
 }

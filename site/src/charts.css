@@ -18,11 +18,27 @@ figcaption {
 .full .bars { height: var(--chart-height, 12rem) }
 .compact .bars { height: 4rem }
 .bars li { position: relative; display: flex; flex-direction: column; justify-content: end; min-height: 0 }
-.bars li:hover { background: var(--secondary) }
-.bars li.best:not(:focus-visible) { outline: 1.5px dashed var(--success); outline-offset: -1px }
+.bars li:is(:hover, .tapped) { background: var(--secondary) }
+.bars li.best:not(:focus-visible) { outline: 1.5px dashed var(--success) }
 
 /* The counts go above the bars, since in a large room one person's bar is too thin to hold one. */
-.full .bars li { padding-top: 2.25rem }
+.full .bars li {
+  --count-width: calc((var(--digits) + 0.5) * 0.65);  /* in ems, with some space after it */
+  container-type: inline-size;
+  padding-top: max(2.25rem, var(--digits) * 0.875rem + 0.5rem);
+
+  /* This makes the column's em as wide as its longest count at the smallest size, for the query below. */
+  font-size: calc(var(--count-width) * 0.5625rem);
+}
+
+/* A column takes the taps on its number under the axis, and in the gaps beside it. */
+.full .bars li::after { content: ""; position: absolute; inset: 0 -1px -1.5rem }
+.full .bars { position: relative; z-index: 1 }
+.tapped-counts { min-height: 1lh; font-size: 0.875rem; font-weight: 600 }
+.tapped-counts .muted { font-weight: 400 }
+
+@media (hover: hover) { .tapped-counts .muted { visibility: hidden } }
+@media (width < 30rem) { .full :global(.degrees) { margin-inline: -0.75rem } }
 
 .best strong {
   position: absolute;
@@ -43,11 +59,17 @@ figcaption {
 .count {
   flex: none;
   align-self: center;
+  margin-bottom: 0.25rem;
   color: var(--feeling-ink);
-  font-size: clamp(0.5625rem, 2.4vw, 0.8125rem);
+  font-size: clamp(0.5625rem, 100cqw / var(--count-width), 0.8125rem);
   font-weight: 600;
-  line-height: 1.0625rem;
+  line-height: 0.75;  /* the height of a digit */
   white-space: nowrap;
+}
+
+/* Counts that are too wide for their columns are turned on their side. */
+@container (width < 1em) {
+  .long-counts .count { writing-mode: vertical-rl; font-size: min((100cqw - 1.25px) / 0.75, 0.625rem) }
 }
 
 .compact .count { display: none }

@@ -9,9 +9,11 @@ import ./feelings { Axis, ComfortStrip }
 // The user's own feelings are drawn under the totals, degree by degree. The whole office has no
 // current setting to mark.
 pub view FullChart(shown: Chart, mine: Comfort, scale: Scale, marks_current: Bool = true) {
+  var tapped: Setting? = none
   live settings = shown.tallies.map(it => it.setting)
+  live digits = "{shown.tallies.map(it => max(it.cold, it.hot)).max() else 0}".size
 
-  <figure class="full">
+  <figure class="full" class.long-counts={@digits > 1} style.--digits={@digits}>
     <figcaption>
       <span>"People bothered at each {scale.symbol}, of {shown.people} who have reported"</span>
       <span class="legend">
@@ -20,7 +22,14 @@ pub view FullChart(shown: Chart, mine: Comfort, scale: Scale, marks_current: Boo
         if marks_current { <span class="now">"Current setting"</span> }
       </span>
     </figcaption>
-    <Bars shown={shown} scale={scale} takes_focus={true}/>
+    // A finger can't bring up a tip.
+    <p class="tapped-counts">
+      match shown.tallies.first_where(it => it.setting == @tapped) {
+        some(tally) => "{describe(tally, scale)}"
+        none => <span class="muted">"Tap a column for its counts."</span>
+      }
+    </p>
+    <Bars shown={shown} scale={scale} takes_focus={true} tapped={@tapped} on.tap={@tapped = value}/>
     <Axis
       settings={@settings}
       scale={scale}
@@ -45,7 +54,13 @@ pub view SmallChart(shown: Chart, scale: Scale) {
 }
 
 // If it takes the focus, it's one stop for Tab, and the arrows show each column's tip in turn.
-view Bars(shown: Chart, scale: Scale, takes_focus: Bool = false) {
+view Bars(
+  shown: Chart,
+  scale: Scale,
+  takes_focus: Bool = false,
+  tapped: Setting? = none,
+  on.tap: Setting,
+) {
   var id = page.uuid()
   var last_focused: Setting? = none
   live tab_stop = shown.tallies.first_where(it => it.setting == @last_focused) else shown.current
@@ -61,6 +76,7 @@ view Bars(shown: Chart, scale: Scale, takes_focus: Bool = false) {
       <li
         id="column-{@id}-{tally.setting}"
         class.best={is_best}
+        class.tapped={tally.setting == tapped}
         data-tip={describe(tally, scale)}
         aria-label={describe(tally, scale)}
         tabindex={
@@ -68,6 +84,8 @@ view Bars(shown: Chart, scale: Scale, takes_focus: Bool = false) {
             if tally == @tab_stop { "0" } else { "-1" }
           }
         }
+        // allow(a11y): the keyboard's focus shows the same counts, in a tip.
+        on.click={on.tap(tally.setting)}
         on.focus={@last_focused = tally.setting}
         on.keydown={
           if event.alt or event.ctrl or event.meta { return }

@@ -12,8 +12,3 @@
 
 /* This stretches the link over its whole card. */
 .room-card h2 a::after { content: ""; position: absolute; inset: 0; z-index: 1 }
-
-/* A whole office's counts can be wider than their columns, so they're turned on their side. */
-@media (width < 48rem) {
-  .long-counts :global(.count) { writing-mode: vertical-rl; padding-inline-end: 0.125rem; font-size: 0.5625rem; line-height: 1 }
-}

@@ -53,10 +53,7 @@ view Totals(all_rooms: List<Room>) {
 }
 
 view WholeOffice(shown: Chart, mine: Comfort, scale: Scale) {
-  // A phone has room for about 48 digits across the chart.
-  live has_long_counts = "{shown.people}".size * shown.tallies.size > 48
-
-  <div class="card stack whole-office" class.long-counts={@has_long_counts}>
+  <div class="card stack whole-office">
     <hgroup>
       <h2>"One setting for the whole office"</h2>
       <p>
