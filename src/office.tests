@@ -7,7 +7,7 @@ import ../share/temperature { celsius }
 import ./account { joined, sign_in_by_form, signed_in }
 import ./main { play }
 import ./reports { report }
-import ./rooms { add_room, details_of }
+import ./rooms { add_room, details_of, set_desks }
 import ./seats
 
 with scenarios
@@ -267,6 +267,39 @@ test "no screen has a tip that a keyboard can't reach" with test_tabs {
     }
 
     expect unreachable == []
+  })
+}
+
+// ## Where there's no chart
+
+const nothing_known: List<Text> = ["Not known", "Not known", "Not known"]
+
+test "Rooms has no figures until there's a chart, and says which room is too small for one"
+    with test_tabs {
+  play(() => {
+    admin = signed_in("admin")
+    (booth, loft) = (add_room(admin, "Booth", 20), add_room(admin, "Loft", 20))
+    set_desks(admin, booth, 2)
+    tab = admin.open_tab("/rooms")
+    for name in ["ann", "bo"] {
+      expect tab.texts(css(".stats dd")) == ["0 of 2"] + nothing_known
+      expect tab.texts(css(".badge")) == ["Too small for a chart", "Needs more reports"]
+      _ = occupant(name, booth, 20, 25)
+      wait(2s)
+    }
+
+    for name in ["cy", "di", "ed"] {
+      worker = joined(name)
+      worker.send(Server.seats.move_to(loft))
+      report(worker, loft, :fine, 20)
+    }
+
+    wait(2s)
+    expect tab.texts(css(".stats dd")) == ["1 of 2", "0", "0", "0"]
+    expect tab.texts(css(".badge")) == ["Too small for a chart", "Bothers nobody"]
+    set_desks(admin, booth, 3)
+    wait(2s)
+    expect tab.texts(css(".badge")) == ["Needs more reports", "Bothers nobody"]
   })
 }
 
