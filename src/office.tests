@@ -303,6 +303,43 @@ test "Rooms has no figures until there's a chart, and says which room is too sma
   })
 }
 
+// Whether reports could make a chart is found out here, by filling the room with people who report.
+test "every screen asks for more reports just where those would make a chart" with test_tabs {
+  set_time_limit(2m)
+  play(() => {
+    (admin, desks) = (signed_in("admin"), each(some(1), some(2), some(3), some(4), none))
+    loft = add_room(admin, "Loft", 20)
+    set_desks(admin, loft, desks)
+    admin.send(Server.seats.move_to(loft))
+    tab = admin.open_tab("/")
+
+    var verdicts = List<Text>()
+    for name in ["admin", "ann", "bo", "cy"] {
+      if counted_and_cold(admin, loft) is not none { break }
+      for address in ["/", "/rooms/{loft}", "/rooms"] {
+        tab.visit(address)
+        verdicts.push(tab.texts(css(".badge:not(.fit), .no-chart")).join(": "))
+      }
+
+      expect tab.texts(css(".stats dd")) == ["0 of 1"] + nothing_known
+      if name != "admin" and admin.send(Server.office.room(loft)).is_full { break }
+      if name == "admin" {
+        report(admin, loft, :cold, 20)
+      } else {
+        _ = occupant(name, loft, 20, 25)
+      }
+    }
+
+    verdict = if counted_and_cold(admin, loft) is none {
+      "Too small for a chart: To keep reports private, a chart takes 3 people who sit in the room, and this one has only {(desks else 0).with_noun("desk", "desks")}."
+    } else {
+      "Needs more reports: To keep reports private, the chart appears once 3 people who sit here have reported."
+    }
+
+    expect verdicts.filter(it => it != verdict) == []
+  })
+}
+
 // ## One setting for the whole office
 
 // The loft is best at 23°C and the den at 20°C. The admin has no seat and no reports.
