@@ -1,12 +1,7 @@
 # Notes
 
 ## Open questions
-- **Should the office's chart count people whose room has no chart?** Its ticket says to count
-  everyone who has a seat and has reported. But nothing may be shown about a room until three there
-  have reported, and anyone could subtract the rooms' charts from the office's to get the rest,
-  which may be one person's exact limits. So those people are left out, and the chart says so. The
-  cost is that an office of one- and two-person rooms gets no chart, and that the best setting takes
-  no account of such rooms. Counting them means loosening that rule under Privacy.
+There are none.
 
 ## Rules that must always hold
 
@@ -88,9 +83,15 @@
   someone, they aren't counted as bothered.
 - Among settings that bother equally few, the best is the one where most are known to be fine, then
   the nearest to the current setting, and then the cooler.
+- While no room has a chart, "People bothered now" and the two figures after it say "Not known".
+  Otherwise they cover just the rooms that have one.
+- A room with one or two desks says "Too small for a chart", and why, on Rooms, on its own screen and
+  on its occupants' Today. That goes by its desks alone. Any other room that has no chart says "Needs
+  more reports".
 - Rooms has a chart called "One setting for the whole office", above the cards. It counts everyone
   who has reported and sits in a room that has a chart, and says how many that is. With nobody to
-  count, it's left out, along with its heading.
+  count, it's left out, along with its heading. Privacy comes first, so an office of one- and
+  two-person rooms has no such chart, and its best setting takes no account of those rooms.
 - The office's chart has only whole degrees, and no current setting, since the rooms' own settings
   make no difference to it. Its ties go as a room's do, with 20 °C (68 °F) in place of the current
   setting. A sentence gives its best setting and how many that would bother, and says if nobody is

@@ -30,8 +30,15 @@ fn who_sits_in(room: Room) -> Text {
   }
 }
 
-pub view RoomBadge(shown: Chart?) {
-  match shown {
+// Returns the number of desks, if they're too few for any reports to give the room a chart.
+fn too_few_desks(room: Room) -> Int? {
+  desks = try room.details.desks
+  if desks < fewest_people { desks } else { none }
+}
+
+pub view RoomBadge(room: Room) {
+  match room.chart {
+    none if too_few_desks(room) is not none => <span class="badge">"Too small for a chart"</span>
     none => <span class="badge">"Needs more reports"</span>
     some(it) if it.is_split() or it.needs_adjusting() => {
       if it.is_split() {
@@ -81,11 +88,15 @@ fn headcount(count: Int) -> Text {
   if count == 0 { "nobody" } else { count.with_noun("person", "people") }
 }
 
-pub view NoChartYet() {
+pub view WhyNoChart(room: Room) {
   <div class="no-chart">
     <Icon name={icons.lock}/>
     <p>
-      "To keep reports private, the chart appears once {fewest_people} people who sit here have reported."
+      if too_few_desks(room) is some(desks) {
+        "To keep reports private, a chart takes {fewest_people} people who sit in the room, and this one has only {desks.with_noun("desk", "desks")}."
+      } else {
+        "To keep reports private, the chart appears once {fewest_people} people who sit here have reported."
+      }
     </p>
   </div>
 }

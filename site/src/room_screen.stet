@@ -14,7 +14,7 @@ import ../../src/seats
 import ./charts { FullChart }
 import ./layout { Shell }
 import ./room_forms { EditRoomDialog }
-import ./room_parts { NoChartYet, RoomBadge, RoomFacts, advice }
+import ./room_parts { RoomBadge, RoomFacts, WhyNoChart, advice }
 import ./waiting { WaitButton, take_seat }
 
 view RoomScreen(id: Text) at "/rooms/{id}" in Shell {
@@ -49,7 +49,7 @@ view RoomScreen(id: Text) at "/rooms/{id}" in Shell {
     </dl>
     <div class="card stack tall-chart">
       <div class="row">
-        <RoomBadge shown={shown}/>
+        <RoomBadge room={@room}/>
         <p class="advice">{advice(shown, @scale)}</p>
         if @is_manager and shown.best != shown.current {
           <AdoptBest room={@room} shown={shown} scale={@scale}/>
@@ -58,7 +58,10 @@ view RoomScreen(id: Text) at "/rooms/{id}" in Shell {
       <FullChart shown={shown} mine={@mine} scale={@scale}/>
     </div>
   } else {
-    <NoChartYet/>
+    <div class="stack">
+      <div class="row"><RoomBadge room={@room}/></div>
+      <WhyNoChart room={@room}/>
+    </div>
   }
 }
 

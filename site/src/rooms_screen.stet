@@ -11,7 +11,7 @@ import ./charts { FullChart, SmallChart }
 import ./feelings { FitBadge }
 import ./layout { Shell }
 import ./room_forms { NewRoomDialog }
-import ./room_parts { NoChartYet, RoomBadge, RoomFacts, advice, office_advice }
+import ./room_parts { RoomBadge, RoomFacts, WhyNoChart, advice, office_advice }
 
 view RoomsScreen() at "/rooms" in Shell {
   live all_rooms = await Server.office.rooms()
@@ -44,11 +44,13 @@ view Totals(all_rooms: List<Room>) {
 
   <dl class="stats">
     <div><dt>"Rooms with a chart"</dt><dd>"{@charted.size} of {all_rooms.size}"</dd></div>
-    <div><dt>"People bothered now"</dt><dd>"{@charted.sum(it => it.current.bothered())}"</dd></div>
-    <div>
-      <dt>"Bothered at best settings"</dt><dd>"{@charted.sum(it => it.best.bothered())}"</dd>
-    </div>
-    <div><dt>"Rooms that can't suit all"</dt><dd>"{@charted.count(it => it.is_split())}"</dd></div>
+    for (label, total) in [
+      ("People bothered now", @charted.sum(it => it.current.bothered())),
+      ("Bothered at best settings", @charted.sum(it => it.best.bothered())),
+      ("Rooms that can't suit all", @charted.count(it => it.is_split())),
+    ] key label {
+      <div><dt>{label}</dt><dd>if @charted.is_empty() { "Not known" } else { "{total}" }</dd></div>
+    }
   </dl>
 }
 
@@ -94,7 +96,7 @@ view RoomCard(room: Room, mine: Comfort, scale: Scale) {
       <RoomFacts room={room} scale={scale}/>
     </hgroup>
     <div class="row">
-      <RoomBadge shown={room.chart}/>
+      <RoomBadge room={room}/>
       if not mine.is_unknown() {
         <FitBadge feeling={mine.feeling_at(room.details.setting)}/>
       }
@@ -103,7 +105,7 @@ view RoomCard(room: Room, mine: Comfort, scale: Scale) {
       <SmallChart shown={shown} scale={scale}/>
       <p class="advice">{advice(shown, scale)}</p>
     } else {
-      <NoChartYet/>
+      <WhyNoChart room={room}/>
     }
   </li>
 }

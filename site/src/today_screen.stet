@@ -13,7 +13,7 @@ import ./charts { FullChart }
 import ./feelings { ComfortSummary }
 import ./layout { Shell }
 import ./report_form { ReportForm }
-import ./room_parts { NoChartYet, RoomBadge, RoomFacts, advice }
+import ./room_parts { RoomBadge, RoomFacts, WhyNoChart, advice }
 import ./swap_offers { SwapOffers }
 import ./waiting { MoveNote, MyWait, WaitButton, take_seat }
 
@@ -131,13 +131,13 @@ view MyRoom(room: Room, mine: Comfort, scale: Scale) {
         <h2>"Your room: "<a href="/rooms/{room.id}">{room.details.name}</a></h2>
         <RoomFacts room={room} scale={scale}/>
       </hgroup>
-      <div class="row"><RoomBadge shown={room.chart}/></div>
+      <div class="row"><RoomBadge room={room}/></div>
     </div>
     if room.chart is some(shown) {
       <p class="advice">{advice(shown, scale)}</p>
       <FullChart shown={shown} mine={mine} scale={scale}/>
     } else {
-      <NoChartYet/>
+      <WhyNoChart room={room}/>
     }
   </div>
 }
