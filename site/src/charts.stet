@@ -73,6 +73,7 @@ view Bars(
   <ol class="degrees bars" aria-label="People bothered at each setting">
     for position, tally in shown.tallies {
       is_best = tally.setting == shown.best.setting
+      // allow(a11y): what a click shows, the keyboard's focus shows in a tip.
       <li
         id="column-{@id}-{tally.setting}"
         class.best={is_best}
@@ -84,7 +85,6 @@ view Bars(
             if tally == @tab_stop { "0" } else { "-1" }
           }
         }
-        // allow(a11y): the keyboard's focus shows the same counts, in a tip.
         on.click={on.tap(tally.setting)}
         on.focus={@last_focused = tally.setting}
         on.keydown={

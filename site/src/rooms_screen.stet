@@ -44,14 +44,20 @@ view Totals(all_rooms: List<Room>) {
 
   <dl class="stats">
     <div><dt>"Rooms with a chart"</dt><dd>"{@charted.size} of {all_rooms.size}"</dd></div>
-    for (label, total) in [
-      ("People bothered now", @charted.sum(it => it.current.bothered())),
-      ("Bothered at best settings", @charted.sum(it => it.best.bothered())),
-      ("Rooms that can't suit all", @charted.count(it => it.is_split())),
-    ] key label {
-      <div><dt>{label}</dt><dd>if @charted.is_empty() { "Not known" } else { "{total}" }</dd></div>
-    }
+    <Total label="People bothered now" counts={@charted.map(it => it.current.bothered())}/>
+    <Total label="Bothered at best settings" counts={@charted.map(it => it.best.bothered())}/>
+    <Total label="Rooms that can't suit all" counts={@charted.map(it => Int(it.is_split()))}/>
   </dl>
+}
+
+// `counts` has one for each room that has a chart.
+view Total(label: Str, counts: List<Int>) {
+  <div>
+    <dt>{label}</dt>
+    <dd>
+      {if counts.is_empty() { "Not known" } else { "{counts.sum()}" }}
+    </dd>
+  </div>
 }
 
 view WholeOffice(shown: Chart, mine: Comfort, scale: Scale) {
