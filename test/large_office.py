@@ -2,7 +2,7 @@
 """Runs the built server with 200 rooms and a crowded one, whose occupants each make a whole day's
 allowance of reports. Its chart is compared with one that's worked out here, from the brief.
 Those people then wait in one long chain, and in one long line, and last spread out for the
-office's chart."""
+office's chart. A manager who has invited 500 more is then disabled."""
 import http.client
 import json
 import os
@@ -51,9 +51,9 @@ def keep_trying(attempt, expected_error):
     return attempt()
 
 
-def invite(admin, name):
+def invite(admin, name, role="worker"):
     worker, email = Client(), f"{name}@example.com"
-    admin.call("people/invite", name=name, email=email, role="worker")
+    admin.call("people/invite", name=name, email=email, role=role)
     mailed_code = rf'to "{email}".*\n.*mail: +"\S+#(\w+)"\n'
     code = keep_trying(lambda: re.findall(mailed_code, LOG.read_text())[0], IndexError)
     worker.call("reset/set_password", code=code, password=PASSWORD)
@@ -134,6 +134,15 @@ def check_office_chart(admin, workers, people):
     check_counts(admin.call("office/whole_chart"), people[:-1])
 
 
+def check_leaver(admin):
+    manager = invite(admin, "manager", role="manager")
+    before = {person["name"]: person["id"] for person in admin.call("people/list")}
+    for number in range(500):
+        manager.call("people/invite", name="Guest", email=f"guest{number}@example.com", role="worker")
+    admin.call("people/set_disabled", id=before["manager"], is_disabled=True)
+    assert [person["id"] for person in admin.call("people/list")] == list(before.values())
+
+
 def check_large_office():
     admin = Client()
     keep_trying(
@@ -153,6 +162,7 @@ def check_large_office():
     check_counts(chart, people)
     check_lines(admin, workers, room_id)
     check_office_chart(admin, workers, people)
+    check_leaver(admin)
 
 
 random.seed(1)
