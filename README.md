@@ -1,6 +1,6 @@
 # Too Hot, Too Cold
 
-Coworkers say what the wall thermometer reads, and whether they're cold, fine or hot. The app charts how many of each room's occupants would be bothered at every degree, marks the best setting, flags the rooms where no setting suits everyone, and tells each worker which rooms would suit them better. If a room's desks are all taken, they can wait for one, or swap with someone who wants theirs. Reports are private, so a room's chart appears once three of its occupants have reported. For a building with one control, Rooms also charts the best single setting for the whole office, from the rooms that have a chart.
+Coworkers say what the wall thermometer reads, and whether they're cold, fine or hot. The app charts how many of each room's occupants would be bothered at every degree, marks the best setting, flags the rooms where no setting suits everyone, and tells each worker which rooms would suit them better. If a room's desks are all taken, they can wait for one, or swap with someone who wants theirs. Reports are private, so a room's chart appears once three of its occupants have reported, and a room with one or two desks never has one. For a building with one control, Rooms also charts the best single setting for the whole office, from the rooms that have a chart.
 
     ADMIN_EMAIL=you@example.com ADMIN_PASSWORD=a-long-password stet run --watch
 
@@ -31,11 +31,11 @@ Lines, offers and their mails name nobody, and managers see no more of them than
 - An occupant can bring a waiting person's move about, by swapping or leaving, and a manager can by adding a desk. They can then compare the totals, as above.
 - A manager can tell what someone was waiting for by disabling them, which also takes them out of the line.
 
-Before anyone waits, they're told that they'll be moved automatically, and that the room's occupants will see which room they're in.
+Before anyone waits, they're told that they'll be moved automatically, that the room's occupants will see which room they're in, and that moving elsewhere ends the wait.
 
 ## What's proved, and what's only tested
 
-Each part below lists the rules that `stet prove` proves, and then what's only tested. **Nothing that the page shows is proved.** Its tests read back the figures, lists, charts, warnings and buttons.
+Each part below lists the rules that `stet prove` proves, and then what's only tested. **Nothing that the page shows is proved.** Its tests read back the figures, lists, charts, warnings and buttons, and src/charts.tests measures and taps the charts in Chromium, from 320 pixels wide.
 
 ### Reports
 - A report counts unless a newer one gives a different feeling for some temperature. Your latest is always believed.
@@ -59,6 +59,7 @@ Only tested: that the summary of your limits which you're sent is the one that's
 Only tested: how a temperature is written out.
 
 ### Moves, lines and swaps
+- Your move, swap or request for another room never costs you a place in line, unless the call named that line as the one that you're giving up. The page only names one after a yes to a question. A call that's wrong about your wait changes nothing, unless it's for the room that you're waiting for. The rules below are about calls that have it right.
 - A move is accepted exactly when its room is listed and has space, or is already yours, which changes nothing.
 - Leaving takes you out of just the room that you named. You keep your place in any line, unless the moves that follow bring your turn.
 - Asking for another listed room moves you if it has space, and swaps you if it can. Otherwise you keep your place in its line, or join it last.
@@ -68,7 +69,7 @@ Only tested: how a temperature is written out.
 - Accepting succeeds exactly when you still sit where you got the offer, and someone in the other room is still waiting for yours. You swap with whoever there has waited longest for your room, and nobody else's seat or wait changes. A refusal changes nothing.
 - Only the button that gives the terms of waiting asks to wait.
 
-Only tested: how many are said to be waiting, your place in line, dismissing a note, and everything about the mail.
+Only tested: that the question names the room that you're waiting for, how many are said to be waiting, your place in line, dismissing a note, and everything about the mail.
 
 ### Who can change what
 These hold for every call.
@@ -78,6 +79,7 @@ These hold for every call.
 - No room has more occupants than desks, and nobody waits for one that has space or is gone.
 - Nobody else can start or change your wait. Only you, your move or a manager can end it.
 - No code calls Stet's ways of signing up, and only `people.Invitation.save` invites anyone. Apart from invitations, ADMIN_EMAIL adds an admin when the server starts.
+- Only `people.set_disabled` disables an account, and only `people.set_role` and inviting set a role.
 
 Only tested:
 - Who counts as a manager. The proofs go by the ranks in src/roles.stet, and would pass if those were wrong.
@@ -88,7 +90,7 @@ Only tested:
 - That visitors and disabled people are refused, that a visitor learns nothing, and that a call to join is refused and mails nothing.
 
 ### Privacy
-- What's in your saved reports, and whether you have any, makes no difference to what anyone else gets when they read rooms, charts, suggestions, offers or their own reports. src/privacy.stet lists those ten queries.
+- What's in your saved reports, and whether you have any, makes no difference to what anyone else gets when they read rooms, charts, suggestions, offers, or their own wait or reports. src/privacy.stet lists those eleven queries.
 - The exception is charts. If your limits change, and your room has a chart before or after, then its chart and the office's can change. What others are told about lines stays the same even then.
 - Only four functions can look inside a private row. `access.own` opens it just for its owner, `access.room_chart` and `access.office_chart` make totals, and `State.rules` checks each change.
 
@@ -120,7 +122,7 @@ src/routes.tests compares the whole server with a plain model on generated steps
 
 - share/ has the arithmetic, which both sides use. Start at comfort.stet, and then chart.stet.
 - src/ is the server. state.stet has the saved data and its rules, access.stet says who may see what, seating.stet moves people, and privacy.stet proves that the queries keep reports hidden.
-- site/ is the page, which starts in site/src/app.stet. It uses Stet's look, data table, dialogs, menus, toasts, tooltips, list keys and icons. The charts are drawn by hand, since Stet has no part for them. A report's room is a plain select and not a combobox, since it starts at your own room, and shouldn't open a phone's keyboard.
+- site/ is the page, which starts in site/src/app.stet. It uses Stet's look, data table, dialogs, menus, toasts, tooltips, list keys and icons. The charts are drawn by hand, since Stet has no part for them. A tapped column's counts are a line of text, since a press hides a tooltip. A report's room is a plain select and not a combobox, since it starts at your own room, and shouldn't open a phone's keyboard.
 
 ## Putting it online
 Stet's pages are experimental, and `stet doc KNOWN.pages` lists their known bugs.
