@@ -472,7 +472,9 @@ test "a press on a screen that hasn't heard of my wait is refused, and the next 
     tab = scene.client(:gus).open_tab("/")
     scene.ask([:gus], :den)
     tab.click("I sit in Hall")
-    expect tab.screen().contains("You'd lose your place in line for Den, so nothing was changed.")
+    expect tab.is_visible(
+      "You'd lose your place in line for Den, so nothing was changed. Choose again if you're sure."
+    )
     expect scene.line(:den) == [:gus]
     wait(1s)
     tab.click("I sit in Hall")
@@ -487,11 +489,18 @@ test "agreeing to give up a place doesn't give up another, or the desk that it h
     scene.ask([:gus], :den)
     tab = scene.client(:gus).open_tab("/rooms/{scene.id(:hall)}")
     tab.click("Make this my room")
-    if each(false, true) { scene.ask([:gus], :nook) } else { scene.leave(:cy, :den) }
+    is_admitted = each(false, true)
+    if is_admitted { scene.leave(:cy, :den) } else { scene.ask([:gus], :nook) }
     wait(2s)
     before = standing(scene.client(:gus))
     tab.click("Give up my place")
-    expect tab.screen().contains("so nothing was changed.")
+    reason = if is_admitted {
+      "Your wait has just ended"
+    } else {
+      "You'd lose your place in line for Nook"
+    }
+
+    expect tab.is_visible("{reason}, so nothing was changed. Choose again if you're sure.")
     expect standing(scene.client(:gus)) == before
   })
 }
