@@ -4,11 +4,11 @@ import server/request_search
 import server/scenarios { Reply, TestClient, anonymous, wait }
 import server/two_worlds
 import ../share/comfort { felt }
-import ./account { joined, signed_in }
+import ./helpers { id_of, joined, signed_in }
 import ./lines
 import ./main { play }
 import ./office { occupant }
-import ./people { id_of, invited }
+import ./people
 import ./reports { report }
 import ./rooms { add_room, set_desks }
 import ./seats
@@ -45,7 +45,7 @@ test "no request breaks a rule or gets a 500" (seed: request_search.Seed) with s
 test "only a manager can tell what a worker's email address is" with scenarios {
   set_time_limit(5m)
   two_worlds.run(play, worlds => {
-    (admin, (bo, _)) = (signed_in("admin"), invited("bo"))
+    (admin, bo) = (signed_in("admin"), joined("bo"))
     _ = add_room(admin, "Loft", 21)
     _ = worlds.secretly_either(
       owner: admin,
@@ -59,7 +59,7 @@ test "only a manager can tell what a worker's email address is" with scenarios {
 test "a visitor can't tell that there's a room, or that someone has been invited" with scenarios {
   set_time_limit(5m)
   two_worlds.run(play, worlds => {
-    (admin, _) = (signed_in("admin"), invited("bo"))
+    (admin, _) = (signed_in("admin"), joined("bo"))
     _ = worlds.secretly(owner: admin, outsiders: [anonymous()], () => {
       nook = add_room(admin, "Nook", 21)
       admin.send(Server.seats.move_to(nook))
@@ -72,7 +72,7 @@ test "a visitor can't tell that there's a room, or that someone has been invited
 test "in a room that has no chart, nobody can tell that someone has reported" with scenarios {
   set_time_limit(5m)
   two_worlds.run(play, worlds => {
-    (admin, ann) = (signed_in("admin"), invited("ann").0)
+    (admin, ann) = (signed_in("admin"), joined("ann"))
     loft = add_room(admin, "Loft", 21)
     bo = occupant("bo", loft, 18, 25)
     ann.send(Server.seats.move_to(loft))
@@ -87,7 +87,7 @@ test "in a room that has no chart, nobody can tell that someone has reported" wi
 test "the office's chart gives away nothing about a room that has no chart" with scenarios {
   set_time_limit(5m)
   two_worlds.run(play, worlds => {
-    (admin, ann) = (signed_in("admin"), invited("ann").0)
+    (admin, ann) = (signed_in("admin"), joined("ann"))
     (den, loft) = (add_room(admin, "Den", 19), add_room(admin, "Loft", 21))
     workers = ["bo", "cy", "di"].map(name => occupant(name, den, 18, 25))
     ann.send(Server.seats.move_to(loft))
@@ -126,7 +126,7 @@ test "in a room that has a chart, nobody can tell of a report that leaves its to
     workers = ["ann", "bo", "cy"].map(name => occupant(name, loft, 20, 25))
     _ = worlds.secretly(
       owner: workers[0],
-      outsiders: [workers[1], invited("meg", :manager).0, anonymous()],
+      outsiders: [workers[1], joined("meg", :manager), anonymous()],
       () => workers[0].post_call(Server.reports.add(loft, felt(:cold, 18))),
     )
   })
@@ -140,7 +140,7 @@ test "nobody can tell which of two people sits in which room" with scenarios {
   two_worlds.run(
     play,
     worlds => {
-      (admin, ann, bo) = (signed_in("admin"), invited("ann").0, joined("bo"))
+      (admin, ann, bo) = (signed_in("admin"), joined("ann"), joined("bo"))
       (den, loft) = (add_room(admin, "Den", 19), add_room(admin, "Loft", 21))
       (cy, _) = (occupant("cy", den, 18, 25), occupant("di", loft, 19, 24))
       if has_charts {
@@ -211,8 +211,8 @@ fn set_up_users(name: Str) -> Customer {
   set_desks(admin, booth_id, 1)
   signed_out.send(Server.seats.move_to(booth_id))
   expect signed_out.post("/_calls/sign_out", "").status() == 204
-  ((clerk, _), (leaver, leaver_id)) =
-    (invited("clerk-{name}", :manager), invited("left-{name}", :manager))
+  (clerk, leaver) = (joined("clerk-{name}", :manager), joined("left-{name}", :manager))
+  leaver_id = id_of(admin, "left-{name}")
   admin.send(Server.people.invite("Guest of {name}", "guest-{name}@example.com", :worker))
   admin.send(Server.people.set_role(id_of(admin, "guest-{name}"), :manager))
 

@@ -8,7 +8,7 @@ import server/scenarios { TestClient, run_command, start, wait }
 import server/store
 import ../share/comfort { Comfort, Feeling }
 import ../share/temperature { celsius }
-import ./account { joined, sign_in_by_form, signed_in }
+import ./helpers { joined, sign_in_by_form, signed_in }
 import ./main { either_release, play, usual_settings }
 import ./office { occupant }
 import ./reports { report }

@@ -4,10 +4,10 @@ import test_tabs { BrowserTab, css }
 import server/scenarios {
   Checkpoint, TestClient, checkpoint, kill, last_as_reply, set_peer, start, wait,
 }
-import ./account { joined, signed_in }
+import ./helpers { id_of, joined, signed_in }
 import ./main { play }
 import ./office { Details }
-import ./people { id_of }
+import ./people
 import ./reports { report }
 import ./rooms { add_room, details_of, set_desks }
 import ./seats

@@ -1,7 +1,7 @@
 // Scenes run the real main on a simulated network, disk and clock.
 import server/scenarios
-import ./account { joined }  // so that stet eval has it
 import ./charts { save_crowd }
+import ./helpers { joined }  // so that stet eval has it
 import ./upgrade { earlier_release, save_office_without_desks }
 
 // Put any settings that the server needs here, as in "LIMIT=5".

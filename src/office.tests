@@ -4,7 +4,7 @@ import test_tabs { BrowserTab, css, open_tab, role }
 import server/scenarios { TestClient, anonymous, becomes_true, kill, start, wait }
 import ../share/comfort { Feeling, felt }
 import ../share/temperature { celsius }
-import ./account { joined, sign_in_by_form, signed_in }
+import ./helpers { joined, sign_in_by_form, signed_in }
 import ./main { play }
 import ./reports { report }
 import ./rooms { add_room, details_of, set_desks }

@@ -1,25 +1,15 @@
 import tasks
 import test_tabs { css, open_tab }
 import server/scenarios { TestClient, anonymous, checkpoint, kill, set_peer, start, wait }
-import ./account { mailed_code, sign_in_by_form, signed_in }
+import ./account
+import ./helpers {
+  id_of, joined, mailed_code, send_invitation, sign_in_by_form, signed_in, use_link,
+}
 import ./main { play }
 import ./people
 import ./reset
 import ./roles { Role }
 import ./rooms { add_room }
-
-// Returns someone whom the admin has invited, and their account's id.
-pub fn invited(name: Str, role: Role = :worker) -> (TestClient, Text) {
-  (admin, since) = (signed_in("admin"), checkpoint())
-  admin.send(Server.people.invite(name, "{name}@example.com", role))
-  anonymous().send(Server.reset.set_password(mailed_code(name, since), "a-password"))
-  (signed_in(name), id_of(admin, name))
-}
-
-pub fn id_of(staff: TestClient, name: Str) -> Text {
-  everyone = staff.send(Server.people.list())
-  copy (everyone.first_where(it => it.email == "{name}@example.com") else panic("not listed")).id
-}
 
 test "an admin invites someone as a manager, demotes them, and disables them"
     with scenarios, test_tabs {
@@ -32,7 +22,7 @@ test "an admin invites someone as a manager, demotes them, and disables them"
     office.type("Their role", "manager")
     office.click("Invite")
     expect office.texts(css("tbody .status")) == ["Active", "Invited"]
-    anonymous().send(Server.reset.set_password(mailed_code("ann", since), "a-password"))
+    expect use_link(mailed_code("ann", since))
 
     ann = signed_in("ann")
     expect ann.send(Server.people.list()).size == 2
@@ -48,7 +38,7 @@ test "an admin invites someone as a manager, demotes them, and disables them"
 
 test "a manager can't give a role, or change their equals or an admin" with scenarios {
   play(() => {
-    ((ann, _), _) = (invited("ann", :manager), invited("bo", :manager))
+    (ann, _) = (joined("ann", :manager), joined("bo", :manager))
     inviting = Server.people.invite("cy", "cy@example.com", :manager)
     expect ann.send(inviting) fails e and e.kind is :forbidden
     for person in ann.send(Server.people.list()) {
@@ -59,7 +49,8 @@ test "a manager can't give a role, or change their equals or an admin" with scen
 
 test "a manager invites, withdraws and disables workers, but can't promote one" with scenarios {
   play(() => {
-    ((meg, _), (ann, ann_id)) = (invited("meg", :manager), invited("ann"))
+    (meg, ann) = (joined("meg", :manager), joined("ann"))
+    ann_id = id_of(meg, "ann")
     for role in Role.all {
       expect meg.send(Server.people.set_role(ann_id, role)) fails e and e.kind is :forbidden
     }
@@ -67,9 +58,7 @@ test "a manager invites, withdraws and disables workers, but can't promote one" 
     meg.send(Server.people.set_disabled(ann_id, true))
     expect ann.send(Server.account.my_name()) fails e and e.kind is :signed_out
 
-    since = checkpoint()
-    meg.send(Server.people.invite("bo", "bo@example.com", :worker))
-    code = mailed_code("bo", since)
+    code = send_invitation(meg, "bo")
     meg.send(Server.people.withdraw(id_of(meg, "bo")))
     expect anonymous().send(Server.reset.set_password(code, "a-password")) fails e
       and e.kind is :invalid
@@ -80,12 +69,10 @@ test "a manager invites, withdraws and disables workers, but can't promote one" 
 test "someone whose invitation is withdrawn can't get in as if they'd forgotten their password"
     with scenarios {
   play(() => {
-    (admin, since) = (signed_in("admin"), checkpoint())
-    admin.send(Server.people.invite("Ben", "ben@example.com", :worker))
-    code = mailed_code("ben", since)
+    admin = signed_in("admin")
+    code = send_invitation(admin, "ben")
     admin.send(Server.people.withdraw(id_of(admin, "ben")))
-    expect anonymous().send(Server.reset.set_password(code, "a-password")) fails e
-      and e.message == "This link has been used or has expired."
+    expect not use_link(code)
 
     wait(11m)  // Nobody is sent a second link within ten minutes.
     later = checkpoint()
@@ -99,7 +86,8 @@ test "someone whose invitation is withdrawn can't get in as if they'd forgotten 
 
 test "an admin can disable another, even the first, but not themselves" with scenarios {
   play(() => {
-    ((ann, ann_id), first) = (invited("ann", :admin), signed_in("admin"))
+    (ann, first) = (joined("ann", :admin), signed_in("admin"))
+    ann_id = id_of(ann, "ann")
     ann.send(Server.people.set_disabled(id_of(ann, "admin"), true))
     expect first.send(Server.people.list()) fails e and e.kind is :signed_out
     expect ann.send(Server.people.set_disabled(ann_id, true)) fails e and e.kind is :forbidden
@@ -108,32 +96,16 @@ test "an admin can disable another, even the first, but not themselves" with sce
 
 // ## The invitations of someone who is disabled or demoted
 
-// Returns the code in the link that's mailed to them.
-fn invite_with_code(sender: TestClient, name: Str, role: Role = :worker) -> Text {
-  since = checkpoint()
-  sender.send(Server.people.invite(name, "{name}@example.com", role))
-  mailed_code(name, since)
-}
-
-// Returns whether the link let them choose a password.
-pub fn use_link(code: Str) -> Bool {
-  anonymous().send(Server.reset.set_password(code, "a-password")) catch e {
-    expect e.message == "This link has been used or has expired."
-    return false
-  }
-
-  true
-}
-
 fn listed_names(staff: TestClient) -> List<Text> {
   staff.send(Server.people.list()).map(it => it.name).sorted()
 }
 
 test "disabling an admin withdraws their open invitations for good, and no others" with scenarios {
   play(() => {
-    (admin, (ev, ev_id)) = (signed_in("admin"), invited("ev", :admin))
-    (xi_code, yu_code) = (invite_with_code(ev, "xi", :admin), invite_with_code(ev, "yu"))
-    zed_code = invite_with_code(admin, "zed")
+    (admin, ev) = (signed_in("admin"), joined("ev", :admin))
+    ev_id = id_of(admin, "ev")
+    (xi_code, yu_code) = (send_invitation(ev, "xi", :admin), send_invitation(ev, "yu"))
+    zed_code = send_invitation(admin, "zed")
     expect use_link(yu_code)
     kill()
     start([])
@@ -145,16 +117,17 @@ test "disabling an admin withdraws their open invitations for good, and no other
     }
 
     expect signed_in("yu").send(Server.account.my_name()) == "yu"
-    expect use_link(zed_code) and use_link(invite_with_code(admin, "xi"))
+    expect use_link(zed_code) and use_link(send_invitation(admin, "xi"))
   })
 }
 
 test "demoting a manager withdraws what they were the last to send, and promoting them doesn't"
     with scenarios {
   play(() => {
-    (admin, (mo, mo_id)) = (signed_in("admin"), invited("mo", :manager))
-    (pat_code, _) = (invite_with_code(mo, "pat"), invite_with_code(mo, "quin"))
-    quin_code = invite_with_code(admin, "quin")
+    (admin, mo) = (signed_in("admin"), joined("mo", :manager))
+    mo_id = id_of(admin, "mo")
+    (pat_code, _) = (send_invitation(mo, "pat"), send_invitation(mo, "quin"))
+    quin_code = send_invitation(admin, "quin")
     role = Role.all[each(0..Role.all.size)]
     admin.send(Server.people.set_role(mo_id, role))
 
@@ -167,7 +140,8 @@ test "demoting a manager withdraws what they were the last to send, and promotin
 test "an invitation that's still waiting to be mailed is never sent, once its sender is disabled"
     with scenarios {
   play(() => {
-    (admin, (mo, mo_id)) = (signed_in("admin"), invited("mo", :manager))
+    (admin, mo) = (signed_in("admin"), joined("mo", :manager))
+    mo_id = id_of(admin, "mo")
     set_peer("smtp", :down)
     mo.send(Server.people.invite("pat", "pat@example.com", :worker))
     admin.send(Server.people.invite("zed", "zed@example.com", :worker))
@@ -186,7 +160,8 @@ test "an invitation that's sent just as its sender is disabled or demoted doesn'
     with scenarios {
   set_time_limit(2m)
   play(() => {
-    (admin, (ev, ev_id)) = (signed_in("admin"), invited("ev", :admin))
+    (admin, ev) = (signed_in("admin"), joined("ev", :admin))
+    ev_id = id_of(admin, "ev")
     (is_disabled, body_delay) = (each(false, true), each(0s, 2s))
     replies = simulate(only: [], () => tasks.map_index(2, i => match i {
       0 => ev.with_slow_body(body_delay)
@@ -203,8 +178,9 @@ test "someone who accepts just as their sender is disabled has a whole account, 
     with scenarios {
   set_time_limit(2m)
   play(() => {
-    (admin, (mo, mo_id)) = (signed_in("admin"), invited("mo", :manager))
-    (code, head_start) = (invite_with_code(mo, "pat"), each(0s, 1s))
+    (admin, mo) = (signed_in("admin"), joined("mo", :manager))
+    mo_id = id_of(admin, "mo")
+    (code, head_start) = (send_invitation(mo, "pat"), each(0s, 1s))
     outcomes = simulate(only: [], () => tasks.map_index(2, i => {
       if i == 0 { return use_link(code) }
       _ = tasks.sleep(head_start)
@@ -262,7 +238,7 @@ fn Staffing.apply(edit self, step: AccountStep) {
       if sender is some(coworker) and not @can_sign_in(coworker) { return }
 
       // Other tests say who may invite whom.
-      code = invite_with_code(signed_in(sender?.name else "admin"), who.name, role) catch e {
+      code = send_invitation(signed_in(sender?.name else "admin"), who.name, role) catch e {
         expect e.kind is :forbidden | :invalid
         return
       }
@@ -371,7 +347,8 @@ test "the pointer comes back if the only invitation is withdrawn, but not if a c
     wait(2s)
     expect office.is_visible(pointer)
 
-    admin.send(Server.people.set_disabled(invited("ann").1, true))
+    _ = joined("ann")
+    admin.send(Server.people.set_disabled(id_of(admin, "ann"), true))
     wait(2s)
     expect not office.is_visible(pointer)
   })

@@ -2,9 +2,8 @@ import tasks
 import test_tabs { BrowserTab, css }
 import server/scenarios { TestClient, anonymous, wait }
 import ../share/temperature { celsius }
-import ./account { joined, signed_in }
+import ./helpers { joined, signed_in }
 import ./main { play }
-import ./people { invited }
 import ./seats
 import ./state { Desks }
 
@@ -33,7 +32,7 @@ fn add_by_form(tab: BrowserTab, name: Str, setting: Str) {
 
 test "a manager adds, edits and removes rooms" with test_tabs {
   play(() => {
-    tab = invited("meg", :manager).0.open_tab("/rooms")
+    tab = joined("meg", :manager).open_tab("/rooms")
     add_by_form(tab, " Loft ", "21°C")
     add_by_form(tab, "den", "19°C")
     expect tab.texts(css(".room-card h2")) == ["den", "Loft"]
@@ -99,7 +98,7 @@ test "a worker isn't offered a manager's buttons, and is refused their calls" wi
 
 test "a screen that's out of date can't undo another manager's edit, or remove the room" {
   play(() => {
-    (admin, (meg, _)) = (signed_in("admin"), invited("meg", :manager))
+    (admin, meg) = (signed_in("admin"), joined("meg", :manager))
     (loft, seen) = (add_room(admin, "Loft", 21), details_of("Loft", 21))
     _ = admin.send(Server.rooms.update(loft, Edit.of(seen, details_of("Loft", 23))))
     expect meg.send(Server.rooms.update(loft, Edit.of(seen, details_of("Loft", 19)))) fails e
@@ -112,7 +111,7 @@ test "a screen that's out of date can't undo another manager's edit, or remove t
 
 test "of two managers who add the same room at once, one succeeds" {
   play(() => {
-    managers = [signed_in("admin"), invited("meg", :manager).0]
+    managers = [signed_in("admin"), joined("meg", :manager)]
     replies =
       tasks.map_index(2, i => managers[i].post_call(Server.rooms.add(details_of("Loft", 21))))
     expect replies.count(reply => reply.status() == 200) == 1
@@ -143,7 +142,7 @@ test "someone who is looking at a room is told when it's removed" with test_tabs
 
 test "a chosen setting is kept if another manager changes the scale" with test_tabs {
   play(() => {
-    tab = invited("meg", :manager).0.open_tab("/rooms")
+    tab = joined("meg", :manager).open_tab("/rooms")
     tab.click("Add a room")
     tab.type("Name", "Loft")
     tab.type("Thermostat is set to", "21°C")

@@ -5,10 +5,10 @@ import server/scenarios { TestClient, checkpoint, power_loss, start, wait }
 import ../share/chart { Chart, Tally }
 import ../share/comfort { Feeling, Observation }
 import ../share/temperature { Scale, Setting }
-import ./account { signed_in }
+import ./helpers { id_of, joined, signed_in }
 import ./main { play }
 import ./office { Details }
-import ./people { invited }
+import ./people
 
 // With so few of each, ties and contradictions are common, and charts come and go.
 type Name = ann | bo | cy | di | ed
@@ -383,7 +383,7 @@ fn Office.apply_to_lines(edit self, step: LineStep) {
 
 fn new_office() -> Office {
   admin = signed_in("admin")
-  workers = Name.all.map(name => invited(name.name)).map(((client, id)) => Worker { client, id })
+  workers = Name.all.map(it => Worker { client: joined(it.name), id: id_of(admin, it.name) })
   Office { rooms: Place.all.map(place => new_room(admin, place)), workers, admin }
 }
 

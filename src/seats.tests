@@ -2,9 +2,9 @@ import calls { Seen }
 import tasks
 import test_tabs { css }
 import server/scenarios { TestClient, becomes_true }
-import ./account { joined, signed_in }
+import ./helpers { id_of, joined, signed_in }
 import ./main { play }
-import ./people { invited }
+import ./people
 import ./rooms { add_room, details_of, set_desks }
 import ./office
 
@@ -69,7 +69,8 @@ test "leaving from an old screen doesn't undo a later move" {
 
 test "someone whose account is disabled no longer sits anywhere" {
   play(() => {
-    (admin, (ann, ann_id)) = (signed_in("admin"), invited("ann"))
+    (admin, ann) = (signed_in("admin"), joined("ann"))
+    ann_id = id_of(admin, "ann")
     ann.send(Server.seats.move_to(add_room(admin, "Den", 19)))
     admin.send(Server.people.set_disabled(ann_id, true))
     expect headcounts(admin) == [0]
@@ -78,7 +79,8 @@ test "someone whose account is disabled no longer sits anywhere" {
 
 test "enabling someone again, from an old screen, leaves them in their room" {
   play(() => {
-    (admin, (ann, ann_id)) = (signed_in("admin"), invited("ann"))
+    (admin, ann) = (signed_in("admin"), joined("ann"))
+    ann_id = id_of(admin, "ann")
     ann.send(Server.seats.move_to(add_room(admin, "Den", 19)))
     admin.send(Server.people.set_disabled(ann_id, false))
     expect headcounts(admin) == [1]
@@ -106,7 +108,8 @@ test "a room can be removed while one person sits in it and another is moving in
 test "someone who moves just as they're disabled isn't left counting in a room" {
   set_time_limit(2m)
   play(() => {
-    (admin, (ann, ann_id)) = (signed_in("admin"), invited("ann"))
+    (admin, ann) = (signed_in("admin"), joined("ann"))
+    ann_id = id_of(admin, "ann")
     den = add_room(admin, "Den", 19)
     replies = simulate(only: [], () => tasks.map_index(2, i => match i {
       0 => admin.post_call(Server.people.set_disabled(ann_id, true))
@@ -120,7 +123,8 @@ test "someone who moves just as they're disabled isn't left counting in a room" 
 
 test "a move that was still arriving when its sender was disabled is refused" {
   play(() => {
-    (admin, (ann, ann_id)) = (signed_in("admin"), invited("ann"))
+    (admin, ann) = (signed_in("admin"), joined("ann"))
+    ann_id = id_of(admin, "ann")
     den = add_room(admin, "Den", 19)
     replies = tasks.map_index(2, i => {
       if i == 0 {

@@ -2,7 +2,7 @@ import test_tabs { css }
 import server/scenarios
 import ../share/comfort { felt }
 import ../share/temperature { celsius }
-import ./account { joined, signed_in }
+import ./helpers { joined, signed_in }
 import ./main { play }
 import ./office { busy_office }
 import ./reports { report_by_form }

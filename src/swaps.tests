@@ -1,12 +1,13 @@
 import tasks
 import test_tabs { css }
 import server/scenarios { Reply, wait }
+import ./helpers { id_of }
 import ./lines {
   FullOffice, Person, Place, ask_by_button, full_office, sole_occupant, standing, warns_of_place,
 }
 import ./main { play }
 import ./office { DividedOffice, divided_office, office_chart }
-import ./people { id_of }
+import ./people
 import ./reports { report }
 import ./rooms { set_desks }
 import ./seats

@@ -11,10 +11,11 @@ import server/scenarios { anonymous, checkpoint, run_command, start, wait }
 import server/store
 import server/verbs { Verbs }
 import ../share/comfort { felt }
-import ./account { mailed_code, post_join, signed_in }
+import ./account { post_join }
+import ./helpers { id_of, joined, mailed_code, signed_in, use_link }
 import ./main { either_release, usual_settings }
 import ./office
-import ./people { invited, use_link }
+import ./people
 import ./reports { report }
 import ./reset
 import ./rooms { add_room, set_desks }
@@ -104,12 +105,13 @@ test "someone who joined earlier keeps what they had, but an unused code is refu
 
 test "an invitation whose sender wasn't recorded stays open when they're disabled" with scenarios {
   scenarios.run(either_release, settings: ["RELEASE=earlier"] + usual_settings(), () => {
-    ((mo, mo_id), since) = (invited("mo", :manager), checkpoint())
+    (mo, since) = (joined("mo", :manager), checkpoint())
     expect mo.post("/invite", "email=pat@example.com", :form).status() == 204
     code = mailed_code("pat", since)
 
     start(["RELEASE=this"])
-    signed_in("admin").send(Server.people.set_disabled(mo_id, true))
+    admin = signed_in("admin")
+    admin.send(Server.people.set_disabled(id_of(admin, "mo"), true))
     expect use_link(code)
   })
 }
