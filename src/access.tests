@@ -4,13 +4,12 @@ import server/request_search
 import server/scenarios { Reply, TestClient, anonymous, wait }
 import server/two_worlds
 import ../share/comfort { felt }
-import ./helpers { id_of, joined, signed_in }
+import ./helpers { add_room, id_of, joined, occupant, report, set_desks, signed_in }
 import ./lines
 import ./main { play }
-import ./office { occupant }
+import ./office
 import ./people
-import ./reports { report }
-import ./rooms { add_room, set_desks }
+import ./reports
 import ./seats
 import ./swaps
 
@@ -72,10 +71,10 @@ test "a visitor can't tell that there's a room, or that someone has been invited
 test "in a room that has no chart, nobody can tell that someone has reported" with scenarios {
   set_time_limit(5m)
   two_worlds.run(play, worlds => {
-    (admin, ann) = (signed_in("admin"), joined("ann"))
+    admin = signed_in("admin")
     loft = add_room(admin, "Loft", 21)
-    bo = occupant("bo", loft, 18, 25)
-    ann.send(Server.seats.move_to(loft))
+    bo = occupant("bo", loft, cold_at: 18, hot_at: 25)
+    ann = occupant("ann", loft)
     _ = worlds.secretly(
       owner: ann,
       outsiders: [bo, admin, anonymous()],
@@ -87,10 +86,10 @@ test "in a room that has no chart, nobody can tell that someone has reported" wi
 test "the office's chart gives away nothing about a room that has no chart" with scenarios {
   set_time_limit(5m)
   two_worlds.run(play, worlds => {
-    (admin, ann) = (signed_in("admin"), joined("ann"))
+    admin = signed_in("admin")
     (den, loft) = (add_room(admin, "Den", 19), add_room(admin, "Loft", 21))
-    workers = ["bo", "cy", "di"].map(name => occupant(name, den, 18, 25))
-    ann.send(Server.seats.move_to(loft))
+    workers = ["bo", "cy", "di"].map(name => occupant(name, den, cold_at: 18, hot_at: 25))
+    ann = occupant("ann", loft)
     _ = worlds.secretly(
       owner: ann,
       outsiders: [workers[0], admin],
@@ -104,7 +103,8 @@ test "the office's chart gives away nothing about a room that has no chart" with
 test "an open page is sent nothing for a report that it can't show" with scenarios, test_tabs {
   play(() => {
     loft = add_room(signed_in("admin"), "Loft", 21)
-    (ann, tab) = (occupant("ann", loft, 18, 25), occupant("bo", loft, 19, 24).open_tab("/"))
+    ann = occupant("ann", loft, cold_at: 18, hot_at: 25)
+    tab = occupant("bo", loft, cold_at: 19, hot_at: 24).open_tab("/")
     wait(2s)
     before = tab.received_text()
     report(ann, loft, :cold, 22)
@@ -123,7 +123,7 @@ test "in a room that has a chart, nobody can tell of a report that leaves its to
   two_worlds.run(play, worlds => {
     admin = signed_in("admin")
     loft = add_room(admin, "Loft", 21)
-    workers = ["ann", "bo", "cy"].map(name => occupant(name, loft, 20, 25))
+    workers = ["ann", "bo", "cy"].map(name => occupant(name, loft, cold_at: 20, hot_at: 25))
     _ = worlds.secretly(
       owner: workers[0],
       outsiders: [workers[1], joined("meg", :manager), anonymous()],
@@ -142,9 +142,11 @@ test "nobody can tell which of two people sits in which room" with scenarios {
     worlds => {
       (admin, ann, bo) = (signed_in("admin"), joined("ann"), joined("bo"))
       (den, loft) = (add_room(admin, "Den", 19), add_room(admin, "Loft", 21))
-      (cy, _) = (occupant("cy", den, 18, 25), occupant("di", loft, 19, 24))
+      cy = occupant("cy", den, cold_at: 18, hot_at: 25)
+      _ = occupant("di", loft, cold_at: 19, hot_at: 24)
       if has_charts {
-        _ = (occupant("ed", den, 17, 23), occupant("flo", loft, 21, 27))
+        _ = occupant("ed", den, cold_at: 17, hot_at: 23)
+        _ = occupant("flo", loft, cold_at: 21, hot_at: 27)
       }
 
       report(ann, den, :cold, 20)

@@ -6,14 +6,11 @@ import server/rules
 import server/saved_state
 import server/scenarios { TestClient, run_command, start, wait }
 import server/store
-import ../share/comfort { Comfort, Feeling }
+import ../share/comfort { Comfort }
 import ../share/temperature { celsius }
-import ./helpers { joined, sign_in_by_form, signed_in }
+import ./helpers { add_room, occupant, report, sign_in_by_form, signed_in }
 import ./main { either_release, play, usual_settings }
-import ./office { occupant }
-import ./reports { report }
-import ./rooms { add_room }
-import ./seats
+import ./rooms
 import ./state { Room }
 
 with scenarios, test_tabs
@@ -60,7 +57,7 @@ fn with_crowd(usual: Int, warm: Int, scene: fn(TestClient)) {
     expect run_command("RELEASE=crowd USUAL={usual - 1} WARM={warm}").exit_code == 0
     start(["RELEASE=this"])
     wait(1s)
-    scene(occupant("ann", "loft", 19, 24))
+    scene(occupant("ann", "loft", cold_at: 19, hot_at: 24))
   })
 }
 
@@ -149,18 +146,9 @@ test "tapping a column shows its setting and its counts, in place of the last on
   play(() => {
     admin = signed_in("admin")
     (loft, den) = (add_room(admin, "Loft", 20), add_room(admin, "Den", 20))
-    for (name, room_id, feeling, degrees) in [
-      ("ann", loft, Feeling.cold, 20),
-      ("bo", loft, Feeling.cold, 21),
-      ("cy", loft, Feeling.cold, 22),
-      ("di", den, Feeling.fine, 20),
-      ("ed", den, Feeling.fine, 20),
-      ("flo", den, Feeling.cold, 18),
-    ] {
-      worker = joined(name)
-      worker.send(Server.seats.move_to(room_id))
-      report(worker, room_id, feeling, degrees)
-    }
+    for i, name in ["ann", "bo", "cy"] { _ = occupant(name, loft, cold_at: 20 + i) }
+    for name in ["di", "ed"] { _ = occupant(name, den, fine_at: 20) }
+    _ = occupant("flo", den, cold_at: 18)
 
     tab = open_blank_tab()
     tab.add_touch_screen()

@@ -1,13 +1,21 @@
 // The steps that scenes share. `Server.FILE.NAME(…)` is the call that the page would make, and a
 // client's `send` returns its result, or fails as it would on the page.
+import calls { Edit }
 import test_tabs { BrowserTab }
 import server/scenarios {
   Checkpoint, TestClient, anonymous, as_user, becomes_true, checkpoint, last_as_reply,
 }
+import ../share/comfort { Feeling, felt }
+import ../share/temperature { celsius }
 import ./account
+import ./office { Details }
 import ./people
+import ./reports
 import ./reset
 import ./roles { Role }
+import ./rooms
+import ./seats
+import ./state { Desks, RoomName }
 
 // ## Accounts
 // Everyone's address is NAME@example.com, and their password is "a-password".
@@ -59,4 +67,51 @@ pub fn mailed_code(name: Str, since: Checkpoint) -> Text {
 pub fn id_of(staff: TestClient, name: Str) -> Text {
   everyone = staff.send(Server.people.list())
   copy (everyone.first_where(it => it.email == "{name}@example.com") else panic("not listed")).id
+}
+
+// ## Rooms and reports
+// Temperatures are in °C.
+
+pub fn details_of(name: RoomName, degrees: Int, desks: Desks? = none) -> Details {
+  Details { name, setting: celsius(degrees), desks }
+}
+
+// Returns the new room's id.
+pub fn add_room(manager: TestClient, name: RoomName, degrees: Int, desks: Desks? = none) -> Text {
+  manager.send(Server.rooms.add(details_of(name, degrees, desks)))
+}
+
+pub fn set_desks(manager: TestClient, room_id: Str, desks: Desks?) {
+  saved = manager.send(Server.office.room(room_id)).details
+  _ = manager.send(Server.rooms.update(room_id, Edit.of(saved, Details { ..saved, desks })))
+}
+
+pub fn report(author: TestClient, room_id: Str, feeling: Feeling, degrees: Int) {
+  _ = author.send(Server.reports.add(room_id, felt(feeling, degrees)))
+}
+
+pub fn report_by_form(tab: BrowserTab, feeling: Feeling, degrees: Int) {
+  tab.type("The wall thermometer reads", "{degrees}")
+  tab.click("I'm {feeling.name}")
+}
+
+// Returns a new worker who sits in the room, and has reported each reading that's given.
+pub fn occupant(
+  name: Str,
+  room_id: Str,
+  cold_at: Int? = none,
+  hot_at: Int? = none,
+  fine_at: Int? = none,
+) -> TestClient {
+  worker = joined(name)
+  worker.send(Server.seats.move_to(room_id))
+  for (feeling, reading) in [
+    (Feeling.cold, cold_at),
+    (Feeling.hot, hot_at),
+    (Feeling.fine, fine_at),
+  ] {
+    if reading is some(degrees) { report(worker, room_id, feeling, degrees) }
+  }
+
+  worker
 }

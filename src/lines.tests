@@ -4,12 +4,11 @@ import test_tabs { BrowserTab, css }
 import server/scenarios {
   Checkpoint, TestClient, checkpoint, kill, last_as_reply, set_peer, start, wait,
 }
-import ./helpers { id_of, joined, signed_in }
+import ./helpers { add_room, details_of, id_of, joined, occupant, report, set_desks, signed_in }
 import ./main { play }
-import ./office { Details }
+import ./office
 import ./people
-import ./reports { report }
-import ./rooms { add_room, details_of, set_desks }
+import ./rooms
 import ./seats
 
 with scenarios
@@ -38,9 +37,7 @@ pub fn full_office() -> FullOffice {
   admin = signed_in("admin")
   scene = FullOffice {
     clients: Person.all.map(it => if it is :admin { copy admin } else { joined(it.name) }),
-    room_ids: Place.all.map(it => {
-      admin.send(Server.rooms.add(Details { ..details_of(it.title, it.degrees), desks: it.desks }))
-    }),
+    room_ids: Place.all.map(it => add_room(admin, it.title, it.degrees, it.desks)),
     since: checkpoint(),
   }
 
@@ -300,7 +297,7 @@ test "the mail is sent whatever is in the room's name" {
   play(() => {
     (admin, ann, since) = (signed_in("admin"), joined("ann"), checkpoint())
     name = each("会議室", "a\r\n.\r\nb", "a\rb", "a\u{0}b")
-    room_id = admin.send(Server.rooms.add(Details { ..details_of(name, 21), desks: 1 }))
+    room_id = add_room(admin, name, 21, desks: 1)
     for asker in [copy admin, ann] { _ = asker.send(Server.lines.ask_for(room_id)) }
     admin.send(Server.seats.leave(room_id))
     wait(10s)
@@ -344,7 +341,7 @@ test "a worker waits for a suggested room, is warned of its new setting, and is 
     expect tab.texts(css(".my-wait :is(h2, p)")) == waiting
 
     den = scene.seen_by(:admin, :den)
-    cooler = Details { ..details_of("Den", 19), desks: 2 }
+    cooler = details_of("Den", 19, desks: 2)
     _ = scene.client(:admin).send(Server.rooms.update(den.id, Edit.of(den.details, cooler)))
     wait(2s)
     expect tab.texts(css(".my-wait hgroup > *")) == waiting
@@ -417,14 +414,6 @@ pub fn warns_of_place(tab: BrowserTab, room_name: Str) -> Bool {
   tab.count(css("dialog", showing: "You'll lose your place in line for {room_name}.")) == 1
 }
 
-// Returns a new worker, and the id of a new room whose only desk is theirs.
-pub fn sole_occupant(name: Str, room_name: Str) -> (TestClient, Text) {
-  (admin, worker) = (signed_in("admin"), joined(name))
-  room_id = admin.send(Server.rooms.add(Details { ..details_of(room_name, 20), desks: 1 }))
-  worker.send(Server.seats.move_to(room_id))
-  (worker, room_id)
-}
-
 // Returns the name of their room, and that of the one that they're waiting for, with their place.
 pub fn standing(worker: TestClient) -> (Text?, (Text, Int)?) {
   listed = worker.send(Server.office.rooms())
@@ -435,7 +424,9 @@ pub fn standing(worker: TestClient) -> (Text?, (Text, Int)?) {
 test "taking a seat first asks someone who is waiting about their place, and nobody else"
     with test_tabs {
   play(() => {
-    ((_, loft), den) = (sole_occupant("bo", "Loft"), add_room(signed_in("admin"), "Den", 20))
+    admin = signed_in("admin")
+    (loft, den) = (add_room(admin, "Loft", 20, desks: 1), add_room(admin, "Den", 20))
+    _ = occupant("bo", loft)
     (ann, cy, di) = (joined("ann"), joined("cy"), joined("di"))
     for asker in [copy ann, copy cy] { _ = asker.send(Server.lines.ask_for(loft)) }
     (address, button) = each(("/", "I sit in Den"), ("/rooms/{den}", "Make this my room"))

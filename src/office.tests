@@ -4,22 +4,15 @@ import test_tabs { BrowserTab, css, open_tab, role }
 import server/scenarios { TestClient, anonymous, becomes_true, kill, start, wait }
 import ../share/comfort { Feeling, felt }
 import ../share/temperature { celsius }
-import ./helpers { joined, sign_in_by_form, signed_in }
+import ./helpers {
+  add_room, details_of, joined, occupant, report, set_desks, sign_in_by_form, signed_in,
+}
 import ./main { play }
-import ./reports { report }
-import ./rooms { add_room, details_of, set_desks }
+import ./reports
+import ./rooms
 import ./seats
 
 with scenarios
-
-// Returns a new worker who sits in the room, and has been cold and hot at those readings.
-pub fn occupant(name: Str, room_id: Str, cold_at: Int, hot_at: Int) -> TestClient {
-  worker = joined(name)
-  worker.send(Server.seats.move_to(room_id))
-  report(worker, room_id, :cold, cold_at)
-  report(worker, room_id, :hot, hot_at)
-  worker
-}
 
 // Returns how many people the room's chart counts, and how many are cold at its current setting.
 fn counted_and_cold(viewer: TestClient, room_id: Str) -> (Int, Int)? {
@@ -40,10 +33,10 @@ test "a new office has no rooms, and only shows that to someone who is signed in
 
 test "a chart takes three occupants who have reported" {
   play(() => {
-    (admin, cy) = (signed_in("admin"), joined("cy"))
+    admin = signed_in("admin")
     loft = add_room(admin, "Loft", 20)
-    for name in ["ann", "bo"] { _ = occupant(name, loft, 20, 26) }
-    cy.send(Server.seats.move_to(loft))
+    for name in ["ann", "bo"] { _ = occupant(name, loft, cold_at: 20, hot_at: 26) }
+    cy = occupant("cy", loft)
     report(admin, loft, :cold, 20)  // The admin is only visiting.
     expect counted_and_cold(admin, loft) is none
 
@@ -57,7 +50,7 @@ test "a chart takes three occupants who have reported" {
 test "someone who keeps complaining counts once, even after a restart" {
   play(() => {
     loft = add_room(signed_in("admin"), "Loft", 20)
-    workers = ["ann", "bo", "cy"].map(name => occupant(name, loft, 17, 26))
+    workers = ["ann", "bo", "cy"].map(name => occupant(name, loft, cold_at: 17, hot_at: 26))
     for degrees in [20, 20, 21, 22] { report(workers[0], loft, :cold, degrees) }
     kill()
     start([])
@@ -69,9 +62,9 @@ test "someone who moves counts in their new room, and not in the one where they 
   play(() => {
     admin = signed_in("admin")
     (den, loft) = (add_room(admin, "Den", 20), add_room(admin, "Loft", 20))
-    for name in ["bo", "cy", "di"] { _ = occupant(name, loft, 17, 26) }
-    for name in ["ed", "flo"] { _ = occupant(name, den, 17, 26) }
-    ann = occupant("ann", loft, 21, 26)
+    for name in ["bo", "cy", "di"] { _ = occupant(name, loft, cold_at: 17, hot_at: 26) }
+    for name in ["ed", "flo"] { _ = occupant(name, den, cold_at: 17, hot_at: 26) }
+    ann = occupant("ann", loft, cold_at: 21, hot_at: 26)
     expect counted_and_cold(ann, loft) == (4, 1)
     ann.send(Server.seats.move_to(den))
     expect counted_and_cold(ann, loft) == (3, 0) and counted_and_cold(ann, den) == (3, 1)
@@ -81,7 +74,7 @@ test "someone who moves counts in their new room, and not in the one where they 
 test "people who report at the same moment are all counted" {
   play(() => {
     loft = add_room(signed_in("admin"), "Loft", 20)
-    workers = ["ann", "bo", "cy", "di"].map(name => occupant(name, loft, 17, 26))
+    workers = ["ann", "bo", "cy", "di"].map(name => occupant(name, loft, cold_at: 17, hot_at: 26))
     _ = tasks.map_index(4, i => workers[i].post_call(Server.reports.add(loft, felt(:cold, 20))))
     expect counted_and_cold(workers[0], loft) == (4, 4)
   })
@@ -103,9 +96,7 @@ pub fn busy_office() -> TestClient {
   }
 
   admin.send(Server.seats.move_to(loft))
-  ann = occupant("ann", loft, 22, 27)
-  report(ann, loft, :fine, 24)
-  ann
+  occupant("ann", loft, cold_at: 22, hot_at: 27, fine_at: 24)
 }
 
 test "a room's chart has the right count at every degree, and marks the best" with test_tabs {
@@ -163,8 +154,9 @@ test "a split room can need adjusting too, and its advice says if nobody is fine
     with test_tabs {
   play(() => {
     loft = add_room(signed_in("admin"), "Loft", 20)
-    ann = occupant("ann", loft, 22, 25)
-    _ = (occupant("bo", loft, 22, 27), occupant("cy", loft, 16, 20))
+    ann = occupant("ann", loft, cold_at: 22, hot_at: 25)
+    _ = occupant("bo", loft, cold_at: 22, hot_at: 27)
+    _ = occupant("cy", loft, cold_at: 16, hot_at: 20)
     tab = ann.open_tab(each("/", "/rooms", "/rooms/{loft}"))
     expect tab.texts(css(".badge:not(.fit)")) == ["No setting suits everyone", "Needs adjusting"]
     figures = "20°C bothers 3 people. 23°C would bother 1 person."
@@ -179,7 +171,7 @@ test "a split room can need adjusting too, and its advice says if nobody is fine
 test "a room that bothers nobody says so, even if its best setting is another" with test_tabs {
   play(() => {
     loft = add_room(signed_in("admin"), "Loft", 20)
-    workers = ["ann", "bo", "cy"].map(name => occupant(name, loft, 17, 26))
+    workers = ["ann", "bo", "cy"].map(name => occupant(name, loft, cold_at: 17, hot_at: 26))
     report(workers[0], loft, :fine, 22)
     tab = workers[1].open_tab("/")
     expect tab.is_visible("Bothers nobody")
@@ -205,7 +197,8 @@ test "a room is flagged whether it's the cold or the hot who are outvoted" with 
   play(() => {
     (degrees, cold_at, hot_at) = each((19, 17, 21), (24, 23, 27))
     loft = add_room(signed_in("admin"), "Loft", degrees)
-    _ = (occupant("ann", loft, 17, 21), occupant("bo", loft, 23, 27))
+    _ = occupant("ann", loft, cold_at: 17, hot_at: 21)
+    _ = occupant("bo", loft, cold_at: 23, hot_at: 27)
     tab = occupant("cy", loft, cold_at, hot_at).open_tab(each("/", "/rooms", "/rooms/{loft}"))
     expect tab.is_visible("No setting suits everyone")
     remark = "Nobody is known to be fine at {degrees}°C."
@@ -217,7 +210,7 @@ test "a setting between two degrees has its own label under each chart" with tes
   play(() => {
     admin = signed_in("admin")
     loft = add_room(admin, "Loft", 16)
-    workers = ["ann", "bo", "cy"].map(name => occupant(name, loft, 17, 26))
+    workers = ["ann", "bo", "cy"].map(name => occupant(name, loft, cold_at: 17, hot_at: 26))
     admin.send(Server.rooms.set_scale(:fahrenheit))
     tab = workers[0].open_tab(each("/", "/rooms", "/rooms/{loft}"))
 
@@ -284,16 +277,11 @@ test "Rooms has no figures until there's a chart, and says which room is too sma
     for name in ["ann", "bo"] {
       expect tab.texts(css(".stats dd")) == ["0 of 2"] + nothing_known
       expect tab.texts(css(".badge")) == ["Too small for a chart", "Needs more reports"]
-      _ = occupant(name, booth, 20, 25)
+      _ = occupant(name, booth, cold_at: 20, hot_at: 25)
       wait(2s)
     }
 
-    for name in ["cy", "di", "ed"] {
-      worker = joined(name)
-      worker.send(Server.seats.move_to(loft))
-      report(worker, loft, :fine, 20)
-    }
-
+    for name in ["cy", "di", "ed"] { _ = occupant(name, loft, fine_at: 20) }
     wait(2s)
     expect tab.texts(css(".stats dd")) == ["1 of 2", "0", "0", "0"]
     expect tab.texts(css(".badge")) == ["Too small for a chart", "Bothers nobody"]
@@ -326,7 +314,7 @@ test "every screen asks for more reports just where those would make a chart" wi
       if name == "admin" {
         report(admin, loft, :cold, 20)
       } else {
-        _ = occupant(name, loft, 20, 25)
+        _ = occupant(name, loft, cold_at: 20, hot_at: 25)
       }
     }
 
@@ -356,18 +344,14 @@ pub data DividedOffice {
 pub fn divided_office() -> DividedOffice {
   admin = signed_in("admin")
   (loft, den) = (add_room(admin, "Loft", 20), add_room(admin, "Den", 23))
-  workers = [
-    ("ann", loft, 20, 23, 26), ("bo", loft, 21, 23, 25), ("cy", loft, 22, 24, 27),
-    ("di", den, 17, 20, 22), ("ed", den, 18, 20, 23), ("flo", den, 19, 20, 23),
-    ("gus", den, 18, 21, 24),
-  ].map(((name, room_id, cold_at, fine_at, hot_at)) => {
-    worker = occupant(name, room_id, cold_at, hot_at)
-    report(worker, room_id, :fine, fine_at)
-    worker
-  })
-
-  hall = add_room(admin, "Hall", 21)
-  DividedOffice { admin, ann: workers[0], di: workers[3], gus: workers[6], loft, den, hall }
+  ann = occupant("ann", loft, cold_at: 20, hot_at: 26, fine_at: 23)
+  _ = occupant("bo", loft, cold_at: 21, hot_at: 25, fine_at: 23)
+  _ = occupant("cy", loft, cold_at: 22, hot_at: 27, fine_at: 24)
+  di = occupant("di", den, cold_at: 17, hot_at: 22, fine_at: 20)
+  _ = occupant("ed", den, cold_at: 18, hot_at: 23, fine_at: 20)
+  _ = occupant("flo", den, cold_at: 19, hot_at: 23, fine_at: 20)
+  gus = occupant("gus", den, cold_at: 18, hot_at: 24, fine_at: 21)
+  DividedOffice { admin, ann, di, gus, loft, den, hall: add_room(admin, "Hall", 21) }
 }
 
 pub fn office_chart(viewer: TestClient) -> Chart {
@@ -394,15 +378,9 @@ test "the office's tie goes to the nearest to 20°C and then the cooler, whateve
   play(() => {
     admin = signed_in("admin")
     loft = add_room(admin, "Loft", 25)
-    for (name, feeling, degrees) in [
-      ("ann", Feeling.cold, 20),
-      ("bo", :hot, 20),
-      ("cy", :cold, 16),
-    ] {
-      worker = joined(name)
-      worker.send(Server.seats.move_to(loft))
-      report(worker, loft, feeling, degrees)
-    }
+    _ = occupant("ann", loft, cold_at: 20)
+    _ = occupant("bo", loft, hot_at: 20)
+    _ = occupant("cy", loft, cold_at: 16)
 
     whole = office_chart(admin)
     expect whole.tallies[4..7].map(it => it.bothered()) == [1, 2, 1]
@@ -417,7 +395,7 @@ test "the office's chart only counts a room's occupants once three of them have 
     before = office_chart(admin)
     admin.send(Server.seats.move_to(hall))
     for name in ["hal", "ida"] {
-      _ = occupant(name, hall, 22, 28)
+      _ = occupant(name, hall, cold_at: 22, hot_at: 28)
       expect office_chart(admin) == before
     }
 
@@ -429,7 +407,10 @@ test "the office's chart only counts a room's occupants once three of them have 
 test "three people who have reported from three rooms don't make a chart for the office" {
   play(() => {
     admin = signed_in("admin")
-    for name in ["ann", "bo", "cy"] { _ = occupant(name, add_room(admin, name, 21), 18, 25) }
+    for name in ["ann", "bo", "cy"] {
+      _ = occupant(name, add_room(admin, name, 21), cold_at: 18, hot_at: 25)
+    }
+
     expect admin.send(Server.office.whole_chart()) is none
   })
 }
@@ -437,7 +418,7 @@ test "three people who have reported from three rooms don't make a chart for the
 test "people who change rooms while the office's chart is read each count once" {
   play(() => {
     DividedOffice { admin, ann, gus, loft, den, .. } = divided_office()
-    hal = occupant("hal", loft, 19, 24)
+    hal = occupant("hal", loft, cold_at: 19, hot_at: 24)
     before = office_chart(admin)
     _ = tasks.map_index(3, i => {
       for round in 0..4 {
@@ -571,7 +552,7 @@ test "on a phone, counts of two digits stay inside Fahrenheit's narrow columns" 
   set_time_limit(2m)
   play(() => {
     DividedOffice { admin, ann, hall, .. } = divided_office()
-    for name in ["hal", "ida", "jo"] { _ = occupant(name, hall, 18, 26) }
+    for name in ["hal", "ida", "jo"] { _ = occupant(name, hall, cold_at: 18, hot_at: 26) }
     admin.send(Server.rooms.set_scale(:fahrenheit))
     tab = ann.open_tab("/rooms")
     tab.resize(320, 700)

@@ -3,13 +3,12 @@ import test_tabs { css, open_tab }
 import server/scenarios { TestClient, anonymous, checkpoint, kill, set_peer, start, wait }
 import ./account
 import ./helpers {
-  id_of, joined, mailed_code, send_invitation, sign_in_by_form, signed_in, use_link,
+  add_room, id_of, joined, mailed_code, send_invitation, sign_in_by_form, signed_in, use_link,
 }
 import ./main { play }
 import ./people
 import ./reset
 import ./roles { Role }
-import ./rooms { add_room }
 
 test "an admin invites someone as a manager, demotes them, and disables them"
     with scenarios, test_tabs {

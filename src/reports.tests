@@ -4,17 +4,15 @@ import test_tabs { BrowserTab, css }
 import server/scenarios { TestClient, anonymous, becomes_true, kill, start, wait }
 import ../share/comfort { Feeling, felt }
 import ../share/temperature { Scale, Temperature, celsius }
-import ./helpers { joined, sign_in_by_form, signed_in }
+import ./helpers {
+  add_room, details_of, joined, report, report_by_form, sign_in_by_form, signed_in,
+}
 import ./main { play }
-import ./rooms { add_room, details_of }
+import ./rooms
 import ./office
 import ./seats
 
 with scenarios
-
-pub fn report(author: TestClient, room_id: Str, feeling: Feeling, degrees: Int) {
-  _ = author.send(Server.reports.add(room_id, felt(feeling, degrees)))
-}
 
 // Plays a scene with a worker and a room's id.
 fn with_worker(scene: fn(TestClient, Text)) {
@@ -105,11 +103,6 @@ test "the fifty-first report in a day has to wait" {
 }
 
 // ## Through the page
-
-pub fn report_by_form(tab: BrowserTab, feeling: Feeling, degrees: Int) {
-  tab.type("The wall thermometer reads", "{degrees}")
-  tab.click("I'm {feeling.name}")
-}
 
 fn limits(tab: BrowserTab) -> List<Text> { tab.texts(css(".limits dd")) }
 

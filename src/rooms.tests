@@ -2,26 +2,10 @@ import tasks
 import test_tabs { BrowserTab, css }
 import server/scenarios { TestClient, anonymous, wait }
 import ../share/temperature { celsius }
-import ./helpers { joined, signed_in }
+import ./helpers { add_room, details_of, joined, occupant, set_desks, signed_in }
 import ./main { play }
-import ./seats
-import ./state { Desks }
 
 with scenarios
-
-pub fn details_of(name: RoomName, degrees: Int) -> Details {
-  Details { name, setting: celsius(degrees) }
-}
-
-// Returns the new room's id.
-pub fn add_room(manager: TestClient, name: RoomName, degrees: Int) -> Text {
-  manager.send(Server.rooms.add(details_of(name, degrees)))
-}
-
-pub fn set_desks(manager: TestClient, room_id: Str, desks: Desks?) {
-  saved = manager.send(Server.office.room(room_id)).details
-  _ = manager.send(Server.rooms.update(room_id, Edit.of(saved, Details { ..saved, desks })))
-}
 
 fn add_by_form(tab: BrowserTab, name: Str, setting: Str) {
   tab.click("Add a room")
@@ -168,7 +152,7 @@ test "a manager gives a room 1 to 500 desks, and no fewer than sit there" with t
   play(() => {
     admin = signed_in("admin")
     attic = add_room(admin, "Attic", 21)
-    for name in ["ann", "bo", "cy"] { joined(name).send(Server.seats.move_to(attic)) }
+    for name in ["ann", "bo", "cy"] { _ = occupant(name, attic) }
     expect set_desks(signed_in("ann"), attic, 3) fails e and e.kind is :forbidden
 
     tab = admin.open_tab("/rooms/{attic}")

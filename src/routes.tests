@@ -5,7 +5,7 @@ import server/scenarios { TestClient, checkpoint, power_loss, start, wait }
 import ../share/chart { Chart, Tally }
 import ../share/comfort { Feeling, Observation }
 import ../share/temperature { Scale, Setting }
-import ./helpers { id_of, joined, signed_in }
+import ./helpers { id_of, joined, report, set_desks, signed_in }
 import ./main { play }
 import ./office { Details }
 import ./people

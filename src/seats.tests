@@ -2,10 +2,10 @@ import calls { Seen }
 import tasks
 import test_tabs { css }
 import server/scenarios { TestClient, becomes_true }
-import ./helpers { id_of, joined, signed_in }
+import ./helpers { add_room, details_of, id_of, joined, occupant, set_desks, signed_in }
 import ./main { play }
 import ./people
-import ./rooms { add_room, details_of, set_desks }
+import ./rooms
 import ./office
 
 with scenarios
@@ -21,7 +21,7 @@ test "a worker sits in one room at a time" with test_tabs {
     tab = joined("ann").open_tab("/rooms/{den}")
     tab.click("Make this my room")
     expect tab.is_visible("Set to 19°C · Just you")
-    joined("bo").send(Server.seats.move_to(den))
+    _ = occupant("bo", den)
     expect becomes_true(10s, () => tab.is_visible("Set to 19°C · You and 1 other"))
 
     tab.visit("/rooms/{loft}")
@@ -38,11 +38,8 @@ test "a full room refuses a newcomer, and its last desk goes to just one of two"
   play(() => {
     admin = signed_in("admin")
     (attic, den) = (add_room(admin, "Attic", 21), add_room(admin, "Den", 19))
-    workers = ["ann", "bo", "cy", "di", "ed"].map(name => joined(name))
-    for i, worker in workers {
-      worker.send(Server.seats.move_to(if i < 3 { attic } else { den }))
-    }
-
+    workers = ["ann", "bo", "cy"].map(name => occupant(name, attic))
+      + ["di", "ed"].map(name => occupant(name, den))
     set_desks(admin, attic, 3)
     expect workers[3].send(Server.seats.move_to(attic)) fails e and e.message == "Attic is full."
     workers[0].send(Server.seats.move_to(attic))

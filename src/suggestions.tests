@@ -2,11 +2,9 @@ import test_tabs { css }
 import server/scenarios
 import ../share/comfort { felt }
 import ../share/temperature { celsius }
-import ./helpers { joined, signed_in }
+import ./helpers { add_room, joined, report_by_form, signed_in }
 import ./main { play }
 import ./office { busy_office }
-import ./reports { report_by_form }
-import ./rooms { add_room }
 
 test "a setting that's known to be fine beats an unknown one, which beats one that bothers" {
   person = comfort.from_history([felt(:cold, 19), felt(:fine, 23), felt(:hot, 26)])

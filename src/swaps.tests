@@ -1,15 +1,11 @@
 import tasks
 import test_tabs { css }
 import server/scenarios { Reply, wait }
-import ./helpers { id_of }
-import ./lines {
-  FullOffice, Person, Place, ask_by_button, full_office, sole_occupant, standing, warns_of_place,
-}
+import ./helpers { add_room, id_of, occupant, report, set_desks, signed_in }
+import ./lines { FullOffice, Person, Place, ask_by_button, full_office, standing, warns_of_place }
 import ./main { play }
 import ./office { DividedOffice, divided_office, office_chart }
 import ./people
-import ./reports { report }
-import ./rooms { set_desks }
 import ./seats
 
 with scenarios
@@ -146,8 +142,11 @@ test "three who wait in a ring stay put, and one who takes an offer gives up the
 
 test "swapping first asks someone who is waiting about their place" with test_tabs {
   play(() => {
-    ((bo, loft), (ann, den)) = (sole_occupant("bo", "Loft"), sole_occupant("ann", "Den"))
-    (ed, _) = sole_occupant("ed", "Hall")
+    admin = signed_in("admin")
+    loft = add_room(admin, "Loft", 20, desks: 1)
+    den = add_room(admin, "Den", 20, desks: 1)
+    hall = add_room(admin, "Hall", 20, desks: 1)
+    (bo, ann, ed) = (occupant("bo", loft), occupant("ann", den), occupant("ed", hall))
     _ = (ann.send(Server.lines.ask_for(loft)), ed.send(Server.lines.ask_for(den)))
     tab = ann.open_tab("/")
     tab.click("Swap for Hall")

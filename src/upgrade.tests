@@ -12,13 +12,12 @@ import server/store
 import server/verbs { Verbs }
 import ../share/comfort { felt }
 import ./account { post_join }
-import ./helpers { id_of, joined, mailed_code, signed_in, use_link }
+import ./helpers { add_room, id_of, joined, mailed_code, report, set_desks, signed_in, use_link }
 import ./main { either_release, usual_settings }
 import ./office
 import ./people
-import ./reports { report }
+import ./reports
 import ./reset
-import ./rooms { add_room, set_desks }
 import ./routes
 import ./seats
 import ./state { database }
