@@ -4,12 +4,12 @@ import test_tabs { BoundingBox, BrowserTab, css, open_blank_tab }
 import server/private_rows { Private }
 import server/rules
 import server/saved_state
-import server/scenarios { TestClient, run_command, start, wait }
+import server/scenarios { TestClient }
 import server/store
 import ../share/comfort { Comfort }
 import ../share/temperature { celsius }
 import ./helpers { add_room, occupant, report, sign_in_by_form, signed_in }
-import ./main { either_release, play, usual_settings }
+import ./main { play, play_on_saved, usual_settings }
 import ./rooms
 import ./state { Room }
 
@@ -33,7 +33,7 @@ Crowd is saved_state.Stored {
 const crowd_database = saved_state.Database<Crowd>.new()
 
 // The `usual` people are cold at 19°C and hot at 24, and the `warm` ones are hot at 17.
-pub fn save_crowd(usual: Int, warm: Int) {
+fn save_crowd(usual: Int, warm: Int) {
   with saved_state.Store = crowd_database.open(saved_state.Options {}) {
     crowd_database.change(rules.no_caller(), (db, _) => {
       db.rooms.insert("loft", Room { name: "Loft", setting: celsius(23) })
@@ -53,10 +53,7 @@ pub fn save_crowd(usual: Int, warm: Int) {
 
 // Plays a scene with Ann, who is one of the `usual` people.
 fn with_crowd(usual: Int, warm: Int, scene: fn(TestClient)) {
-  scenarios.run(either_release, autostart: false, settings: usual_settings(), () => {
-    expect run_command("RELEASE=crowd USUAL={usual - 1} WARM={warm}").exit_code == 0
-    start(["RELEASE=this"])
-    wait(1s)
+  play_on_saved(() => save_crowd(usual - 1, warm), usual_settings(), () => {
     scene(occupant("ann", "loft", cold_at: 19, hot_at: 24))
   })
 }

@@ -7,13 +7,13 @@ import server/members
 import server/password_reset
 import server/rules
 import server/saved_state
-import server/scenarios { anonymous, checkpoint, run_command, start, wait }
+import server/scenarios { anonymous, checkpoint, wait }
 import server/store
 import server/verbs { Verbs }
 import ../share/comfort { felt }
 import ./account { post_join }
 import ./helpers { add_room, id_of, joined, mailed_code, report, set_desks, signed_in, use_link }
-import ./main { either_release, usual_settings }
+import ./main { admin_settings, play_on_earlier, play_on_saved, start_this_release, usual_settings }
 import ./office
 import ./people
 import ./reports
@@ -22,9 +22,24 @@ import ./routes
 import ./seats
 import ./state { database }
 
+// An earlier release's server is played by today's routes, and those that it has since lost.
+fn serve_with(add_lost_routes: fn(edit backend.Router)) {
+  people.add_first_admin()
+  http.serve(
+    "127.0.0.1",
+    scenarios.port,
+    routes.config(),
+    routes.identify,
+    backend.error_response,
+    store: database.upkeep(),
+    router => {
+      routes.add(edit router)
+      add_lost_routes(edit router)
+    },
+  )
+}
+
 // ## The release that let anyone join
-// It's played by today's routes, with two more for joining, and one that invites without recording
-// who did.
 
 fn ask_for_code(_: Anyone<NoLimit>, request: Request) -> Response {
   email_codes.request(request, passwords.text_in(request, "email"), database)
@@ -40,33 +55,13 @@ fn join_with_code(_: Anyone<NoLimit>, request: Request) -> Response {
   })
 }
 
-fn invite_unrecorded(caller: Staff<Text>, request: Request) -> Response {
-  email = passwords.text_in(request, "email")
-  database.write(request, caller, (edit db, edit tx) => {
-    member = password_reset.invite(edit tx, email, members.as_staff(caller), database)
-    db.names.insert(member.id, email)
-    http.empty(204)
-  })
-}
-
-pub fn earlier_release() {
+fn release_open_to_anyone() {
   with saved_state.Store = database.open(state.store_options) {
-    people.add_first_admin()
-    http.serve(
-      "127.0.0.1",
-      scenarios.port,
-      routes.config(),
-      routes.identify,
-      backend.error_response,
-      store: database.upkeep(),
-      router => {
-        routes.add(edit router)
-        router.write("POST /code", ask_for_code)
-        router.write("POST /invite", invite_unrecorded)
-        router.with(members.slow, group => group.write("POST /join", join_with_code))
-        router.background(() => email_codes.send_codes(database, (_, code) => Console.print(code)))
-      },
-    )
+    serve_with(router => {
+      router.write("POST /code", ask_for_code)
+      router.with(members.slow, group => group.write("POST /join", join_with_code))
+      router.background(() => email_codes.send_codes(database, (_, code) => Console.print(code)))
+    })
   }
 }
 
@@ -79,10 +74,7 @@ fn code_for(name: Str) -> Text {
 
 test "someone who joined earlier keeps what they had, but an unused code is refused"
     with scenarios {
-  settings: [Str] = [
-    "RELEASE=earlier", "ADMIN_EMAIL=admin@example.com", "ADMIN_PASSWORD=a-password",
-  ]
-  scenarios.run(either_release, settings: settings, () => {
+  play_on_earlier(release_open_to_anyone, admin_settings, () => {
     joining = "name=Cal&email=cal@example.com&password=a-password&code={code_for("cal")}"
     expect anonymous().post("/join", joining, :form).status() == 204
     nook = add_room(signed_in("admin"), "Nook", 21)
@@ -90,7 +82,7 @@ test "someone who joined earlier keeps what they had, but an unused code is refu
     report(signed_in("cal"), nook, :cold, 19)
     unused = code_for("dee")
 
-    start(["RELEASE=this"])
+    start_this_release()
     cal = signed_in("cal")
     expect cal.send(Server.office.room(nook)).is_mine
     expect cal.send(Server.reports.mine()).map(it => it.report.observation) == [felt(:cold, 19)]
@@ -102,13 +94,30 @@ test "someone who joined earlier keeps what they had, but an unused code is refu
   })
 }
 
+// ## The release that didn't record who sent an invitation
+
+fn invite_unrecorded(caller: Staff<Text>, request: Request) -> Response {
+  email = passwords.text_in(request, "email")
+  database.write(request, caller, (edit db, edit tx) => {
+    member = password_reset.invite(edit tx, email, members.as_staff(caller), database)
+    db.names.insert(member.id, email)
+    http.empty(204)
+  })
+}
+
+fn release_without_senders() {
+  with saved_state.Store = database.open(state.store_options) {
+    serve_with(router => router.write("POST /invite", invite_unrecorded))
+  }
+}
+
 test "an invitation whose sender wasn't recorded stays open when they're disabled" with scenarios {
-  scenarios.run(either_release, settings: ["RELEASE=earlier"] + usual_settings(), () => {
+  play_on_earlier(release_without_senders, usual_settings(), () => {
     (mo, since) = (joined("mo", :manager), checkpoint())
     expect mo.post("/invite", "email=pat@example.com", :form).status() == 204
     code = mailed_code("pat", since)
 
-    start(["RELEASE=this"])
+    start_this_release()
     admin = signed_in("admin")
     admin.send(Server.people.set_disabled(id_of(admin, "mo"), true))
     expect use_link(code)
@@ -132,7 +141,7 @@ EarlierState is saved_state.Stored {
 
 const earlier_database = saved_state.Database<EarlierState>.new()
 
-pub fn save_office_without_desks() {
+fn save_office_without_desks() {
   with saved_state.Store = earlier_database.open(saved_state.Options {}) {
     earlier_database.change(rules.no_caller(), (db, _) => {
       db.rooms.insert("attic", EarlierRoom { name: "Attic", setting: 680 })
@@ -144,12 +153,7 @@ pub fn save_office_without_desks() {
 }
 
 test "rooms that were saved without desks keep their occupants, and have no limit" with scenarios {
-  settings: [Str] = ["ADMIN_EMAIL=admin@example.com", "ADMIN_PASSWORD=a-password"]
-  scenarios.run(either_release, autostart: false, settings: settings, () => {
-    expect run_command("RELEASE='without desks'").exit_code == 0
-    start(["RELEASE=this"])
-    wait(1s)
-
+  play_on_saved(save_office_without_desks, admin_settings, () => {
     admin = signed_in("admin")
     expect admin.send(Server.office.rooms()).map(it => (it.occupants, it.details.desks, it.is_full))
       == [(3, none, false), (1, none, false)]
