@@ -1,10 +1,11 @@
 // The steps that scenes share. `Server.FILE.NAME(…)` is the call that the page would make, and a
 // client's `send` returns its result, or fails as it would on the page.
 import calls { Edit }
-import test_tabs { BrowserTab }
+import test_tabs { BrowserTab, css }
 import server/scenarios {
   Checkpoint, TestClient, anonymous, as_user, becomes_true, checkpoint, last_as_reply,
 }
+import ../share/chart { Chart }
 import ../share/comfort { Feeling, felt }
 import ../share/temperature { celsius }
 import ./account
@@ -114,4 +115,34 @@ pub fn occupant(
   }
 
   worker
+}
+
+pub fn office_chart(viewer: TestClient) -> Chart {
+  viewer.send(Server.office.whole_chart()) else panic("the office has no chart")
+}
+
+// ## Lines
+
+pub fn ask_by_button(tab: BrowserTab, room_name: Str) {
+  tab.click("Wait for a desk in {room_name}")
+  for words in [
+    "You'll be moved automatically",
+    "Its occupants will see which room you're in, which may identify you.",
+    "Moving or swapping into any other room ends your wait.",
+  ] {
+    expect tab.has_text(css("dialog"), words)
+  }
+
+  tab.click("Join the line")
+}
+
+pub fn warns_of_place(tab: BrowserTab, room_name: Str) -> Bool {
+  tab.count(css("dialog", showing: "You'll lose your place in line for {room_name}.")) == 1
+}
+
+// Returns the name of their room, and that of the one that they're waiting for, with their place.
+pub fn standing(worker: TestClient) -> (Text?, (Text, Int)?) {
+  listed = worker.send(Server.office.rooms())
+  waits = listed.filter_map(it => some((Text(it.details.name), try it.my_place)))
+  (listed.first_where(it => it.is_mine).map(it => Text(it.details.name)), waits.first())
 }

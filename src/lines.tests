@@ -1,120 +1,18 @@
-import calls { Edit, Seen }
+import calls { Edit }
 import tasks
-import test_tabs { BrowserTab, css }
-import server/scenarios {
-  Checkpoint, TestClient, checkpoint, kill, last_as_reply, set_peer, start, wait,
+import test_tabs { css }
+import server/scenarios { checkpoint, kill, set_peer, start, wait }
+import ./helpers {
+  add_room, ask_by_button, details_of, joined, occupant, report, set_desks, signed_in, standing,
+  warns_of_place,
 }
-import ./helpers { add_room, details_of, id_of, joined, occupant, report, set_desks, signed_in }
 import ./main { play }
 import ./office
-import ./people
 import ./rooms
+import ./sample_offices { Person, Place, full_office }
 import ./seats
 
 with scenarios
-
-pub type Person = ann | bo | cy | di | ed | flo | gus | admin
-
-pub table Place | title: Str | degrees: Int | desks: Int? {
-  loft          | "Loft"     | 20           | some(2)
-  den           | "Den"      | 24           | some(2)
-  nook          | "Nook"     | 22           | some(1)
-  hall          | "Hall"     | 21           | none
-}
-
-// Every room but the Hall starts out full.
-table Person.first_seat(self) -> Place? {
-  :ann or :bo    => some(:loft)
-  :cy or :di     => some(:den)
-  :ed            => some(:nook)
-  :flo           => some(:hall)
-  :gus or :admin => none
-}
-
-pub type FullOffice { clients: List<TestClient>, room_ids: List<Text>, since: Checkpoint }
-
-pub fn full_office() -> FullOffice {
-  admin = signed_in("admin")
-  scene = FullOffice {
-    clients: Person.all.map(it => if it is :admin { copy admin } else { joined(it.name) }),
-    room_ids: Place.all.map(it => add_room(admin, it.title, it.degrees, it.desks)),
-    since: checkpoint(),
-  }
-
-  for person in Person.all { scene.move(person, person.first_seat() else continue) }
-  scene
-}
-
-pub fn FullOffice.client(self, person: Person) -> TestClient { @clients[Int(person)] }
-pub fn FullOffice.id(self, place: Place) -> Text { @room_ids[Int(place)] }
-
-pub fn FullOffice.awaited_id(self, person: Person) -> Text? {
-  @client(person).send(Server.lines.awaited())?.room_id
-}
-
-// In this and `ask`, they agree to give up any place that they have.
-pub fn FullOffice.move(self, person: Person, place: Place) {
-  @client(person).send(Server.seats.move_to(@id(place), giving_up: @awaited_id(person)))
-}
-
-pub fn FullOffice.leave(self, person: Person, place: Place) {
-  @client(person).send(Server.seats.leave(@id(place)))
-}
-
-// They ask in this order.
-pub fn FullOffice.ask(self, askers: [Person], place: Place) {
-  for person in askers {
-    _ = @client(person).send(Server.lines.ask_for(@id(place), giving_up: @awaited_id(person)))
-  }
-}
-
-pub fn FullOffice.seen_by(self, person: Person, place: Place) -> office.Room {
-  @client(person).send(Server.office.room(@id(place)))
-}
-
-pub fn FullOffice.occupants(self, place: Place) -> List<Person> {
-  Person.all.filter(it => @seen_by(it, place).is_mine)
-}
-
-// Goes by the place that each person is told, and checks those against the room's count.
-pub fn FullOffice.line(self, place: Place) -> List<Person> {
-  told =
-    Person.all.filter_map(it => some((try @seen_by(it, place).my_place, it))).sorted_by(it => it.0)
-  expect told.map(it => it.0) == List.filled_by(@seen_by(:admin, place).waiting, i => i + 1)
-  told.map(it => it.1)
-}
-
-pub fn FullOffice.notes(self) -> List<(Person, Text)> {
-  Person.all.flat_map(person => {
-    noted = @client(person).send(Server.office.rooms()).filter(it => it.has_move_note)
-    noted.map(it => (person, Text(it.details.name)))
-  })
-}
-
-// Gives the room that each mail names, and checks that it says nothing else.
-pub fn FullOffice.mails(self) -> List<(Person, Text)> {
-  wait(10s)
-  Person.all.flat_map(
-    person => @since.outgoing_calls("MAIL {person.name}@example.com").map(sent => {
-      text = last_as_reply([sent]).body.lines().join(" ")
-      place = Place.all.first_where(it => text.contains(it.title)) else panic("it names no room")
-      expect text
-        == "You've been moved to {place.title}, which you were waiting for.  https://app.example"
-      (person, Text(place.title))
-    })
-  )
-}
-
-fn FullOffice.remove(self, place: Place) {
-  seen = Seen.of(@seen_by(:admin, place).details)
-  @client(:admin).send(Server.rooms.remove(@id(place), seen))
-}
-
-fn FullOffice.set_disabled(edit self, person: Person, is_disabled: Bool) {
-  admin = @client(:admin)
-  admin.send(Server.people.set_disabled(id_of(admin, person.name), is_disabled))
-  if not is_disabled { @clients[Int(person)] = signed_in(person.name) }
-}
 
 type Cause = moving | asking | leaving | disabling | adding_a_desk
 
@@ -307,19 +205,6 @@ test "the mail is sent whatever is in the room's name" {
 
 // ## Through the page
 
-pub fn ask_by_button(tab: BrowserTab, place: Place) {
-  tab.click("Wait for a desk in {place.title}")
-  for words in [
-    "You'll be moved automatically",
-    "Its occupants will see which room you're in, which may identify you.",
-    "Moving or swapping into any other room ends your wait.",
-  ] {
-    expect tab.has_text(css("dialog"), words)
-  }
-
-  tab.click("Join the line")
-}
-
 test "a worker waits for a suggested room, is warned of its new setting, and is moved all the same"
     with test_tabs {
   set_time_limit(2m)
@@ -333,7 +218,7 @@ test "a worker waits for a suggested room, is warned of its new setting, and is 
     expect tab.texts(css(".better-rooms .desk-facts"))
       == ["Full · 2 of 2 desks taken · 0 waiting", "Full · 1 of 1 desk taken · 0 waiting"]
     expect tab.bounding_box(css(".better-rooms li:first-child small")).width >= 200.0
-    ask_by_button(tab, :den)
+    ask_by_button(tab, "Den")
     waiting: List<Text> = [
       "Waiting for Den",
       "You're number 1 in line, and will be moved automatically.",
@@ -374,7 +259,7 @@ test "someone with no seat asks from Today or a room's screen, sees their place,
     tab.click("Cancel")
     expect scene.line(:den) == [:ann]
 
-    ask_by_button(tab, :den)
+    ask_by_button(tab, "Den")
     scene.ask([:flo], :den)
     wait(2s)
     expect tab.is_visible("You're number 2 in line")
@@ -409,17 +294,6 @@ test "being moved by a line doesn't change the report that's about to be sent" w
 }
 
 // ## Giving up a place
-
-pub fn warns_of_place(tab: BrowserTab, room_name: Str) -> Bool {
-  tab.count(css("dialog", showing: "You'll lose your place in line for {room_name}.")) == 1
-}
-
-// Returns the name of their room, and that of the one that they're waiting for, with their place.
-pub fn standing(worker: TestClient) -> (Text?, (Text, Int)?) {
-  listed = worker.send(Server.office.rooms())
-  waits = listed.filter_map(it => some((Text(it.details.name), try it.my_place)))
-  (listed.first_where(it => it.is_mine).map(it => Text(it.details.name)), waits.first())
-}
 
 test "taking a seat first asks someone who is waiting about their place, and nobody else"
     with test_tabs {

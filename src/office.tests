@@ -2,14 +2,16 @@ import calls { Edit, Seen }
 import tasks
 import test_tabs { BrowserTab, css, open_tab, role }
 import server/scenarios { TestClient, anonymous, becomes_true, kill, start, wait }
-import ../share/comfort { Feeling, felt }
+import ../share/comfort { felt }
 import ../share/temperature { celsius }
 import ./helpers {
-  add_room, details_of, joined, occupant, report, set_desks, sign_in_by_form, signed_in,
+  add_room, details_of, joined, occupant, office_chart, report, set_desks, sign_in_by_form,
+  signed_in,
 }
 import ./main { play }
 import ./reports
 import ./rooms
+import ./sample_offices { DividedOffice, busy_office, divided_office }
 import ./seats
 
 with scenarios
@@ -81,23 +83,6 @@ test "people who report at the same moment are all counted" {
 }
 
 // ## Through the page
-
-// Sets up four rooms, and returns Ann, who is too cold in the Loft.
-pub fn busy_office() -> TestClient {
-  admin = signed_in("admin")
-  (loft, den) = (add_room(admin, "Loft", 20), add_room(admin, "Den", 25))
-  (studio, _) = (add_room(admin, "Studio", 23), add_room(admin, "Booth", 24))
-  for (name, room_id, cold_at, hot_at) in [
-    ("bo", loft, 22, 25), ("cy", loft, 16, 20), ("di", loft, 18, 28),
-    ("ed", den, 18, 24), ("flo", den, 19, 25), ("gus", den, 17, 27),
-    ("hal", studio, 19, 25), ("ida", studio, 20, 26), ("jo", studio, 18, 24),
-  ] {
-    _ = occupant(name, room_id, cold_at, hot_at)
-  }
-
-  admin.send(Server.seats.move_to(loft))
-  occupant("ann", loft, cold_at: 22, hot_at: 27, fine_at: 24)
-}
 
 test "a room's chart has the right count at every degree, and marks the best" with test_tabs {
   play(() => {
@@ -329,34 +314,6 @@ test "every screen asks for more reports just where those would make a chart" wi
 }
 
 // ## One setting for the whole office
-
-// The loft is best at 23°C and the den at 20°C. The admin has no seat and no reports.
-pub data DividedOffice {
-  admin: TestClient,
-  ann: TestClient,
-  di: TestClient,
-  gus: TestClient,
-  loft: Text,
-  den: Text,
-  hall: Text,
-}
-
-pub fn divided_office() -> DividedOffice {
-  admin = signed_in("admin")
-  (loft, den) = (add_room(admin, "Loft", 20), add_room(admin, "Den", 23))
-  ann = occupant("ann", loft, cold_at: 20, hot_at: 26, fine_at: 23)
-  _ = occupant("bo", loft, cold_at: 21, hot_at: 25, fine_at: 23)
-  _ = occupant("cy", loft, cold_at: 22, hot_at: 27, fine_at: 24)
-  di = occupant("di", den, cold_at: 17, hot_at: 22, fine_at: 20)
-  _ = occupant("ed", den, cold_at: 18, hot_at: 23, fine_at: 20)
-  _ = occupant("flo", den, cold_at: 19, hot_at: 23, fine_at: 20)
-  gus = occupant("gus", den, cold_at: 18, hot_at: 24, fine_at: 21)
-  DividedOffice { admin, ann, di, gus, loft, den, hall: add_room(admin, "Hall", 21) }
-}
-
-pub fn office_chart(viewer: TestClient) -> Chart {
-  viewer.send(Server.office.whole_chart()) else panic("the office has no chart")
-}
 
 test "the office's best setting can be one that's best for no room, and a visitor isn't told it" {
   play(() => {

@@ -1,6 +1,6 @@
 import tasks
 import test_tabs { BrowserTab, css }
-import server/scenarios { TestClient, anonymous, wait }
+import server/scenarios { anonymous, wait }
 import ../share/temperature { celsius }
 import ./helpers { add_room, details_of, joined, occupant, set_desks, signed_in }
 import ./main { play }

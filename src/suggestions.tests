@@ -4,7 +4,7 @@ import ../share/comfort { felt }
 import ../share/temperature { celsius }
 import ./helpers { add_room, joined, report_by_form, signed_in }
 import ./main { play }
-import ./office { busy_office }
+import ./sample_offices { busy_office }
 
 test "a setting that's known to be fine beats an unknown one, which beats one that bothers" {
   person = comfort.from_history([felt(:cold, 19), felt(:fine, 23), felt(:hot, 26)])

@@ -1,11 +1,15 @@
 import tasks
 import test_tabs { css }
 import server/scenarios { Reply, wait }
-import ./helpers { add_room, id_of, occupant, report, set_desks, signed_in }
-import ./lines { FullOffice, Person, Place, ask_by_button, full_office, standing, warns_of_place }
+import ./helpers {
+  add_room, ask_by_button, id_of, occupant, office_chart, report, set_desks, signed_in, standing,
+  warns_of_place,
+}
+import ./lines
 import ./main { play }
-import ./office { DividedOffice, divided_office, office_chart }
+import ./office
 import ./people
+import ./sample_offices { DividedOffice, FullOffice, Person, Place, divided_office, full_office }
 import ./seats
 
 with scenarios
@@ -118,7 +122,7 @@ test "asking for a room where someone is waiting for mine swaps us at once" with
     // This hides the offer, but reports never affect a line.
     if each(false, true) { report(scene.client(:cy), scene.id(:den), :cold, 20) }
     tab = scene.client(:cy).open_tab("/rooms/{scene.id(:loft)}")
-    ask_by_button(tab, :loft)
+    ask_by_button(tab, "Loft")
     expect tab.is_visible("You now sit in Loft.")
     expect scene.occupants(:loft) == [:ann, :cy] and scene.occupants(:den) == [:bo, :di]
     expect scene.line(:loft) == [:gus] and scene.line(:den) == [:ann]
