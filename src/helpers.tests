@@ -11,7 +11,7 @@ import ../share/temperature { celsius }
 import ./account
 import ./office { Details }
 import ./people
-import ./reports
+import ./reports { Report }
 import ./reset
 import ./roles { Role }
 import ./rooms
@@ -94,6 +94,10 @@ pub fn report(author: TestClient, room_id: Str, feeling: Feeling, degrees: Int) 
 pub fn report_by_form(tab: BrowserTab, feeling: Feeling, degrees: Int) {
   tab.type("The wall thermometer reads", "{degrees}")
   tab.click("I'm {feeling.name}")
+}
+
+pub fn newest_report(author: TestClient) -> Report {
+  copy author.send(Server.reports.mine())[0].report
 }
 
 // Returns a new worker who sits in the room, and has reported each reading that's given.

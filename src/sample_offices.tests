@@ -3,10 +3,18 @@ import calls { Seen }
 import server/scenarios { Checkpoint, TestClient, checkpoint, last_as_reply, wait }
 import ./helpers { add_room, id_of, joined, occupant, signed_in }
 import ./lines
+import ./main { play }
 import ./office
 import ./people
 import ./rooms
 import ./seats
+
+// ## An office with one room and one worker
+
+// Plays a scene with Ann, who has no seat, and the id of the Loft.
+pub fn with_worker(scene: fn(TestClient, Text)) {
+  play(() => scene(joined("ann"), add_room(signed_in("admin"), "Loft", 21)))
+}
 
 // ## An office with each kind of chart
 
