@@ -4,13 +4,14 @@ import test_tabs { BoundingBox, BrowserTab, css, open_blank_tab }
 import server/private_rows { Private }
 import server/rules
 import server/saved_state
-import server/scenarios { TestClient }
+import server/scenarios { TestClient, wait }
 import server/store
 import ../share/comfort { Comfort }
 import ../share/temperature { celsius }
 import ./helpers { add_room, occupant, report, sign_in_by_form, signed_in }
 import ./main { play, play_on_saved, usual_settings }
 import ./rooms
+import ./sample_offices { cold_loft }
 import ./state { Room }
 
 with scenarios, test_tabs
@@ -124,6 +125,15 @@ fn holds(outer: BoundingBox, inner: BoundingBox) -> Bool {
 
 // ## Tapping
 
+fn touch_screen_of(name: Str, address: Str) -> BrowserTab {
+  tab = open_blank_tab()
+  tab.add_touch_screen()
+  tab.resize(390, 700)
+  tab.visit(address)
+  sign_in_by_form(tab, name, "a-password")
+  tab
+}
+
 test "a finger can read whatever a mouse can, in every column of each full-size chart" {
   set_time_limit(5m)
   with_crowd(5, 4, ann => {
@@ -147,11 +157,7 @@ test "tapping a column shows its setting and its counts, in place of the last on
     for name in ["di", "ed"] { _ = occupant(name, den, fine_at: 20) }
     _ = occupant("flo", den, cold_at: 18)
 
-    tab = open_blank_tab()
-    tab.add_touch_screen()
-    tab.resize(390, 700)
-    tab.visit("/rooms")
-    sign_in_by_form(tab, "ann", "a-password")
+    tab = touch_screen_of("ann", "/rooms")
     (at_20, at_21) = (css(".full .bars li:nth-child(6)"), css(".full .bars li:nth-child(7)"))
     tab.tap(at_20)
     expect tab.is_visible(css("*", text: "20°C: 3 cold, 2 fine, 0 hot"))
@@ -170,5 +176,40 @@ test "tapping a column shows its setting and its counts, in place of the last on
     tab.finger_down(css("figure"), x, y)
     tab.finger_up()
     expect tab.is_visible(css("*", text: "18°C: 1 cold, 0 fine, 0 hot"))
+  })
+}
+
+test "a tapped column's counts follow a report, and go if a change of scale takes the column" {
+  set_time_limit(2m)
+  play(() => {
+    (workers, loft) = cold_loft()
+    tab = touch_screen_of("ann", "/rooms/{loft}")
+    expect tab.is_visible("Tap a column for its counts.")
+    tab.tap(css(".full .bars li:nth-child(7)"))
+    expect tab.texts(css(".tapped-counts")) == ["21°C: 2 cold, 0 fine, 0 hot"]
+
+    report(workers[1], loft, :fine, 21)
+    wait(2s)
+    expect tab.texts(css(".tapped-counts")) == ["21°C: 1 cold, 1 fine, 0 hot"]
+
+    signed_in("admin").send(Server.rooms.set_scale(:fahrenheit))
+    wait(2s)
+    expect tab.is_visible("Tap a column for its counts.")
+  })
+}
+
+test "a small chart shows no counts, and clicking it opens its room" {
+  set_time_limit(2m)
+  play(() => {
+    (workers, loft) = cold_loft()
+    tab = workers[0].open_tab("/rooms")
+    expect tab.texts(css(".compact .bars")) == ["Best"]
+
+    // The card's link lies over the chart, so the pointer is aimed at the card.
+    (card, small) = (tab.bounding_box(css(".room-card")), tab.bounding_box(css(".compact .bars")))
+    tab.point_at(css(".room-card"), card.width / 4.0, small.y + small.height / 2.0 - card.y)
+    tab.pointer_down()
+    tab.pointer_up()
+    expect tab.address() == "/rooms/{loft}"
   })
 }

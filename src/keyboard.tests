@@ -4,7 +4,7 @@ import server/scenarios { wait }
 import ./helpers { report, signed_in }
 import ./main { play }
 import ./office
-import ./sample_offices { busy_office }
+import ./sample_offices { busy_office, cold_loft }
 
 with scenarios
 
@@ -25,6 +25,25 @@ test "a keyboard can read every column of a chart, which is one stop for Tab" wi
 
     tab.press("tab")
     expect tab.is_focused("Booth")
+  })
+}
+
+test "Tab enters the office's chart at 20°C and a room's at its setting, and skips a small chart"
+    with test_tabs {
+  play(() => {
+    (workers, loft) = cold_loft()
+    tab = workers[0].open_tab("/rooms")
+    expect tab.attribute(css(".whole-office .best"), "aria-label") == "23°C: 0 cold, 0 fine, 0 hot"
+    tab.press_in("Sign out", "tab")
+    expect tab.attribute(css(":focus"), "aria-label") == "20°C: 3 cold, 0 fine, 0 hot"
+    tab.press("tab")
+    expect tab.is_focused("Loft")
+    expect tab.count(css(".compact [tabindex]")) == 0
+
+    tab.press("enter")
+    expect tab.address() == "/rooms/{loft}"
+    tab.press_in("I no longer sit here", "tab")
+    expect tab.attribute(css(":focus"), "aria-label") == "25°C: 0 cold, 0 fine, 0 hot"
   })
 }
 

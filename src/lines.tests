@@ -1,4 +1,4 @@
-import calls { Edit }
+import calls { Edit, Seen }
 import tasks
 import test_tabs { css }
 import server/scenarios { checkpoint, kill, set_peer, start, wait }
@@ -327,6 +327,35 @@ test "asking for another line names the place that it costs" with test_tabs {
     expect warns_of_place(tab, "Den")
     tab.click("Join the line")
     expect standing(scene.client(:gus)) == (none, ("Nook", 1))
+  })
+}
+
+test "the question follows the awaited room's name, and isn't asked once that room is removed"
+    with test_tabs {
+  play(() => {
+    admin = signed_in("admin")
+    (loft, den) = (add_room(admin, "Loft", 20, desks: 1), add_room(admin, "Den", 20))
+    (_, ann) = (occupant("bo", loft), joined("ann"))
+    tab = ann.open_tab("/")
+    tab.click("Wait for a desk in Loft")
+    expect tab.texts(css("dialog p"))[0].ends_with(" You'll lose your place in any other line.")
+    tab.click("Join the line")
+
+    // Today and a room's own screen each learn of the wait in their own way.
+    (address, button) = each(("/rooms/{den}", "Make this my room"), ("/", "I sit in Den"))
+    tab.visit(address)
+    (saved, renamed) = (details_of("Loft", 20, desks: 1), details_of("Attic", 20, desks: 1))
+    _ = admin.send(Server.rooms.update(loft, Edit.of(saved, renamed)))
+    wait(2s)
+    tab.click(button)
+    expect warns_of_place(tab, "Attic")
+    tab.click("Cancel")
+    expect standing(ann) == (none, ("Attic", 1))
+
+    admin.send(Server.rooms.remove(loft, Seen.of(renamed)))
+    wait(2s)
+    tab.click(button)
+    expect standing(ann) == ("Den", none) and not tab.is_visible(css("dialog"))
   })
 }
 

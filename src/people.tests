@@ -2,9 +2,7 @@ import tasks
 import test_tabs { css, open_tab }
 import server/scenarios { TestClient, anonymous, checkpoint, kill, set_peer, start, wait }
 import ./account
-import ./helpers {
-  add_room, id_of, joined, mailed_code, send_invitation, sign_in_by_form, signed_in, use_link,
-}
+import ./helpers { add_room, id_of, joined, mailed_code, send_invitation, sign_in_by_form, signed_in, use_link }
 import ./main { play }
 import ./people
 import ./reset

@@ -4,7 +4,8 @@ import test_tabs { BrowserTab }
 import server/scenarios { TestClient, wait }
 import ../share/comfort { felt }
 import ../share/temperature { Scale, celsius }
-import ./helpers { add_room, details_of, newest_report, report_by_form, signed_in }
+import ./helpers { add_room, details_of, newest_report, occupant, report_by_form, signed_in }
+import ./main { play }
 import ./office
 import ./reports
 import ./rooms
@@ -40,6 +41,23 @@ test "a reading that makes no sense is explained, and can't be sent" with test_t
 
     body = `{"room_id":"ID","observation":{"feeling":"hot","reading":9999}}`.replace("ID", loft)
     expect ann.post("/_calls/reports/add", body).contains("A reading has to be from 0 to 45")
+  })
+}
+
+test "a step stays in range, and starts from the room's setting if there's no reading"
+    with test_tabs {
+  play(() => {
+    tab = occupant("ann", add_room(signed_in("admin"), "Loft", 20)).open_tab("/")
+    for (typed, button, reading) in [
+      ("45", "One degree higher", "45"),
+      ("0", "One degree lower", "0"),
+      ("99", "One degree lower", "44"),
+      ("", "One degree higher", "21"),
+    ] {
+      tab.type("The wall thermometer reads", typed)
+      tab.click(button)
+      expect tab.value("The wall thermometer reads") == reading
+    }
   })
 }
 

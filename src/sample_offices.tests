@@ -16,6 +16,15 @@ pub fn with_worker(scene: fn(TestClient, Text)) {
   play(() => scene(joined("ann"), add_room(signed_in("admin"), "Loft", 21)))
 }
 
+// ## An office with one chart
+
+// Returns Ann, Bo and Cy, who are cold at 20, 21 and 22°C, and the id of the Loft, which is at 25.
+pub fn cold_loft() -> (List<TestClient>, Text) {
+  loft = add_room(signed_in("admin"), "Loft", 25)
+  names = ["ann", "bo", "cy"]
+  (List.filled_by(names.size, i => occupant(names[i], loft, cold_at: 20 + i)), loft)
+}
+
 // ## An office with each kind of chart
 
 // Sets up four rooms, and returns Ann, who is too cold in the Loft.
