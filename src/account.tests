@@ -1,6 +1,6 @@
 import test_tabs { css, open_tab }
-import server/scenarios { Reply, anonymous, checkpoint, wait }
-import ./helpers { joined, mailed_code, sign_in_by_form, signed_in }
+import server/scenarios { Reply, anonymous, becomes_true, checkpoint, wait }
+import ./helpers { add_room, id_of, joined, mailed_code, occupant, sign_in_by_form, signed_in }
 import ./main { play }
 import ./people
 import ./reset
@@ -58,5 +58,40 @@ test "a visitor can only sign in, and is told to ask for an invitation" with sce
     tab = open_tab("/")
     expect tab.texts(css("a, button")) == ["Sign in", "Forgot your password?"]
     expect tab.is_visible("New here? Ask your office manager for an invitation.")
+  })
+}
+
+test "a session that ends hides the screen, and signing in again brings back what was typed"
+    with scenarios, test_tabs {
+  play(() => {
+    admin = signed_in("admin")
+    tab = occupant("ann", add_room(admin, "Loft", 20), cold_at: 18).open_tab("/")
+    tab.type("The wall thermometer reads", "27")
+    secrets = ["Loft", "18°C and below", "Hello, ann"]
+    expect secrets.all(it => tab.screen().contains(it))
+
+    ann_id = id_of(admin, "ann")
+    admin.send(Server.people.set_disabled(ann_id, true))
+    expect becomes_true(1m, () => tab.is_visible("Your session has ended."))
+    expect tab.is_visible("Sign in") and tab.title() == "Sign in again"
+    expect secrets.filter(it => tab.screen().contains(it)) == []
+
+    admin.send(Server.people.set_disabled(ann_id, false))
+    sign_in_by_form(tab, "ann", "a-password")
+    expect tab.is_visible("Hello, ann") and tab.value("The wall thermometer reads") == "27"
+  })
+}
+
+test "a screen that's forbidden or missing says so, and leads back to Today"
+    with scenarios, test_tabs {
+  (address, reason) = each(
+    ("/people", "You don't have permission to do that."),
+    ("/nowhere", "There's nothing at this address."),
+  )
+  play(() => {
+    tab = joined("ann").open_tab(address)
+    expect tab.texts(css("h1")) == [reason]
+    tab.click("Back to Today")
+    expect tab.address() == "/" and tab.is_visible("Hello, ann")
   })
 }

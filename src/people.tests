@@ -1,12 +1,18 @@
 import tasks
-import test_tabs { css, open_tab }
+import test_tabs { BrowserTab, css, open_tab }
 import server/scenarios { TestClient, anonymous, checkpoint, kill, set_peer, start, wait }
 import ./account
-import ./helpers { add_room, id_of, joined, mailed_code, send_invitation, sign_in_by_form, signed_in, use_link }
+import ./helpers {
+  add_room, id_of, joined, mailed_code, send_invitation, sign_in_by_form, signed_in, use_link,
+}
 import ./main { play }
 import ./people
 import ./reset
 import ./roles { Role }
+
+fn listed_names(staff: TestClient) -> List<Text> {
+  staff.send(Server.people.list()).map(it => it.name).sorted()
+}
 
 test "an admin invites someone as a manager, demotes them, and disables them"
     with scenarios, test_tabs {
@@ -30,6 +36,38 @@ test "an admin invites someone as a manager, demotes them, and disables them"
     office.click("Disable")
     expect office.texts(css("tbody .status")) == ["Active", "Disabled"]
     expect ann.send(Server.people.list()) fails e and e.kind is :signed_out
+  })
+}
+
+// Opens that person's menu on People, and returns its items.
+fn open_menu(tab: BrowserTab, name: Str) -> List<Text> {
+  tab.click("Change {name}@example.com")
+  tab.texts(test_tabs.role(:menuitem))
+}
+
+test "People only offers a manager what they may do, and can be searched"
+    with scenarios, test_tabs {
+  play(() => {
+    (mo, _) = (joined("mo", :manager), joined("ann"))
+    _ = send_invitation(mo, "pat")
+    tab = mo.open_tab("/people")
+    expect ["admin", "ann", "mo", "pat"].filter(it => tab.is_visible("Change {it}@example.com"))
+      == ["ann", "pat"]
+
+    expect open_menu(tab, "pat") == ["Disable", "Withdraw the invitation"]
+    tab.click("Withdraw the invitation")
+    expect tab.texts(css("tbody tr > :first-child")) == ["Admin", "ann", "mo"]
+    for (item, status) in [("Disable", "Disabled"), ("Enable", "Active")] {
+      expect open_menu(tab, "ann") == [item]
+      tab.click(item)
+      expect tab.texts(css("tbody .status")) == ["Active", status, "Active"]
+    }
+
+    tab.type("Search people", "ann")
+    wait(1s)
+    expect tab.texts(css("tbody tr > :first-child")) == ["ann"]
+    tab.click("Invite someone")
+    expect tab.texts(css("dialog option")) == ["worker"]
   })
 }
 
@@ -81,6 +119,19 @@ test "someone whose invitation is withdrawn can't get in as if they'd forgotten 
   })
 }
 
+test "with a wrong setting for mail, nobody is invited, and any address is refused a link"
+    with scenarios {
+  play(() => {
+    start(["MAIL_FROM=nobody"])
+    (admin, refusal) = (signed_in("admin"), "This site can't send email yet.")
+    expect send_invitation(admin, "ann") fails e and e.message == refusal
+    expect listed_names(admin) == ["Admin"]
+    for email in ["admin@example.com", "eve@example.com"] {
+      expect anonymous().send(Server.reset.send_link(email)) fails e and e.message == refusal
+    }
+  })
+}
+
 test "an admin can disable another, even the first, but not themselves" with scenarios {
   play(() => {
     (ann, first) = (joined("ann", :admin), signed_in("admin"))
@@ -92,10 +143,6 @@ test "an admin can disable another, even the first, but not themselves" with sce
 }
 
 // ## The invitations of someone who is disabled or demoted
-
-fn listed_names(staff: TestClient) -> List<Text> {
-  staff.send(Server.people.list()).map(it => it.name).sorted()
-}
 
 test "disabling an admin withdraws their open invitations for good, and no others" with scenarios {
   play(() => {
