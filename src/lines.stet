@@ -9,7 +9,9 @@ pub type Answer = moved | waiting
 
 pub data Awaited { room_id: Text, name: Text }
 
-// The room that the user is waiting for, which the page names before they give up their place.
+// The room that the user is waiting for, which is the one that has `my_place` in `office.rooms`.
+// This is for a screen that doesn't have that list, and has to name the line that a move would
+// cost.
 export query awaited(user: User, db: State) -> Awaited? {
   (room_id, room) = try access.awaited_room(db, user)
   Awaited { room_id, name: room.name }

@@ -2,7 +2,10 @@ import calls { Edit, Seen }
 import tasks
 import test_tabs { css }
 import server/scenarios { checkpoint, kill, set_peer, start, wait }
-import ./helpers { add_room, ask_by_button, details_of, joined, occupant, report, set_desks, signed_in, standing, warns_of_place }
+import ./helpers {
+  add_room, ask_by_button, details_of, joined, occupant, report, set_desks, signed_in, standing,
+  warns_of_place,
+}
 import ./main { play }
 import ./office
 import ./rooms

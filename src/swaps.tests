@@ -1,7 +1,10 @@
 import tasks
 import test_tabs { css }
 import server/scenarios { Reply, wait }
-import ./helpers { add_room, ask_by_button, id_of, occupant, office_chart, report, set_desks, signed_in, standing, warns_of_place }
+import ./helpers {
+  add_room, ask_by_button, id_of, occupant, office_chart, report, set_desks, signed_in, standing,
+  warns_of_place,
+}
 import ./lines
 import ./main { play }
 import ./office

@@ -1,24 +1,24 @@
 // Tells a worker how their own room's setting suits them, and which others would suit them better.
 import ../../share/comfort { Comfort }
 import ../../share/temperature { Scale, Setting }
-import ../../src/lines { Awaited }
 import ../../src/office { Room }
 import ../../src/suggestions { Suggestion }
 import ../../src/swaps { Offer }
 import ./feelings { FitBadge }
 import ./room_parts { DeskFacts }
 import ./swap_offers { SwapButton }
-import ./waiting { WaitButton }
+import ./waiting { WaitButton, awaited_among }
 
 pub view BetterRooms(
   better: List<Suggestion>,
   offers: List<Offer>,
   rooms: List<Room>,
-  awaited: Awaited?,
   current: Setting,
   mine: Comfort,
   scale: Scale,
 ) {
+  live awaited = awaited_among(rooms)
+
   <div class="card stack better-rooms">
     <hgroup>
       <h2>"Would another room suit you better?"</h2>
@@ -36,8 +36,8 @@ pub view BetterRooms(
             <FitBadge feeling={mine.feeling_at(suggestion.setting)}/>
             if room.is_full {
               match offers.first_where(it => it.room_id == room.id) {
-                some(offer) => <SwapButton offer={offer} awaited={awaited}/>
-                none => <WaitButton room={room} awaited={awaited}/>
+                some(offer) => <SwapButton offer={offer} awaited={@awaited}/>
+                none => <WaitButton room={room} awaited={@awaited}/>
               }
             }
           </li>

@@ -1,14 +1,16 @@
 // The rooms that a worker could have in exchange for their own.
 import icons { Icon }
-import widgets/toasts
 import ../../share/comfort { Comfort }
 import ../../share/temperature { Scale }
 import ../../src/lines { Awaited }
+import ../../src/office { Room }
 import ../../src/swaps { Offer }
 import ./feelings { FitBadge }
-import ./waiting { agrees_to_move }
+import ./waiting { agrees_to_move, announce_seat, awaited_among }
 
-pub view SwapOffers(offers: List<Offer>, awaited: Awaited?, mine: Comfort, scale: Scale) {
+pub view SwapOffers(offers: List<Offer>, rooms: List<Room>, mine: Comfort, scale: Scale) {
+  live awaited = awaited_among(rooms)
+
   <div class="card stack swap-offers">
     <hgroup>
       <h2>"Would you swap rooms?"</h2>
@@ -22,7 +24,7 @@ pub view SwapOffers(offers: List<Offer>, awaited: Awaited?, mine: Comfort, scale
             <small>"Set to {scale.show(offer.setting)}"</small>
           </div>
           <FitBadge feeling={mine.feeling_at(offer.setting)}/>
-          <SwapButton offer={offer} awaited={awaited}/>
+          <SwapButton offer={offer} awaited={@awaited}/>
         </li>
       }
     </ul>
@@ -38,6 +40,6 @@ pub view SwapButton(offer: Offer, awaited: Awaited?) {
 fn swap(offer: Offer, awaited: Awaited?) {
   if await agrees_to_move("Swap for {offer.name}?", awaited) {
     await Server.swaps.accept(offer.own_room_id, offer.room_id, giving_up: awaited?.room_id)
-    toasts.show("You now sit in {offer.name}.", kind: :success)
+    announce_seat(offer.name)
   }
 }

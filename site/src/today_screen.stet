@@ -3,7 +3,6 @@ import icons { Icon }
 import ../../share/comfort { Comfort }
 import ../../share/temperature { Scale }
 import ../../src/account
-import ../../src/lines { Awaited }
 import ../../src/office { Room }
 import ../../src/reports
 import ../../src/suggestions
@@ -15,7 +14,7 @@ import ./layout { Shell }
 import ./report_form { ReportForm }
 import ./room_parts { RoomBadge, RoomFacts, WhyNoChart, advice }
 import ./swap_offers { SwapOffers }
-import ./waiting { MoveNote, MyWait, WaitButton, take_seat }
+import ./waiting { MoveNote, MyWait, WaitButton, awaited_among, take_seat }
 
 view TodayScreen() at "/" in Shell {
   live name = await Server.account.my_name()
@@ -24,7 +23,6 @@ view TodayScreen() at "/" in Shell {
   live mine = await Server.reports.my_comfort()
   live better = await Server.suggestions.better_rooms()
   live offers = await Server.swaps.offers()
-  live awaited = await Server.lines.awaited()
   live is_manager = await Server.account.is_manager()
   live is_lone_manager = await Server.account.is_lone_manager()
   live my_room = @rooms.first_where(room => room.is_mine)
@@ -55,12 +53,9 @@ view TodayScreen() at "/" in Shell {
         <ComfortSummary mine={@mine} scale={@scale}/>
       </div>
       <div class="stack">
-        for room in @rooms {
-          place = room.my_place else continue
-          <MyWait room={room} place={place} mine={@mine} scale={@scale}/>
-        }
+        <MyWait rooms={@rooms} mine={@mine} scale={@scale}/>
         if not @offers.is_empty() {
-          <SwapOffers offers={@offers} awaited={@awaited} mine={@mine} scale={@scale}/>
+          <SwapOffers offers={@offers} rooms={@rooms} mine={@mine} scale={@scale}/>
         }
         if @my_room is some(room) {
           <MyRoom room={room} mine={@mine} scale={@scale}/>
@@ -68,13 +63,12 @@ view TodayScreen() at "/" in Shell {
             better={@better}
             offers={@offers}
             rooms={@rooms}
-            awaited={@awaited}
             current={room.details.setting}
             mine={@mine}
             scale={@scale}
           />
         } else {
-          <SeatPicker rooms={@rooms} awaited={@awaited} scale={@scale}/>
+          <SeatPicker rooms={@rooms} scale={@scale}/>
         }
       </div>
     </div>
@@ -95,7 +89,9 @@ view NoRooms(is_manager: Bool) {
   </div>
 }
 
-view SeatPicker(rooms: List<Room>, awaited: Awaited?, scale: Scale) {
+view SeatPicker(rooms: List<Room>, scale: Scale) {
+  live awaited = awaited_among(rooms)
+
   <div class="card stack seat-picker">
     <hgroup>
       <h2>"Where do you sit?"</h2>
@@ -109,11 +105,11 @@ view SeatPicker(rooms: List<Room>, awaited: Awaited?, scale: Scale) {
             <RoomFacts room={room} scale={scale}/>
           </div>
           if room.is_full {
-            <WaitButton room={room} awaited={awaited}/>
+            <WaitButton room={room} awaited={@awaited}/>
           } else {
             <button
               aria-label="I sit in {room.details.name}"
-              on.click={await take_seat(room, awaited)}
+              on.click={await take_seat(room, @awaited)}
             >
               <Icon name={icons.armchair}/>"I sit here"
             </button>

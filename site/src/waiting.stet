@@ -1,4 +1,7 @@
 // Asking to wait for a full room, giving up a place in line, and what Today says about those.
+//
+// Each screen learns of the user's wait in just one way. Today has every room, so it goes by their
+// `my_place`. A room's own screen has no other room, so it asks `lines.awaited`.
 import icons { Icon }
 import widgets/dialog
 import widgets/toasts
@@ -13,17 +16,29 @@ const terms = "You'll be moved automatically when your turn comes, or when someo
   + "Its occupants will see which room you're in, which may identify you. "
   + "Moving or swapping into any other room ends your wait."
 
-fn loss_of_place(awaited: Awaited?) -> Text {
-  match awaited {
-    some(it) => "You'll lose your place in line for {it.name}."
-    none => "You'll lose your place in any other line."
-  }
+// This ends the terms when there's no line to name.
+const one_line_only = "You'll lose your place in any other line."
+
+fn loss_of_place(awaited: Awaited) -> Text { "You'll lose your place in line for {awaited.name}." }
+
+// Gives what `lines.awaited` would.
+pub fn awaited_among(rooms: [Room]) -> Awaited? {
+  (room, _) = try place_among(rooms)
+  Awaited { room_id: room.id, name: room.details.name }
 }
+
+// Gives the room that the user is waiting for, and their place in its line.
+fn place_among(rooms: [Room]) -> (Room, Int)? {
+  room = try rooms.first_where(it => it.my_place is not none)
+  (room, try room.my_place)
+}
+
+pub fn announce_seat(room_name: Str) { toasts.show("You now sit in {room_name}.", kind: :success) }
 
 // Someone who isn't waiting has nothing to lose, and isn't asked.
 pub fn agrees_to_move(question: Str, awaited: Awaited?) -> Bool {
-  if awaited is none { return true }
-  await dialog.confirm(question, detail: loss_of_place(awaited), accept: "Give up my place")
+  detail = loss_of_place(awaited else return true)
+  await dialog.confirm(question, detail: detail, accept: "Give up my place")
 }
 
 // For a room that has space.
@@ -37,11 +52,11 @@ pub fn take_seat(room: Room, awaited: Awaited?) {
 pub view WaitButton(room: Room, awaited: Awaited?) {
   fn ask() {
     (name, giving_up) = (room.details.name, awaited?.room_id)
-    detail = "{terms} {loss_of_place(awaited)}"
+    detail = "{terms} {awaited.map(loss_of_place) else one_line_only}"
     is_sure = await dialog.confirm("Wait for {name}?", detail: detail, accept: "Join the line")
     if not is_sure { return }
     answer = await Server.lines.ask_for(room.id, giving_up: giving_up)
-    if answer is :moved { toasts.show("You now sit in {name}.", kind: :success) }
+    if answer is :moved { announce_seat(name) }
   }
 
   if room.my_place is some(place) {
@@ -53,8 +68,11 @@ pub view WaitButton(room: Room, awaited: Awaited?) {
   }
 }
 
-pub view MyWait(room: Room, place: Int, mine: Comfort, scale: Scale) {
-  <div class="card stack my-wait">
+// Draws nothing if the user isn't waiting.
+pub view MyWait(rooms: List<Room>, mine: Comfort, scale: Scale) {
+  (room, place) = place_among(rooms) else return
+
+  <div key={room.id} class="card stack my-wait">
     <div class="card-title">
       <hgroup>
         <h2>"Waiting for "<a href="/rooms/{room.id}">{room.details.name}</a></h2>
