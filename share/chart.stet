@@ -1,6 +1,8 @@
-// Counts how a room's occupants would feel at each setting, and picks the best one.
+// Counts how the people in a room, or in the whole office, would feel at each setting, and picks
+// the best one.
+import json { Json }
 import ./comfort { Comfort }
-import ./temperature { Scale, Setting }
+import ./temperature { Scale, Setting, usual_setting }
 
 // A chart of fewer people would be as good as their reports.
 pub const fewest_people = 3
@@ -8,16 +10,25 @@ pub const fewest_people = 3
 // How many people are known to have each feeling at one setting.
 pub data Tally { key setting: Setting, cold: Size, fine: Size, hot: Size }
 
+pub Tally is Json
+
 pub fn Tally.bothered(self) -> Int { @cold + @hot }
 
-// `people` is how many were counted, and `tallies` go from the coolest setting. `current` is the
-// one for the thermostat's.
+// A room's chart. `people` is how many were counted, and `tallies` go from the coolest setting.
+// `current` is the one for the thermostat's.
 pub data Chart { people: Size, tallies: List<Tally>, best: Tally, current: Tally }
 
 // Whether no setting suits everyone.
 pub fn Chart.is_split(self) -> Bool { @best.bothered() > 0 }
 
 pub fn Chart.needs_adjusting(self) -> Bool { @best.bothered() < @current.bothered() }
+
+// The office has no one thermostat, and so no current setting. `usual` is the column for 20 °C,
+// which its ties go toward.
+pub data OfficeChart { people: Size, tallies: List<Tally>, best: Tally, usual: Tally }
+
+// A page that was left open through an upgrade still reads that column by its old name.
+pub OfficeChart is Json { usual as "current" }
 
 pub fn of(people: [Comfort], scale: Scale, current: Setting) -> Chart {
   // Everyone is sent a chart, so it holds just these totals, and nothing about any one person.
@@ -36,24 +47,9 @@ pub fn of(people: [Comfort], scale: Scale, current: Setting) -> Chart {
 
   claim temperature.is_rising(columns)
 
-  claim every it in result.tallies { is_true_of(it, people) }
+  claim are_true_of(result.tallies, people)
   claim result.current.setting == current and result.tallies.has(result.current)
-
-  // No column counts more people than there are.
-  claim if every person in people { comfort.is_consistent(person) } {
-    every it in result.tallies { it.cold + it.fine + it.hot <= people.size }
-  }
-
-  claim result.tallies.has(result.best)
-  claim every other in result.tallies {
-    result.best.cold + result.best.hot <= other.cold + other.hot
-  }
-
-  claim every other in result.tallies {
-    if other != result.best and other.cold + other.hot == result.best.cold + result.best.hot {
-      wins_tie(result.best, other, current)
-    }
-  }
+  claim is_best(result.best, result.tallies, current)
 
   claim result.needs_adjusting()
     == any it in result.tallies { it.cold + it.hot < result.current.cold + result.current.hot }
@@ -63,10 +59,36 @@ pub fn of(people: [Comfort], scale: Scale, current: Setting) -> Chart {
   claim result.best.bothered() <= result.current.bothered()
 
   tallies = scale.settings_with(current).map(setting => tally(people, setting))
-  best = tallies.min_by(it => (it.bothered(), -it.fine, (it.setting - current).abs()))
-    else panic("the current setting is always charted")
-
+  best = best_of(tallies, current)
   Chart { people: people.size, tallies, best, current: tally(people, current) }
+}
+
+pub fn of_office(people: [Comfort], scale: Scale) -> OfficeChart {
+  // As with a room's, it holds just these totals.
+  claim result == OfficeChart {
+    people: people.size,
+    tallies: result.tallies,
+    best: result.best,
+    usual: result.usual,
+  }
+
+  // There's one column for each whole degree, from the coolest, and none for a room's setting.
+  spec columns = result.tallies.map(it => it.setting)
+  claim every setting: Setting { columns.has(setting) == scale.is_whole_degree(setting) }
+  claim temperature.is_rising(columns)
+
+  claim are_true_of(result.tallies, people)
+  claim Scale.celsius.reading(20) == result.usual.setting and result.tallies.has(result.usual)
+  claim is_best(result.best, result.tallies, result.usual.setting)
+
+  tallies = scale.settings().map(setting => tally(people, setting))
+  best = best_of(tallies, usual_setting)
+  OfficeChart { people: people.size, tallies, best, usual: tally(people, usual_setting) }
+}
+
+fn best_of(tallies: [Tally], toward: Setting) -> Tally {
+  tallies.min_by(it => (it.bothered(), -it.fine, (it.setting - toward).abs()))
+    else panic("a chart has a column for each degree")
 }
 
 fn tally(people: [Comfort], setting: Setting) -> Tally {
@@ -75,6 +97,16 @@ fn tally(people: [Comfort], setting: Setting) -> Tally {
     cold: people.count(person => person.is_cold(setting)),
     fine: people.count(person => person.is_fine(setting)),
     hot: people.count(person => person.is_hot(setting)),
+  }
+}
+
+// ## The rules in NOTES.md, which the claims above compare the code with
+
+// Each column has the right counts, and none counts more people than there are.
+spec fn are_true_of(tallies: [Tally], people: [Comfort]) -> Bool {
+  are_consistent = every person in people { comfort.is_consistent(person) }
+  every it in tallies {
+    is_true_of(it, people) and (not are_consistent or it.cold + it.fine + it.hot <= people.size)
   }
 }
 
@@ -87,11 +119,20 @@ spec fn is_true_of(counts: Tally, people: [Comfort]) -> Bool {
   }
 }
 
-// A tie goes to where most are known to be fine, then to the smaller change, and then to the
+// No column bothers fewer, and it wins any tie.
+spec fn is_best(best: Tally, tallies: [Tally], toward: Setting) -> Bool {
+  tallies.has(best) and every other in tallies {
+    other == best
+      or best.cold + best.hot < other.cold + other.hot
+      or (best.cold + best.hot == other.cold + other.hot and wins_tie(best, other, toward))
+  }
+}
+
+// A tie goes to where most are known to be fine, then to the nearest to `toward`, and then to the
 // cooler.
-spec fn wins_tie(winner: Tally, loser: Tally, current: Setting) -> Bool {
+spec fn wins_tie(winner: Tally, loser: Tally, toward: Setting) -> Bool {
   if winner.fine != loser.fine { return winner.fine > loser.fine }
-  (to_winner, to_loser) = ((winner.setting - current).abs(), (loser.setting - current).abs())
+  (to_winner, to_loser) = ((winner.setting - toward).abs(), (loser.setting - toward).abs())
   if to_winner != to_loser { return to_winner < to_loser }
   winner.setting < loser.setting
 }

@@ -4,9 +4,8 @@ import calls
 import unicode
 import server/backend { User }
 import server/private_rows { Private }
-import ../share/chart { Chart }
+import ../share/chart { Chart, OfficeChart }
 import ../share/comfort { Comfort }
-import ../share/temperature { Setting, usual_setting }
 import ./seating
 import ./state { Report, Room, State }
 
@@ -128,23 +127,11 @@ pub fn room_chart(db: State, room_id: Str) -> Chart? {
   chart.of(comforts, db.scale, setting)
 }
 
-// Charts the office as if it were one room at the usual setting, which is only there to break ties.
-// It leaves out the rooms that have no chart, or subtracting the others' would give them away.
-pub fn office_chart(db: State) -> Chart? {
+// This leaves out the rooms that have no chart, or subtracting the others' would give them away.
+pub fn office_chart(db: State) -> OfficeChart? {
   spec people = office_reporters(db)
   claim (result is not none) == any room_id: Text { is_charted(db, room_id) }
-  claim if result is some(shown) { shown == chart.of(people, db.scale, 680) }
-
-  // No room's setting gets a column, and no column bothers fewer than the best.
-  claim if result is some(shown) {
-    every setting: Setting {
-      shown.tallies.map(it => it.setting).has(setting) == db.scale.is_whole_degree(setting)
-    }
-  }
-
-  claim if result is some(shown) {
-    every it in shown.tallies { shown.best.cold + shown.best.hot <= it.cold + it.hot }
-  }
+  claim if result is some(shown) { shown == chart.of_office(people, db.scale) }
 
   comforts = comforts_of(db, charted_occupants(db))
   prove every room_id: Text {
@@ -154,7 +141,7 @@ pub fn office_chart(db: State) -> Chart? {
   }
 
   if comforts.is_empty() { return none }
-  chart.of(comforts, db.scale, usual_setting)
+  chart.of_office(comforts, db.scale)
 }
 
 // Skips those who haven't reported. These mustn't leave this file.

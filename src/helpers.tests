@@ -5,7 +5,7 @@ import test_tabs { BrowserTab, css }
 import server/scenarios {
   Checkpoint, TestClient, anonymous, as_user, becomes_true, checkpoint, last_as_reply,
 }
-import ../share/chart { Chart }
+import ../share/chart { OfficeChart }
 import ../share/comfort { Feeling, felt }
 import ../share/temperature { celsius }
 import ./account
@@ -121,7 +121,7 @@ pub fn occupant(
   worker
 }
 
-pub fn office_chart(viewer: TestClient) -> Chart {
+pub fn office_chart(viewer: TestClient) -> OfficeChart {
   viewer.send(Server.office.whole_chart()) else panic("the office has no chart")
 }
 

@@ -1,6 +1,6 @@
 // What everyone sees of the office and its rooms.
 import server/backend { User }
-import ../share/chart { Chart }
+import ../share/chart { Chart, OfficeChart }
 import ../share/temperature { Scale, Setting }
 import ./access
 import ./state { Desks, RoomName, State }
@@ -48,7 +48,7 @@ export query room(user: User, db: State, id: Text) -> Room {
 }
 
 // How people would feel if every room had the same setting. It's none if no room has a chart.
-export query whole_chart(_: User, db: State) -> Chart? {
+export query whole_chart(_: User, db: State) -> OfficeChart? {
   claim succeeds and result == access.office_chart(db)
 
   access.office_chart(db)

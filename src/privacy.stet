@@ -3,7 +3,7 @@
 // which is only here for `stet prove`.
 import server/backend { User }
 import server/private_rows { Private }
-import ../share/chart { Chart }
+import ../share/chart { OfficeChart }
 import ../share/comfort { Comfort }
 import ../share/temperature { Scale }
 import ./access
@@ -105,7 +105,7 @@ type Reply =
   | scale(Scale)
   | rooms(List<office.Room>)
   | room(office.Room)
-  | chart(Chart?)
+  | chart(OfficeChart?)
   | comfort(Comfort)
   | reports(List<reports.ListedReport>)
   | suggestions(List<suggestions.Suggestion>)

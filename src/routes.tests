@@ -2,7 +2,7 @@
 // each worker is sent. The model calls none of the program's arithmetic.
 import calls { Edit, Seen }
 import server/scenarios { TestClient, checkpoint, power_loss, start, wait }
-import ../share/chart { Chart, Tally }
+import ../share/chart { Chart, OfficeChart, Tally }
 import ../share/comfort { Feeling, Observation }
 import ../share/temperature { Scale, Setting }
 import ./helpers { id_of, joined, report, set_desks, signed_in }
@@ -103,12 +103,18 @@ fn Office.chart_of(self, place: Place) -> Chart? {
   @chart_for(people, @rooms[Int(place)].details.setting)
 }
 
-fn Office.whole_chart(self) -> Chart? {
+fn Office.whole_chart(self) -> OfficeChart? {
   charted = Place.all.filter(it => @chart_of(it) is not none)
   people =
     @workers.filter(it => charted.any(place => it.seat == place) and not it.history.is_empty())
   if people.is_empty() { return none }
-  @chart_for(people, in_tenths(20))
+  at_20 = try @chart_for(people, in_tenths(20))
+  OfficeChart {
+    people: people.size,
+    tallies: at_20.tallies,
+    best: at_20.best,
+    usual: at_20.current,
+  }
 }
 
 fn Office.chart_for(self, people: [Worker], current: Setting) -> Chart? {

@@ -8,7 +8,7 @@ import ./helpers { add_room, details_of, occupant, office_chart, report, signed_
 import ./main { play }
 import ./office
 import ./rooms
-import ./sample_offices { DividedOffice, divided_office }
+import ./sample_offices { DividedOffice, cold_loft, divided_office }
 import ./seats
 
 with scenarios
@@ -41,6 +41,13 @@ test "the office's tie goes to the nearest to 20°C and then the cooler, whateve
     expect whole.tallies[4..7].map(it => it.bothered()) == [1, 2, 1]
     expect whole.best.setting == celsius(19)
     expect admin.send(Server.office.room(loft)).chart?.best.setting == celsius(25)
+  })
+}
+
+test "the office's column for 20°C is sent under the name that an earlier release's page reads" {
+  play(() => {
+    reply = cold_loft().0[0].post_call(Server.office.whole_chart())
+    expect reply.json_at("current") == `{"setting":680,"cold":3,"fine":0,"hot":0}`
   })
 }
 

@@ -72,7 +72,6 @@ figcaption {
   .long-counts .count { writing-mode: vertical-rl; font-size: min((100cqw - 1.25px) / 0.75, 0.625rem) }
 }
 
-.compact .count { display: none }
 .bar { flex: none; border-radius: 3px 3px 0 0; background: var(--feeling) }
 .bar + .bar { border-radius: 0 }
 

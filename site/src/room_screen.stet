@@ -11,7 +11,7 @@ import ../../src/office { Details, Room }
 import ../../src/reports
 import ../../src/rooms
 import ../../src/seats
-import ./charts { FullChart }
+import ./charts { RoomChart, counts_of }
 import ./layout { Shell }
 import ./room_forms { EditRoomDialog }
 import ./room_parts { RoomBadge, RoomFacts, WhyNoChart, advice }
@@ -55,7 +55,7 @@ view RoomScreen(id: Text) at "/rooms/{id}" in Shell {
           <AdoptBest room={@room} shown={shown} scale={@scale}/>
         }
       </div>
-      <FullChart shown={shown} mine={@mine} scale={@scale}/>
+      <RoomChart shown={shown} mine={@mine} scale={@scale}/>
     </div>
   } else {
     <div class="stack">
@@ -69,7 +69,7 @@ view SettingFigure(label: Str, tally: Tally, scale: Scale) {
   <div>
     <dt>{label}</dt>
     <dd>{scale.show(tally.setting)}</dd>
-    <dd>"{tally.cold} cold, {tally.fine} fine, {tally.hot} hot"</dd>
+    <dd>{counts_of(tally)}</dd>
   </div>
 }
 

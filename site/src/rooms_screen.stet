@@ -1,13 +1,13 @@
 // Every room in the office.
 import icons { Icon }
-import ../../share/chart { Chart, fewest_people }
+import ../../share/chart { OfficeChart, fewest_people }
 import ../../share/comfort { Comfort }
 import ../../share/temperature { Scale }
 import ../../src/account
 import ../../src/office { Room }
 import ../../src/reports
 import ../../src/rooms
-import ./charts { FullChart, SmallChart }
+import ./charts { SmallChart, WholeOfficeChart }
 import ./feelings { FitBadge }
 import ./layout { Shell }
 import ./room_forms { NewRoomDialog }
@@ -60,7 +60,7 @@ view Total(label: Str, counts: List<Int>) {
   </div>
 }
 
-view WholeOffice(shown: Chart, mine: Comfort, scale: Scale) {
+view WholeOffice(shown: OfficeChart, mine: Comfort, scale: Scale) {
   <div class="card stack whole-office">
     <hgroup>
       <h2>"One setting for the whole office"</h2>
@@ -69,7 +69,7 @@ view WholeOffice(shown: Chart, mine: Comfort, scale: Scale) {
       </p>
     </hgroup>
     <p>{office_advice(shown.best, scale)}</p>
-    <FullChart shown={shown} mine={mine} scale={scale} marks_current={false}/>
+    <WholeOfficeChart shown={shown} mine={mine} scale={scale}/>
   </div>
 }
 

@@ -8,7 +8,7 @@ import ../../src/reports
 import ../../src/suggestions
 import ../../src/swaps
 import ./better_rooms { BetterRooms }
-import ./charts { FullChart }
+import ./charts { RoomChart }
 import ./feelings { ComfortSummary }
 import ./layout { Shell }
 import ./report_form { ReportForm }
@@ -131,7 +131,7 @@ view MyRoom(room: Room, mine: Comfort, scale: Scale) {
     </div>
     if room.chart is some(shown) {
       <p class="advice">{advice(shown, scale)}</p>
-      <FullChart shown={shown} mine={mine} scale={scale}/>
+      <RoomChart shown={shown} mine={mine} scale={scale}/>
     } else {
       <WhyNoChart room={room}/>
     }
