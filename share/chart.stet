@@ -58,7 +58,7 @@ pub fn of(people: [Comfort], scale: Scale, current: Setting) -> Chart {
   // Following the chart's advice never leaves more people bothered than there were.
   claim result.best.bothered() <= result.current.bothered()
 
-  tallies = scale.settings_with(current).map(setting => tally(people, setting))
+  tallies = scale.settings_with([current]).map(setting => tally(people, setting))
   best = best_of(tallies, current)
   Chart { people: people.size, tallies, best, current: tally(people, current) }
 }

@@ -48,16 +48,20 @@ pub fn Scale.settings(self) -> List<Setting> {
   settings
 }
 
-// After a change of scale, a thermostat's `current` setting may lie between two degrees.
-pub fn Scale.settings_with(self, current: Setting) -> List<Setting> {
+// Adds those of `others` that lie between two degrees, as a thermostat's setting may after a change
+// of scale.
+pub fn Scale.settings_with(self, others: [Setting]) -> List<Setting> {
   claim every setting: Setting {
-    result.has(setting) == (setting == current or @is_whole_degree(setting))
+    result.has(setting) == (others.has(setting) or @is_whole_degree(setting))
   }
 
   claim is_rising(result)
 
   var settings = @settings()
-  if not settings.has(current) { settings.push(current) }
+  for other in others {
+    if not settings.has(other) { settings.push(other) }
+  }
+
   settings.sorted()
 }
 

@@ -49,7 +49,7 @@ pub view EditRoomDialog(room: Room, scale: Scale, on.close) {
 
 view RoomFields(edit details: Draft<Details>, scale: Scale, saved: Setting, on.cancel) {
   // After a change of scale, the saved setting and the chosen one may both lie between degrees.
-  live choices = with_setting(scale.settings_with(saved), @details.setting.value() else saved)
+  live choices = scale.settings_with([saved, @details.setting.value() else saved])
 
   <Field label="Name" value={edit @details.name} required autofocus autocomplete="off"/>
   <label>
@@ -71,9 +71,4 @@ view RoomFields(edit details: Draft<Details>, scale: Scale, saved: Setting, on.c
     <button type="button" on.click={on.cancel()}>"Cancel"</button>
     <button class="primary">"Save"</button>
   </footer>
-}
-
-fn with_setting(take settings: List<Setting>, setting: Setting) -> List<Setting> {
-  if not settings.has(setting) { settings.push(setting) }
-  settings.sorted()
 }
