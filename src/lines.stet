@@ -3,7 +3,7 @@ import calls
 import server/backend { Tx, User }
 import ./access
 import ./seating
-import ./state { State, Wait }
+import ./state { State }
 
 pub type Answer = moved | waiting
 
@@ -54,11 +54,7 @@ export mutation ask_for(
   }
 
   if seating.swap(edit db, edit tx, room_id) { return :moved }
-  if db.waits.get(tx.user_id)?.room_id != room_id {
-    last_turn = db.line(room_id).last().map(((_, wait)) => wait.turn) else 0
-    db.waits.put(tx.user_id, Wait { room_id, turn: last_turn + 1 })
-  }
-
+  seating.join_line(edit db, tx.user_id, room_id)
   :waiting
 }
 
@@ -68,12 +64,12 @@ export mutation withdraw(_: User, edit db: State, edit tx: Tx, room_id: Text) {
   claim db.waits.row(tx.user_id) == if was?.room_id == room_id { none } else { was }
   claim changes_only_wait(old db, db, tx.user_id)
 
-  if db.waits.get(tx.user_id)?.room_id == room_id { db.waits.remove(tx.user_id) }
+  seating.leave_line(edit db, tx.user_id, room_id)
 }
 
 // This names the room, so that an old screen can't dismiss the news of a later move.
 export mutation dismiss_note(_: User, edit db: State, edit tx: Tx, room_id: Text) {
-  if db.move_notes.get(tx.user_id) == room_id { db.move_notes.remove(tx.user_id) }
+  seating.dismiss_note(edit db, tx.user_id, room_id)
 }
 
 spec fn has_joined_last(before: State, after: State, user_id: Str, room_id: Str) -> Bool {

@@ -109,8 +109,7 @@ export mutation set_disabled(
   if is_disabled {
     members.disable(edit tx, id, members.as_staff(staff), database)
     withdraw_all_from(staff, edit db, edit tx, id)
-    db.waits.remove(id)
-    seating.unseat(edit db, edit tx, id)
+    seating.remove_person(edit db, edit tx, id)
   } else {
     members.enable(edit tx, id, members.as_staff(staff), database)
   }

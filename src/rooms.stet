@@ -33,58 +33,11 @@ export mutation update(
 export mutation remove(_: Staff, edit db: State, id: Text, seen: Seen<Details>) {
   if not db.rooms.has(id) { return }
   seen.check_unchanged(Details(access.room(db, id)))
-  vacate(edit db, id)
-  end_line(edit db, id)
+  seating.clear_room(edit db, id)
   db.rooms.remove(id)
 }
 
 export mutation set_scale(_: Staff, edit db: State, scale: Scale) { db.scale = scale }
-
-// Leaves the room's occupants without a room, and everyone else where they were.
-fn vacate(edit db: State, id: Str) {
-  claim every user_id: Text {
-    db.seats.row(user_id)
-      == if (old db).seats.row(user_id) == id { none } else { (old db).seats.row(user_id) }
-  }
-
-  claim db.seats.count_by(it => it.room, id) == 0
-  claim every other: Text {
-    other == id or db.headcount(other) == (old db).headcount(other)
-  }
-
-  occupants = db.seats.all_with_key(it => it.room, id).keys()
-  for done, user_id in occupants {
-    invariant every other: Text {
-      db.seats.row(other)
-        == if occupants[..done].has(other) { none } else { (old db).seats.row(other) }
-    }
-
-    invariant every other: Text {
-      other == id or db.headcount(other) == (old db).headcount(other)
-    }
-
-    db.seats.remove(user_id)
-    db.move_notes.remove(user_id)
-  }
-}
-
-// Ends every wait for the room, and no other.
-fn end_line(edit db: State, id: Str) {
-  claim every user_id: Text {
-    was = (old db).waits.row(user_id)
-    db.waits.row(user_id) == if was?.room_id == id { none } else { was }
-  }
-
-  waiting = db.waits.all_with_key(it => it.room, id).keys()
-  for done, user_id in waiting {
-    invariant every other: Text {
-      db.waits.row(other)
-        == if waiting[..done].has(other) { none } else { (old db).waits.row(other) }
-    }
-
-    db.waits.remove(user_id)
-  }
-}
 
 // Returns the details as they were saved.
 fn save(edit db: State, id: Str, details: Details) -> Details {

@@ -1,8 +1,9 @@
-// How people change seats. Each of these leaves no desk free that someone is waiting for.
+// Every change to a seat, a wait or a note of a move is made here. None leaves a desk free that
+// someone is waiting for, and whoever is moved by a line is told.
 import calls
 import server/backend { Tx }
 import ./move_mail
-import ./state { State }
+import ./state { State, Wait }
 
 // Going to a room, or asking for it, costs the user their place in any other line. `giving_up` is
 // the id of the room whose line they've agreed to leave. If their wait has begun, changed or ended
@@ -54,9 +55,74 @@ pub fn unseat(edit db: State, edit tx: Tx, user_id: Str) {
   claim if (old db).is_valid() { db.is_valid() }
 
   left_id = db.seats.get(user_id) else return
-  db.seats.remove(user_id)
-  db.move_notes.remove(user_id)
+  clear_seat(edit db, user_id)
   fill_desks(edit db, edit tx, left_id)
+}
+
+// Takes someone out of their line, and then their seat, so that no move can bring them back.
+pub fn remove_person(edit db: State, edit tx: Tx, user_id: Str) {
+  db.waits.remove(user_id)
+  unseat(edit db, edit tx, user_id)
+}
+
+// For a room that's being removed. Its occupants are left without a room and its line ends, while
+// every other seat and wait stays.
+pub fn clear_room(edit db: State, room_id: Str) {
+  claim every user_id: Text {
+    was = (old db).seats.row(user_id)
+    db.seats.row(user_id) == if was == room_id { none } else { was }
+  }
+
+  claim every user_id: Text {
+    was = (old db).waits.row(user_id)
+    db.waits.row(user_id) == if was?.room_id == room_id { none } else { was }
+  }
+
+  claim db.seats.count_by(it => it.room, room_id) == 0
+  claim every other: Text {
+    other == room_id or db.headcount(other) == (old db).headcount(other)
+  }
+
+  occupants = db.seats.all_with_key(it => it.room, room_id).keys()
+  for done, user_id in occupants {
+    invariant every other: Text {
+      db.seats.row(other)
+        == if occupants[..done].has(other) { none } else { (old db).seats.row(other) }
+    }
+
+    invariant every other: Text {
+      other == room_id or db.headcount(other) == (old db).headcount(other)
+    }
+
+    clear_seat(edit db, user_id)
+  }
+
+  waiting = db.waits.all_with_key(it => it.room, room_id).keys()
+  for done, user_id in waiting {
+    invariant every other: Text {
+      db.waits.row(other)
+        == if waiting[..done].has(other) { none } else { (old db).waits.row(other) }
+    }
+
+    db.waits.remove(user_id)
+  }
+}
+
+// Puts them last in a full room's line, in place of any other, unless they're already in it.
+pub fn join_line(edit db: State, user_id: Str, room_id: Str) {
+  if db.waits.get(user_id)?.room_id == room_id { return }
+  last_turn = db.line(room_id).last().map(((_, wait)) => wait.turn) else 0
+  db.waits.put(user_id, Wait { room_id, turn: last_turn + 1 })
+}
+
+// This leaves alone a wait for any other room.
+pub fn leave_line(edit db: State, user_id: Str, room_id: Str) {
+  if db.waits.get(user_id)?.room_id == room_id { db.waits.remove(user_id) }
+}
+
+// This leaves alone a note about any other room.
+pub fn dismiss_note(edit db: State, user_id: Str, room_id: Str) {
+  if db.move_notes.get(user_id) == room_id { db.move_notes.remove(user_id) }
 }
 
 // Gives each of the room's free desks to whoever has waited longest, and then the desks that those
@@ -104,6 +170,11 @@ fn admit(edit db: State, edit tx: Tx, user_id: Str, room_id: Str) {
 fn seat(edit db: State, user_id: Str, room_id: Str) {
   db.seats.put(user_id, room_id)
   db.waits.remove(user_id)
+  db.move_notes.remove(user_id)
+}
+
+fn clear_seat(edit db: State, user_id: Str) {
+  db.seats.remove(user_id)
   db.move_notes.remove(user_id)
 }
 
