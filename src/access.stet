@@ -1,8 +1,9 @@
-// Who may see and do what. Queries and mutations get their rows from these functions, and don't
-// test the user themselves.
+// Who may see what of the rooms, seats, lines, reports and charts. Queries read those only through
+// these functions. So do mutations, except that rooms.stet and seating.stet read the tables that
+// they change. Accounts are left to account.stet and people.stet.
 import calls
 import unicode
-import server/backend { User }
+import server/backend { Tx, User }
 import server/private_rows { Private }
 import ../share/chart { Chart, OfficeChart }
 import ../share/comfort { Comfort }
@@ -27,8 +28,12 @@ pub fn rooms(db: State) -> List<(Text, Room)> {
   db.rooms.all_by(it => it.name).to_list()
 }
 
-pub fn room(db: State, id: Str) -> Room {
-  db.rooms.get(id) else fail calls.not_found("That room is no longer listed.")
+const no_such_room = "That room is no longer listed."
+
+pub fn room(db: State, id: Str) -> Room { db.rooms.get(id) else fail calls.not_found(no_such_room) }
+
+pub fn check_listed(db: State, room_id: Str) {
+  if not db.rooms.has(room_id) { fail calls.not_found(no_such_room) }
 }
 
 pub fn occupant_count(db: State, room_id: Str) -> Int {
@@ -37,7 +42,12 @@ pub fn occupant_count(db: State, room_id: Str) -> Int {
   db.occupant_count(room_id)
 }
 
+pub fn is_full(db: State, room_id: Str) -> Bool { db.is_full(room_id) }
+
 pub fn own_room_id(db: State, user: User) -> Text? { db.seats.get(user.id) }
+
+// A mutation asks by its Tx, since the rules go by that, and no proof knows that it's the User's.
+pub fn caller_sits_in(db: State, tx: Tx, room_id: Str) -> Bool { db.seats.get(tx.user_id) == room_id }
 
 // ## Lines
 // Everyone may see how many are waiting for a room, but not who, whatever their role is.

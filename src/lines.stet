@@ -46,9 +46,12 @@ export mutation ask_for(
   claim seating.loses_only(old db, db, me, giving_up)
 
   room = access.room(db, room_id)
-  if db.seats.get(tx.user_id) == room_id { fail calls.invalid("You already sit in {room.name}.") }
+  if access.caller_sits_in(db, tx, room_id) {
+    fail calls.invalid("You already sit in {room.name}.")
+  }
+
   seating.check_agreed(db, tx.user_id, room_id, giving_up)
-  if not db.is_full(room_id) {
+  if not access.is_full(db, room_id) {
     seating.move(edit db, edit tx, room_id)
     return :moved
   }

@@ -59,7 +59,7 @@ fn shown(db: State, user: User, id: Str, saved: state.Room) -> Room {
     id,
     details: Details(saved),
     occupants: access.occupant_count(db, id),
-    is_full: db.is_full(id),
+    is_full: access.is_full(db, id),
     is_mine: access.own_room_id(db, user) == id,
     waiting: access.waiting_count(db, id),
     my_place: access.own_place(db, user, id),

@@ -27,8 +27,8 @@ export mutation move_to(
   claim seating.loses_only(old db, db, tx.user_id, giving_up)
 
   room = access.room(db, room_id)
-  if db.seats.get(tx.user_id) == room_id { return }
-  if db.is_full(room_id) { fail calls.invalid("{room.name} is full.") }
+  if access.caller_sits_in(db, tx, room_id) { return }
+  if access.is_full(db, room_id) { fail calls.invalid("{room.name} is full.") }
   seating.check_agreed(db, tx.user_id, room_id, giving_up)
   seating.move(edit db, edit tx, room_id)
 }
@@ -46,5 +46,5 @@ export mutation leave(_: User, edit db: State, edit tx: Tx, room_id: Text) {
 
   claim seating.only_lines_move(old db, db, tx.user_id)
 
-  if db.seats.get(tx.user_id) == room_id { seating.unseat(edit db, edit tx, copy tx.user_id) }
+  if access.caller_sits_in(db, tx, room_id) { seating.unseat(edit db, edit tx, copy tx.user_id) }
 }

@@ -56,11 +56,12 @@ export mutation accept(
   claim if succeeds { seating.has_swapped(old db, db, me, room_id) } else { identical(db, old db) }
   claim seating.loses_only(old db, db, me, giving_up)
 
-  if db.seats.get(tx.user_id) != own_room_id {
+  if not access.caller_sits_in(db, tx, own_room_id) {
     fail calls.invalid("You've left the room that this offer was for.")
   }
 
-  _ = access.room(db, room_id)
+  // The swap would be refused anyway, but this gives the true reason.
+  access.check_listed(db, room_id)
   seating.check_agreed(db, tx.user_id, room_id, giving_up)
   if not seating.swap(edit db, edit tx, room_id) {
     fail calls.invalid("Nobody there is waiting for your room any more.")

@@ -101,6 +101,17 @@ test "an offer can't be accepted from another room, even one that has an offer o
   })
 }
 
+test "an offer of a room that has since been removed is refused for that reason" {
+  play(() => {
+    scene = full_office()
+    scene.ask([:ann], :den)
+    scene.remove(:loft)
+    expect scene.client(:cy).send(Server.swaps.accept(scene.id(:den), scene.id(:loft))) fails e
+      and e.kind is :not_found
+      and e.message == "That room is no longer listed."
+  })
+}
+
 // access.tests can't set this up for itself.
 test "someone who has been disabled can't accept the offer that they had" {
   play(() => {
