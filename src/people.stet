@@ -82,6 +82,10 @@ export mutation withdraw(staff: Staff, edit db: State, edit tx: Tx, id: Text) {
 // Otherwise they could get their standing back, through an address that they had invited.
 fn withdraw_all_from(staff: Staff, edit db: State, edit tx: Tx, inviter_id: Str) {
   for id in db.inviters.all_with_key(it => it.inviter, inviter_id).keys() {
+    invariant every other: Text {
+      db.inviters.row(other) is none or db.inviters.row(other) == (old db).inviters.row(other)
+    }
+
     if tx.members.get(id)?.invited == true { withdraw(staff, edit db, edit tx, id) }
   }
 }
