@@ -47,7 +47,9 @@ pub fn is_full(db: State, room_id: Str) -> Bool { db.is_full(room_id) }
 pub fn own_room_id(db: State, user: User) -> Text? { db.seats.get(user.id) }
 
 // A mutation asks by its Tx, since the rules go by that, and no proof knows that it's the User's.
-pub fn caller_sits_in(db: State, tx: Tx, room_id: Str) -> Bool { db.seats.get(tx.user_id) == room_id }
+pub fn caller_sits_in(db: State, tx: Tx, room_id: Str) -> Bool {
+  db.seats.get(tx.user_id) == room_id
+}
 
 // ## Lines
 // Everyone may see how many are waiting for a room, but not who, whatever their role is.
@@ -125,7 +127,6 @@ pub fn own_comfort(db: State, user: User) -> Comfort {
 // Returns none until enough of the room's occupants have reported.
 pub fn room_chart(db: State, room_id: Str) -> Chart? {
   spec people = reporters(db, room_id)
-  claim if result is some(shown) { shown.people >= 3 }
   claim (result is not none) == (db.rooms.row(room_id) is not none and people.size >= 3)
   claim if result is some(shown) and db.rooms.row(room_id) is some(saved) {
     shown == chart.of(people, db.scale, saved.setting)

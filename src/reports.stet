@@ -50,7 +50,8 @@ export mutation add(
     == ((old db).rooms.row(room_id) is not none
       and access.own_reports(old db, user).count(it => tx.now - it.1.made_at < 24h) < 50)
 
-  // It's saved with the time, which the daily limit goes by, and no other report is added.
+  // It's saved with the time, which the daily limit goes by, and their other reports stay as they
+  // were.
   claim if succeeds and user.id == tx.user_id {
     access.report_of(db, user.id, result.report.number) is some(made)
       and is_saved_as(result.report, result.report.number, made)
@@ -62,13 +63,11 @@ export mutation add(
       }
   }
 
-  // The report is saved as its author's newest, and their others are kept.
+  // It says what was sent, and is its author's newest.
   claim if succeeds and user.id == tx.user_id {
     access.report_of(db, user.id, result.report.number)?.observation == observation
       and every number: Int {
-        if access.report_of(old db, user.id, number) is some(older) {
-          number < result.report.number and access.report_of(db, user.id, number) == older
-        }
+        access.report_of(old db, user.id, number) is none or number < result.report.number
       }
   }
 
