@@ -59,6 +59,8 @@ pub fn Scale.settings_with(self, others: [Setting]) -> List<Setting> {
 
   var settings = @settings()
   for other in others {
+    invariant settings.all_distinct(it => it)
+
     if not settings.has(other) { settings.push(other) }
   }
 

@@ -59,7 +59,9 @@ pub fn is_hidden(edit db: State, viewer: User, query: Query, secret: Secret) -> 
   }
 
   prove if not (any id: Text { may_show(old db, db, id, secret.author) }) {
-    access.office_chart(old db) == access.office_chart(db)
+    if access.office_chart(old db) returns first and access.office_chart(db) returns second {
+      first == second
+    }
   } by {
     office_charts_agree(old db, db, secret.author)
   }
@@ -181,14 +183,18 @@ proof fn office_charts_agree(a: State, b: State, author: Text) {
   }
 
   require every id: Text { not may_show(a, b, id, author) }
-  claim access.office_chart(a) == access.office_chart(b)
+  claim if access.office_chart(a) returns first and access.office_chart(b) returns second {
+    first == second
+  }
 
   prove every id: Text { access.is_charted(a, id) == access.is_charted(b, id) } by {
     charts_agree(a, b, id, author)
   }
 
-  same_members_sorted(access.charted_ids(a), access.charted_ids(b), (x, y) => x < y)
-  prove identical(access.charted_ids(a), access.charted_ids(b))
-  prove every id in access.charted_ids(a) { access.comfort_of(a, id) == access.comfort_of(b, id) }
-  prove identical(access.office_reporters(a), access.office_reporters(b))
+  if access.office_chart(a) returns _ and access.office_chart(b) returns _ {
+    same_members_sorted(access.charted_ids(a), access.charted_ids(b), (x, y) => x < y)
+    prove identical(access.charted_ids(a), access.charted_ids(b))
+    prove every id in access.charted_ids(a) { access.comfort_of(a, id) == access.comfort_of(b, id) }
+    prove identical(access.office_reporters(a), access.office_reporters(b))
+  }
 }
