@@ -6,8 +6,8 @@ import widgets/dialog
 import widgets/toasts
 import widgets/tooltips
 import ../../src/account
-import ./report_form { UndoOffers }
 import ./sign_in { SignInAgain }
+import ./undo_notices { UndoOffers }
 
 // Goes around every screen.
 pub view Layout(children: view()) {

@@ -1,14 +1,12 @@
 // Where a worker says what the thermometer reads, and how that feels.
-import calls { Seen }
 import icons { Icon }
-import page
-import widgets/toasts
 import ../../share/comfort { Feeling, Observation }
 import ../../share/temperature { Scale, Temperature }
 import ../../src/office { Room }
-import ../../src/reports { Receipt, Report }
+import ../../src/reports
 import ./feelings { FeelingIcon }
 import ./totals_warning { TotalsWarning }
+import ./undo_notices { offer_undo }
 
 // The form starts at `likely_room`, and at its setting, which the reading is usually close to. One
 // press sends a report, so other people's changes mustn't swap what the worker means to send.
@@ -122,46 +120,4 @@ pub view ReportForm(rooms: List<Room>, likely_room: Room, scale: Scale, has_repo
       </span>
     </small>
   </div>
-}
-
-// ## The notice that a report is saved
-
-data Notice { key id: Text, text: Text, report: Report }
-
-var notices: List<Notice> = []
-
-fn offer_undo(receipt: Receipt, scale: Scale) {
-  @notices.push(Notice {
-    id: page.uuid(),
-    text: confirmation(receipt, scale),
-    report: receipt.report,
-  })
-}
-
-// The layout draws this, so that Undo outlasts the form's screen.
-pub view UndoOffers() {
-  for notice in @notices { <UndoOffer notice={notice}/> }
-}
-
-// This waits in a task. The page would take a handler or an action that may yet save something for
-// an unsent change, and hold up closing, reloading and signing out.
-view UndoOffer(notice: Notice) {
-  task wait_for_press {
-    if await toasts.show_with_button(notice.text, "Undo", kind: :success) { undo(notice.report) }
-    @notices.retain(it => it.id != notice.id)
-  }
-}
-
-action undo(report: Report) {
-  overlap if running
-
-  // allow(unchecked-edit): no refresh can change a receipt.
-  await Server.reports.delete(Seen.of(report))
-}
-
-fn confirmation(receipt: Receipt, scale: Scale) -> Text {
-  Observation { feeling, reading } = receipt.report.observation
-  saved = "Saved: {feeling.name} at {scale.show(reading)}."
-  if receipt.overrides == 0 { return saved }
-  "{saved} That overrides {receipt.overrides.with_noun("earlier report", "earlier reports")}."
 }
