@@ -1,5 +1,4 @@
-// The page. Each screen is a view with an address. To add one, write it in a file of its own and
-// import that file here.
+// The page. It has the screens that are imported here, and these claims hold for all of them.
 import calls { CallError }
 import site
 import widgets/dialog
@@ -36,7 +35,7 @@ claim before Server.swaps.accept(_, _, giving_up) {
 
 claim before Server.lines.ask_for(_, _) { dialog.confirm returned true }
 
-// The page's settings, which an ordinary app leaves as they are.
+// The page runs with Stet's default settings.
 const config = site.Config {}
 
 // This takes a screen's place if there's no such address, or if a query that the screen awaits is

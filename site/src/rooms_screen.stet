@@ -28,7 +28,7 @@ view RoomsScreen() at "/rooms" in Shell {
   if @all_rooms.is_empty() {
     <p class="empty">"No rooms have been listed yet."</p>
   } else {
-    <Totals all_rooms={@all_rooms}/>
+    <OfficeFigures all_rooms={@all_rooms}/>
   }
   if @whole_chart is some(shown) {
     <WholeOffice shown={shown} mine={@mine} scale={@scale}/>
@@ -39,19 +39,19 @@ view RoomsScreen() at "/rooms" in Shell {
 }
 
 // These only cover the rooms that have a chart.
-view Totals(all_rooms: List<Room>) {
+view OfficeFigures(all_rooms: List<Room>) {
   live charted = all_rooms.filter_map(room => room.chart)
 
   <dl class="stats">
     <div><dt>"Rooms with a chart"</dt><dd>"{@charted.size} of {all_rooms.size}"</dd></div>
-    <Total label="People bothered now" counts={@charted.map(it => it.current.bothered())}/>
-    <Total label="Bothered at best settings" counts={@charted.map(it => it.best.bothered())}/>
-    <Total label="Rooms that can't suit all" counts={@charted.map(it => Int(it.is_split()))}/>
+    <SumOfRooms label="People bothered now" counts={@charted.map(it => it.current.bothered())}/>
+    <SumOfRooms label="Bothered at best settings" counts={@charted.map(it => it.best.bothered())}/>
+    <SumOfRooms label="Rooms that can't suit all" counts={@charted.map(it => Int(it.is_split()))}/>
   </dl>
 }
 
 // `counts` has one for each room that has a chart.
-view Total(label: Str, counts: List<Int>) {
+view SumOfRooms(label: Str, counts: List<Int>) {
   <div>
     <dt>{label}</dt>
     <dd>
