@@ -1,8 +1,5 @@
 # Notes
 
-## Open questions
-There are none.
-
 ## Rules that must always hold
 
 ### Who may see and do what
@@ -28,8 +25,7 @@ There are none.
   even whether they've reported. So that room has no chart, no best setting and no flag, and adds
   nothing to the office's chart.
 - Before I make my first report, I'm told what totals can give away.
-- The app says how many people sit in a room, and never names its occupants. A count may show that
-  someone came or went, since seats are in plain sight in an office.
+- The app says how many people sit in a room, and never names its occupants.
 - Lines, offers and their mails never name anyone else, and what others see of them never depends on
   my reports.
 - Before I wait for a room, I'm told that I'll be moved automatically, and that its occupants will
@@ -108,10 +104,10 @@ There are none.
   more reports".
 - While no room has a chart, "People bothered now" and the two figures after it say "Not known".
   Otherwise they cover just the rooms that have one.
-- Above its cards, Rooms has "One setting for the whole office", unless no room has a chart. That
-  chart counts everyone who has reported and sits in a room that has one, and says how many they
-  are. It has only whole degrees and no current setting, so its ties go toward 20 °C (68 °F). A
-  sentence gives its best setting and how many that would bother, with no button for applying it.
+- The office's chart is above the cards on Rooms, as "One setting for the whole office", unless no
+  room has a chart. It says how many people it counts. It has only whole degrees and no current
+  setting, so its ties go toward 20 °C (68 °F). A sentence gives its best setting and how many that
+  would bother, with no button for applying it.
 - A full-size chart shows all of its cold and hot counts, clearly apart, at any width from 320 pixels.
   Those that are too wide for their columns are turned on their side. The small charts on Rooms show
   none.
@@ -156,6 +152,6 @@ There are none.
   left out because it would bother me. There are no three-way swaps.
 - Whoever is moved by a line, or by someone else's swap, gets one mail, and a note on Today until
   they dismiss it or their seat changes. Someone who moves at their own press gets neither.
-- That mail has the room's name as it was at the move. If it can't be sent, it's tried for three
-  days, and it's dropped if its reader has been disabled.
+- That mail has the room's name as it was at the move. It's dropped if its reader is disabled
+  before it can be sent.
 - Withdrawing or dismissing from an old screen leaves alone a wait or a note for another room.

@@ -133,7 +133,7 @@ test "in a room that has a chart, nobody can tell of a report that leaves its to
 }
 
 // With charts, Ann and Bo feel alike, since a chart would rightly show the difference. A manager
-// can tell by disabling one of them, and seeing which room's count falls, as NOTES.md allows.
+// can tell by disabling one of them, and seeing which room's count falls, as README.md warns.
 test "nobody can tell which of two people sits in which room" with scenarios {
   set_time_limit(5m)
   has_charts = each(false, true)
